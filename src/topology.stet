@@ -1,0 +1,76 @@
+// The cities and the links between them, as the backbone file gives them. They never change while
+// the relay runs.
+import ./names { Name }
+
+pub const max_links = 5000
+pub const max_circuits = 10_000
+
+// A link's position in the file, counted from 0.
+pub type LinkId = Int
+
+pub type Capacity = Int where 1 <= it <= max_circuits
+pub data LinkPlan { ends: (Name, Name), circuits: Capacity }
+
+pub type Topology {
+  pub readonly links: List<LinkPlan> = [],
+  neighbors: Map<Text, Map<Text, LinkId>> = Map(),
+}
+
+pub table Mistake | message: Literal {
+  not_a_link      | "expected CITY CITY CIRCUITS"
+  bad_name        | "a city's name is 1 to 32 letters, digits, _ or -"
+  bad_capacity    | "a link has 1 to 10000 circuits"
+  same_city       | "a link joins two different cities"
+  repeated        | "these cities already have a link"
+  too_many_links  | "a backbone has at most 5000 links"
+}
+
+pub type BadBackbone = empty | line(number: Int, mistake: Mistake)
+
+pub BadBackbone is Shown {
+  fn text(self) -> LogLine {
+    match self {
+      :empty => "the backbone has no links"
+      :line(number, mistake) => "line {number} of the backbone: {mistake.message}"
+    }
+  }
+}
+
+// Reads lines of `CITY CITY CIRCUITS`. A `#` begins a comment.
+pub fn parse(text: Str) -> Topology fails BadBackbone {
+  var topology = Topology {}
+  for index, line in text.lines() {
+    (content, _) = line.cut('#')
+    if content.is_blank() { continue }
+    topology.add(parse_link(content)) catch mistake { fail BadBackbone.line(index + 1, mistake) }
+  }
+
+  if topology.links.is_empty() { fail BadBackbone.empty }
+  topology
+}
+
+fn parse_link(line: Str) -> LinkPlan fails Mistake {
+  [one, other, number] = line.words().list() else fail Mistake.not_a_link
+  ends = (Name.of(one) else fail Mistake.bad_name, Name.of(other) else fail Mistake.bad_name)
+  circuits = number.parse_digits(10) else fail Mistake.bad_capacity
+  LinkPlan { ends, circuits: Capacity.of(circuits) else fail Mistake.bad_capacity }
+}
+
+fn Topology.add(edit self, link: LinkPlan) fails Mistake {
+  (one, other) = link.ends
+  if one == other { fail Mistake.same_city }
+  if @link_between(one, other) is not none { fail Mistake.repeated }
+  if @links.size >= max_links { fail Mistake.too_many_links }
+
+  @neighbors.get_or_insert(one, Map()).put(other, @links.size)
+  @neighbors.get_or_insert(other, Map()).put(one, @links.size)
+  @links.push(link)
+}
+
+pub fn Topology.has_city(self, city: Str) -> Bool { @neighbors.has(city) }
+
+pub fn Topology.cities(self) -> List<Text> { @neighbors.keys().sorted() }
+
+pub fn Topology.link_between(self, one: Str, other: Str) -> LinkId? {
+  (try @neighbors.get(one)).get(other)
+}

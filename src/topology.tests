@@ -1,0 +1,21 @@
+test "a link joins its cities in both directions" {
+  topology = parse("# a comment\n\nB A 3  # another\r\nB\tC 10000\n")
+  expect topology.cities() == ["A", "B", "C"]
+  expect topology.links.map(link => link.circuits) == [3, 10_000]
+  expect topology.link_between("A", "B") == 0 and topology.link_between("B", "A") == 0
+  expect topology.link_between("C", "B") == 1
+  expect topology.link_between("A", each("A", "C", "Z")) is none
+}
+
+expect parse("# nothing\n") fails :empty
+expect parse(each("A B", "A B 1 2")) fails :line(1, :not_a_link)
+expect parse("A B, 1") fails :line(1, :bad_name)
+expect parse("A B {each("0", "-1", "10001", "1.5", "9".repeat(30))}") fails :line(1, :bad_capacity)
+expect parse("A A 1") fails :line(1, :same_city)
+expect parse("A B 1\n\nB A 2") fails :line(3, :repeated)
+
+test "a backbone has at most 5000 links" {
+  text = List.filled_by(5000, i => "hub c{i} 1\n").join("")
+  expect parse(text).links.size == 5000
+  expect parse("{text}A B 1") fails :line(5001, :too_many_links)
+}
