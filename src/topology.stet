@@ -11,6 +11,12 @@ pub type LinkId = Int
 pub type Capacity = Int where 1 <= it <= max_circuits
 pub data LinkPlan { ends: (Name, Name), circuits: Capacity }
 
+// A way between two cities through a third.
+pub data Detour { via: Text, first: LinkId, second: LinkId }
+
+// The ways between two different cities.
+pub data Paths { direct: LinkId?, detours: List<Detour> }
+
 pub type Topology {
   pub readonly links: List<LinkPlan> = [],
   neighbors: Map<Text, Map<Text, LinkId>> = Map(),
@@ -73,4 +79,17 @@ pub fn Topology.cities(self) -> List<Text> { @neighbors.keys().sorted() }
 
 pub fn Topology.link_between(self, one: Str, other: Str) -> LinkId? {
   (try @neighbors.get(one)).get(other)
+}
+
+// Lists the detours in the order of their cities' names, so it doesn't matter which end calls.
+pub fn Topology.paths(self, from: Str, to: Str) -> Paths {
+  require @has_city(from), from != to
+
+  var detours = List<Detour>()
+  for via, first in @neighbors[from] {
+    if @link_between(via, to) is some(second) { detours.push(Detour { via, first, second }) }
+  }
+
+  detours.sort_by(detour => detour.via[..])
+  Paths { direct: @link_between(from, to), detours }
 }

@@ -19,3 +19,13 @@ test "a backbone has at most 5000 links" {
   expect parse(text).links.size == 5000
   expect parse("{text}A B 1") fails :line(5001, :too_many_links)
 }
+
+test "a path has one link or two" {
+  topology = parse("A B 1\nA D 1\nD B 1\nC A 1\nB C 1\nD E 1\nE F 1")
+  through_c = Detour { via: "C", first: 3, second: 4 }
+  through_d = Detour { via: "D", first: 1, second: 2 }
+  expect topology.paths("A", "B") == Paths { direct: 0, detours: [through_c, through_d] }
+  expect topology.paths("A", "E")
+    == Paths { direct: none, detours: [Detour { via: "D", first: 1, second: 5 }] }
+  expect topology.paths("A", "F") == Paths { direct: none, detours: [] }
+}

@@ -1,0 +1,205 @@
+// Which session holds a circuit on which link, and who may take one. Only this module can take or
+// free a circuit, so its claims cover the whole relay.
+import shared_state { Table, Visitor }
+import ./topology { Capacity, Detour, LinkId, LinkPlan, Paths }
+
+pub type SessionId = Int
+
+pub type Link {
+  pub readonly circuits: Capacity,
+  pub readonly reserve: Size = 0,
+  sessions: Set<SessionId> = Set(),
+}
+  claim @sessions.size <= @circuits
+
+pub fn Link.busy(self) -> Size { @sessions.size }
+
+pub fn Link.free(self) -> Int { @circuits - @sessions.size }
+
+// How many circuits detours may still take. It's negative once direct sessions use the reserve.
+pub fn Link.spare(self) -> Int { @free() - @reserve }
+
+pub type Route = local | direct(LinkId) | detour(Detour)
+
+pub type Decision =
+  | carry(Route)
+  | refuse(Detour)  // This was the best detour that had free circuits, but some were reserved.
+  | block           // No path has a free circuit on each of its links.
+
+pub type Circuits {
+  links: Table<LinkId, Link> = Table(),
+  routes: Table<SessionId, Route> = Table(),
+  last_session: SessionId = 0,
+}
+  // A link's circuits are held by exactly the sessions that are routed over it. With Link's claim,
+  // that means no link carries more sessions than it has circuits.
+  claim every id: LinkId, session: SessionId { @holds(session, id) == @crosses(session, id) }
+  claim every session: SessionId {
+    if @routes.has(session) { session <= @last_session }
+  }
+
+spec fn includes(route: Route, id: LinkId) -> Bool {
+  match route {
+    :local => false
+    :direct(link) => id == link
+    :detour(detour) => id == detour.first or id == detour.second
+  }
+}
+
+spec fn Circuits.crosses(self, session: SessionId, id: LinkId) -> Bool {
+  @routes.get(session) is some(route) and includes(route, id)
+}
+
+spec fn Circuits.holds(self, session: SessionId, id: LinkId) -> Bool {
+  @links.get(id) is some(link) and link.sessions.has(session)
+}
+
+spec fn Circuits.has_free(self, id: LinkId, count: Int) -> Bool {
+  @links.get(id) is some(link) and link.sessions.size + count <= link.circuits
+}
+
+// Whether the link's whole reserve is free, with `extra` free circuits beyond it.
+spec fn Circuits.keeps_reserve(self, id: LinkId, extra: Int) -> Bool {
+  @links.get(id) is some(link) and link.sessions.size + link.reserve + extra <= link.circuits
+}
+
+spec fn Circuits.fits(self, detour: Detour) -> Bool {
+  @has_free(detour.first, 1) and @has_free(detour.second, 1)
+}
+
+spec fn Circuits.allows(self, detour: Detour) -> Bool {
+  @keeps_reserve(detour.first, 1) and @keeps_reserve(detour.second, 1)
+}
+
+pub fn new(plans: [LinkPlan]) -> Circuits {
+  var links = Table<LinkId, Link>()
+  for id, plan in plans {
+    invariant every other: LinkId {
+      if links.get(other) is some(link) { link.sessions.is_empty() }
+    }
+
+    links.put(id, Link { circuits: plan.circuits })
+  }
+
+  Circuits { links }
+}
+
+pub fn Circuits.visit_tables(edit self, edit visitor: Visitor) {
+  @links.visit(edit visitor)
+  @routes.visit(edit visitor)
+}
+
+pub fn Circuits.link(self, id: LinkId) -> read Link { @links.at(id) }
+
+// Prefers the direct link, and then the detour with the most to spare on its tighter link.
+pub fn Circuits.decide(self, paths: Paths) -> Decision {
+  // A direct caller may take any free circuit, whatever the reserve.
+  claim if paths.direct is some(id) and @has_free(id, 1) { result == :carry(:direct(id)) }
+
+  // A call that isn't carried had no detour that the reserves allow.
+  claim if result is not :carry(_) {
+    every detour in paths.detours { not @allows(detour) }
+  }
+
+  claim if result is :block {
+    every detour in paths.detours { not @fits(detour) }
+  }
+
+  claim if result is :refuse(detour) { paths.detours.has(detour) and @fits(detour) }
+  claim if result is :carry(route) { @may_take(route) }
+  claim if result is :carry(:detour(detour)) { paths.detours.has(detour) }
+
+  if paths.direct is some(id) and @link(id).free() > 0 { return :carry(:direct(id)) }
+  best = @roomiest(paths.detours) else return :block
+  if @spare_on(best) > 0 { :carry(:detour(best)) } else { :refuse(best) }
+}
+
+// Considers only the detours that have a free circuit on both links. The first wins a tie.
+fn Circuits.roomiest(self, detours: [Detour]) -> Detour? {
+  var best: Detour? = none
+  for at, detour in detours {
+    invariant if best is some(found) { detours.has(found) and @fits(found) }
+    invariant every seen in detours[..at] {
+      if @fits(seen) {
+        best is some(found) and (@allows(found) or not @allows(seen))
+      }
+    }
+
+    if @link(detour.first).free() == 0 or @link(detour.second).free() == 0 { continue }
+    if best is some(found) and @spare_on(found) >= @spare_on(detour) { continue }
+    best = detour
+  }
+
+  best
+}
+
+fn Circuits.spare_on(self, detour: Detour) -> Int {
+  min(@link(detour.first).spare(), @link(detour.second).spare())
+}
+
+pub spec fn Circuits.may_take(self, route: Route) -> Bool {
+  match route {
+    :local => true
+    :direct(id) => @has_free(id, 1)
+    :detour(detour) => @allows(detour)
+  }
+}
+
+pub fn Circuits.start(edit self, route: Route) -> SessionId {
+  proved require @may_take(route)
+  claim not (old self).routes.has(result) and @routes.get(result) == route
+  claim every other: SessionId {
+    other == result or @routes.get(other) == (old self).routes.get(other)
+  }
+
+  // Both links of a detour keep their reserves free afterward.
+  claim if route is :detour(detour) {
+    @keeps_reserve(detour.first, 0) and @keeps_reserve(detour.second, 0)
+  }
+
+  @last_session += 1
+  session = @last_session
+  @routes.put(session, route)
+  match route {
+    :local => {}
+    :direct(id) => @links.at_to_edit(id).sessions.add(session)
+    :detour(detour) => {
+      @links.at_to_edit(detour.first).sessions.add(session)
+      @links.at_to_edit(detour.second).sessions.add(session)
+    }
+  }
+
+  session
+}
+
+pub fn Circuits.end(edit self, session: SessionId) {
+  require @routes.has(session)
+  claim not @routes.has(session) and every id: LinkId { not @holds(session, id) }
+  claim every other: SessionId {
+    other == session or @routes.get(other) == (old self).routes.get(other)
+  }
+
+  match @routes.at(session) {
+    :local => {}
+    :direct(id) => @links.at_to_edit(id).sessions.swap_remove(session)
+    :detour(detour) => {
+      @links.at_to_edit(detour.first).sessions.swap_remove(session)
+      @links.at_to_edit(detour.second).sessions.swap_remove(session)
+    }
+  }
+
+  @routes.remove(session)
+}
+
+// A reserve may be larger than what's free. Detours then wait for sessions to end by themselves.
+pub fn Circuits.set_reserve(edit self, id: LinkId, reserve: Size) {
+  claim @links.get(id) is some(link) and link.reserve == reserve
+
+  // Every session goes on, over the same circuits.
+  claim identical(@routes, old @routes)
+  claim every link: LinkId, session: SessionId {
+    @holds(session, link) == (old self).holds(session, link)
+  }
+
+  @links.at_to_edit(id).reserve = reserve
+}

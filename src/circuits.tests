@@ -1,0 +1,47 @@
+// Links 0 to 4. A and B have detours through C and through D.
+const diamond = "A B 1\nA C 3\nC B 3\nA D 2\nD B 2"
+
+// Places a call, and describes what happened to it.
+fn place(edit circuits: Circuits, from: Str, to: Str) -> Text {
+  match circuits.decide(topology.parse(diamond).paths(from, to)) {
+    :carry(route) => {
+      _ = circuits.start(route)
+      if route is :detour(detour) { "via {detour.via}" } else { "direct" }
+    }
+    :refuse(detour) => "refused {detour.via}"
+    :block => "blocked"
+  }
+}
+
+fn place_many(edit circuits: Circuits, from: Str, to: Str, count: Size) -> List<Text> {
+  var outcomes = List<Text>()
+  for _ in 0..count { outcomes.push(place(edit circuits, from, to)) }
+  outcomes
+}
+
+test "calls go direct, then by the roomiest detour, until nothing is free" {
+  var circuits = new(topology.parse(diamond).links)
+  expect place_many(edit circuits, "A", "B", 7)
+    == ["direct", "via C", "via C", "via D", "via C", "via D", "blocked"]
+
+  circuits.end(4)
+  expect circuits.link(3).busy() == 1 and circuits.link(4).busy() == 1
+  expect place_many(edit circuits, "B", "A", 2) == ["via D", "blocked"]
+}
+
+test "a reserve on either link stops a detour, and direct callers may use it" {
+  var circuits = new(topology.parse(diamond).links)
+  circuits.set_reserve(each(1, 2), 2)
+  circuits.set_reserve(each(3, 4), 2)
+  expect place_many(edit circuits, "A", "B", 3) == ["direct", "via C", "refused C"]
+  expect place_many(edit circuits, "A", "C", 2) == ["direct", "direct"]
+  expect place_many(edit circuits, "C", "B", 2) == ["direct", "direct"]
+  expect place(edit circuits, "A", "B") == "refused D"
+}
+
+test "a reserve that grows leaves the detours that are under way" {
+  var circuits = new(topology.parse(diamond).links)
+  expect place_many(edit circuits, "A", "B", 3) == ["direct", "via C", "via C"]
+  circuits.set_reserve(1, 3)
+  expect circuits.link(1).busy() == 2 and circuits.link(1).spare() == -2
+}
