@@ -1,31 +1,125 @@
-// The state that all connections share: who is attached, and where. A change runs on a draft, so if
-// it fails or panics, the state stays as it was and the other connections carry on.
-import shared_state { SharedState, Table, Visitor }
+// The state that all connections share: the callers, what each is doing, and the backbone that
+// carries them. A change runs on a draft, so if it fails or panics, the state stays as it was and
+// the other connections carry on.
+import shared_state { SharedState, Table, Tx, Visitor }
+import tasks
+import ./backbone { Backbone }
+import ./circuits { Route, SessionId }
 import ./names { Name }
 import ./topology { Topology }
+
+const caller_changed = tasks.Notify.new()
 
 pub shared port Shared = SharedState<Exchange>
 
 // Why a command wasn't carried out. The client is told the case's name.
-pub type Rejection = no_such_city | name_taken | already_attached
+pub type Rejection =
+  | no_such_city
+  | name_taken
+  | already_attached
+  | not_attached
+  | no_such_caller
+  | busy
+  | already_in_call
+  | no_call
 
-data Caller { city: Name }
+type Stage = asking | asked | talking(SessionId)
 
-pub type Exchange {
-  pub readonly topology: Frozen<Topology>,
-  callers: Table<Text, Caller> = Table(),
+// The two callers of a call always name each other as their peers.
+data Call { peer: Name, stage: Stage }
+
+// The outbox has the lines that the caller's own task has yet to send.
+data Caller { city: Name, call: Call? = none, outbox: Text = "" }
+
+pub type Exchange { pub readonly backbone: Backbone, callers: Table<Text, Caller> = Table() }
+
+fn Exchange.visit_tables(edit self, edit visitor: Visitor) {
+  @backbone.visit_tables(edit visitor)
+  @callers.visit(edit visitor)
 }
-
-fn Exchange.visit_tables(edit self, edit visitor: Visitor) { @callers.visit(edit visitor) }
 
 pub fn new(take topology: Topology) -> SharedState<Exchange> {
-  shared_state.new(Exchange { topology: Frozen.of(topology) }, Exchange.visit_tables)
+  shared_state.new(Exchange { backbone: backbone.new(topology) }, Exchange.visit_tables)
 }
 
+// Wakes this caller's task when it has something to do.
+pub fn signal_for(name: Str) -> tasks.Notify { caller_changed.derive_from_text(name) }
+
 pub fn Exchange.attach(edit self, name: Name, city: Name) fails Rejection {
-  if not @topology.has_city(city) { fail Rejection.no_such_city }
+  if not @backbone.topology.has_city(city) { fail Rejection.no_such_city }
   if @callers.has(name) { fail Rejection.name_taken }
   @callers.put(name, Caller { city })
 }
 
-pub fn Exchange.detach(edit self, name: Str) { @callers.remove(name) }
+pub fn Exchange.detach(edit self, edit tx: Tx, name: Name) {
+  @end_any_call(edit tx, name)
+  @callers.remove(name)
+}
+
+// Rings `peer`, or connects the two if `peer` has already asked for this caller.
+pub fn Exchange.call(edit self, edit tx: Tx, name: Name, peer: Name) fails Rejection {
+  if @callers.at(name).call is some(call) {
+    if call.stage is not :asked { fail Rejection.already_in_call }
+    if call.peer == peer { return @connect(edit tx, peer, name) }
+  }
+
+  callee = @callers.get(peer) else fail Rejection.no_such_caller
+  if peer == name or callee.call is not none { fail Rejection.busy }
+
+  // Calling someone else declines a ring, so that nobody can keep a caller from calling out.
+  @end_any_call(edit tx, name)
+  @update(edit tx, name, Call { peer, stage: :asking }, "calling {peer}")
+  @update(edit tx, peer, Call { peer: name, stage: :asked }, "ring {name}")
+}
+
+fn Exchange.connect(edit self, edit tx: Tx, caller: Name, callee: Name) {
+  outcome = @backbone.connect(@callers.at(caller).city, @callers.at(callee).city)
+  for (name, peer) in [(caller, callee), (callee, caller)] {
+    match outcome {
+      :carried(session, route) => {
+        call = Call { peer, stage: :talking(session) }
+        @update(edit tx, name, call, "connected {peer} {session} {describe(route)}")
+      }
+      :refused => @update(edit tx, name, none, "refused {peer}")
+      :blocked => @update(edit tx, name, none, "blocked {peer}")
+    }
+  }
+}
+
+fn describe(route: Route) -> Text {
+  match route {
+    :local => "local"
+    :direct(_) => "direct"
+    :detour(detour) => "via {detour.via}"
+  }
+}
+
+// Ends a session, withdraws a call or declines a ring.
+pub fn Exchange.hang_up(edit self, edit tx: Tx, name: Name) fails Rejection {
+  if @callers.at(name).call is none { fail Rejection.no_call }
+  @end_any_call(edit tx, name)
+}
+
+fn Exchange.end_any_call(edit self, edit tx: Tx, name: Name) {
+  call = @callers.at(name).call else return
+  if call.stage is :talking(session) { @backbone.release(session) }
+  @update(edit tx, name, none, "ended {call.peer}")
+  @update(edit tx, call.peer, none, "ended {name}")
+}
+
+// Changes a caller's call, and tells the caller so.
+fn Exchange.update(edit self, edit tx: Tx, name: Str, take call: Call?, line: Str) {
+  @callers.at_to_edit(name).call = call
+  @tell(edit tx, name, line)
+}
+
+fn Exchange.tell(edit self, edit tx: Tx, name: Str, line: Str) {
+  @callers.at_to_edit(name).outbox.add("{line}\n")
+  tx.wake_all(signal_for(name))
+}
+
+pub fn Exchange.has_output(self, name: Str) -> Bool { not @callers.at(name).outbox.is_empty() }
+
+pub fn Exchange.take_output(edit self, name: Str) -> Text {
+  replace(edit @callers.at_to_edit(name).outbox, "")
+}

@@ -14,58 +14,94 @@ pub const options: listener.Options = listener.Options {
   files_per_connection: 0,
 }
 
-type Command = cities | attach(name: Name, city: Name) | quit
+type Command = cities | attach(name: Name, city: Name) | call(Name) | hang_up | quit
 
 fn parse_command(line: [u8]) -> Command? {
   match (try line.utf8()).words().list() {
     ["cities"] => :cities
     ["attach", name, city] => :attach(try Name.of(name), try Name.of(city))
+    ["call", name] => :call(try Name.of(name))
+    ["hangup"] => :hang_up
     ["quit"] => :quit
     else => none
   }
 }
 
-// However the connection ends, even in a panic, this is dropped, and that detaches the caller.
+// However the connection ends, even in a panic, this is dropped. That detaches the caller, and
+// frees the circuits of its session.
 unique type Attachment { name: Name } cleanup detach(name)
 
-fn detach(name: Str) {
-  shared_state.change(Shared, (exchange, _) => exchange.detach(name))
+fn detach(name: Name) {
+  shared_state.change(Shared, (state, tx) => state.detach(edit tx, name))
 }
+
+type Client { attachment: Attachment? = none }
+
+fn Client.name(self) -> Name fails Rejection { @attachment?.name else fail Rejection.not_attached }
 
 pub fn handle_connection(edit connection: listener.Connection) {
-  var attachment: Attachment? = none
+  var client = Client {}
   loop {
     connection.mark_idle()  // A shutdown doesn't wait for a connection that is between requests.
-    line = connection.read_line(max_line_size)
+    line = client.next_line(edit connection) else {
+      client.send(edit connection, "")
+      continue
+    }
 
     // A bad line closes the connection, since the client may be speaking some other protocol.
-    command = parse_command(line) else return connection.send("error bad_command\n")
-    if command is :quit { return connection.send("bye\n") }
-    run_command(edit connection, edit attachment, command) catch Rejection(rejection) {
-      connection.send("error {rejection.name}\n")
-    }
+    command = parse_command(line) else return client.send(edit connection, "error bad_command\n")
+    reply = client.run(command) catch rejection { "error {rejection.name}\n" }
+    client.send(edit connection, reply)
+    if command is :quit { return }
   }
 }
 
-fn run_command(
-  edit connection: listener.Connection,
-  edit attachment: Attachment?,
-  command: Command,
-) {
+// Returns none if there's something to send first.
+fn Client.next_line(self, edit connection: listener.Connection) -> List<u8>? {
+  name = @attachment?.name else return connection.read_line(max_line_size)
+
+  // A caller may only be waiting for a ring. TCP keepalive drops a dead one.
+  connection.idle_timeout = forever
+  connection.read_line_or(max_line_size, exchange.signal_for(name), () => has_output(name))
+}
+
+fn has_output(name: Str) -> Bool { shared_state.read(Shared, state => state.has_output(name)) }
+
+// Sends the caller's outbox ahead of `reply`, so that it learns of things in the order they
+// happened.
+fn Client.send(self, edit connection: listener.Connection, reply: Str) {
+  if @attachment?.name is some(name) and has_output(name) {
+    connection.send(shared_state.change(Shared, (state, _) => state.take_output(name)))
+  }
+
+  if not reply.is_empty() { connection.send(reply) }
+}
+
+// Returns the reply, which is empty for a command that answers through the outbox.
+fn Client.run(edit self, command: Command) -> Text fails Rejection {
   match command {
     :cities => {
-      cities = shared_state.read(Shared, exchange => exchange.topology.cities())
-      connection.send("cities {cities.join(" ")}\n")
+      cities = shared_state.read(Shared, state => state.backbone.topology.cities())
+      return "cities {cities.join(" ")}\n"
     }
     :attach(name, city) => {
-      if attachment is not none { fail Rejection.already_attached }
-      shared_state.change(Shared, (exchange, _) => exchange.attach(name, city))
-      attachment = Attachment { name }
-      connection.idle_timeout = forever  // A caller may only wait. TCP keepalive drops a dead one.
-      connection.send("attached {name} {city}\n")
+      if @attachment is not none { fail Rejection.already_attached }
+      shared_state.change(Shared, (state, _) => state.attach(name, city))
+      @attachment = Attachment { name }
+      return "attached {name} {city}\n"
     }
-    :quit => {}
+    :call(peer) => {
+      name = @name()
+      shared_state.change(Shared, (state, tx) => state.call(edit tx, name, peer))
+    }
+    :hang_up => {
+      name = @name()
+      shared_state.change(Shared, (state, tx) => state.hang_up(edit tx, name))
+    }
+    :quit => return "bye\n"
   }
+
+  ""
 }
 
 // The listener calls this whenever a connection ends, unless handle_connection returned normally.
