@@ -8,6 +8,9 @@ import ./circuits { Route, SessionId }
 import ./names { Name }
 import ./topology { Topology }
 
+// Once a caller has this many bytes unsent, its peer has to wait and nobody can ring it.
+const backlog_size = 16 << 10
+
 const caller_changed = tasks.Notify.new()
 
 pub shared port Shared = SharedState<Exchange>
@@ -22,6 +25,8 @@ pub type Rejection =
   | busy
   | already_in_call
   | no_call
+  | not_connected
+  | bad_text
 
 type Stage = asking | asked | talking(SessionId)
 
@@ -30,6 +35,8 @@ data Call { peer: Name, stage: Stage }
 
 // The outbox has the lines that the caller's own task has yet to send.
 data Caller { city: Name, call: Call? = none, outbox: Text = "" }
+
+fn Caller.is_behind(self) -> Bool { @outbox.size >= backlog_size }
 
 pub type Exchange { pub readonly backbone: Backbone, callers: Table<Text, Caller> = Table() }
 
@@ -64,7 +71,7 @@ pub fn Exchange.call(edit self, edit tx: Tx, name: Name, peer: Name) fails Rejec
   }
 
   callee = @callers.get(peer) else fail Rejection.no_such_caller
-  if peer == name or callee.call is not none { fail Rejection.busy }
+  if peer == name or callee.call is not none or callee.is_behind() { fail Rejection.busy }
 
   // Calling someone else declines a ring, so that nobody can keep a caller from calling out.
   @end_any_call(edit tx, name)
@@ -94,6 +101,26 @@ fn describe(route: Route) -> Text {
   }
 }
 
+// The other caller of this one's session.
+fn Exchange.partner(self, name: Str) -> Name? {
+  call = try @callers.at(name).call
+  if call.stage is :talking(_) { call.peer } else { none }
+}
+
+pub fn Exchange.say(edit self, edit tx: Tx, name: Name, bytes: [u8]) fails Rejection {
+  partner = @partner(name) else fail Rejection.not_connected
+
+  // With a control character, such as CR, the text could pass for a line of the relay's own.
+  if bytes.any(byte => (byte < ' ' and byte != '\t') or byte == 0x7f) { fail Rejection.bad_text }
+  text = bytes.utf8() else fail Rejection.bad_text
+  @tell(edit tx, partner, "said {text}")
+}
+
+// Whether this caller's input has to wait until its partner catches up.
+pub fn Exchange.must_wait(self, name: Str) -> Bool {
+  @partner(name) is some(partner) and @callers.at(partner).is_behind()
+}
+
 // Ends a session, withdraws a call or declines a ring.
 pub fn Exchange.hang_up(edit self, edit tx: Tx, name: Name) fails Rejection {
   if @callers.at(name).call is none { fail Rejection.no_call }
@@ -120,6 +147,10 @@ fn Exchange.tell(edit self, edit tx: Tx, name: Str, line: Str) {
 
 pub fn Exchange.has_output(self, name: Str) -> Bool { not @callers.at(name).outbox.is_empty() }
 
-pub fn Exchange.take_output(edit self, name: Str) -> Text {
+pub fn Exchange.take_output(edit self, edit tx: Tx, name: Str) -> Text {
+  if @callers.at(name).is_behind() and @partner(name) is some(partner) {
+    tx.wake_all(signal_for(partner))
+  }
+
   replace(edit @callers.at_to_edit(name).outbox, "")
 }

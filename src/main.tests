@@ -1,7 +1,7 @@
 // These tests run the real main on a simulated network and clock, so a wait takes no time and a
 // race can be repeated.
 import tasks
-import server/scenarios { checkpoint, close, send_sigterm, wait, write_bytes }
+import server/scenarios { checkpoint, close, send_sigterm, wait, write_bytes, write_bytes_until }
 
 // A to B is the narrow link, and its only detour is through C. D is two links from A and from B,
 // and E is three.
@@ -160,5 +160,65 @@ test "pairs that ask at once get no more circuits than there are" with scenarios
     expect heard.count(text => text.ends_with(" direct\n")) == 2
     expect heard.count(text => text.ends_with(" via C\n")) == 4
     expect heard.count(text => text.contains("blocked")) == 4
+  })
+}
+
+test "text reaches the partner alone, and only during the session" with scenarios {
+  with_relay(() => {
+    expect dial_cities("A", "B", 1) == "connected B1 1 direct\n"
+    expect dial_cities("A", "B", 2) == "connected B2 2 via C\n"
+    expect send("A1", "say  grüß\tdich \nsay\n") == ""
+    expect send("B2", "say hello\n") == ""
+    expect receive("B1") == "said  grüß\tdich \nsaid \n"
+    expect receive("A2") == "said hello\n"
+
+    expect send("A1", "say a\rended A1\n") == "error bad_text\n"
+    expect write_bytes("A1", concat(["say ", [0xff], "\n"]), 1s).bytes() == "error bad_text\n"
+    expect send("A1", "say bye\nhangup\nsay late\ncall B1\nsay early\n")
+      == "ended B1\nerror not_connected\ncalling B1\nerror not_connected\n"
+    expect receive("B1") == "said bye\nended A1\nring A1\n"
+    expect receive("A2") == "" and receive("B2") == ""
+  })
+}
+
+// Numbered lines that begin with `verb`. 200 of them are more than the network and an outbox hold.
+fn speech(verb: Str, lines: Size) -> Text {
+  List.filled_by(lines, i => "{verb} {i} {"x".repeat(1000)}\n").join("")
+}
+
+test "a slow reader holds its partner back, and loses nothing" with scenarios {
+  with_relay(() => {
+    expect dial_cities("A", "B", 1) == "connected B1 1 direct\n"
+    expected = speech("said", 200) + "ended A1\n"
+    (ending, heard) = tasks.all(
+      () => write_bytes("A1", speech("say", 200) + "hangup\n", 30s).bytes().utf8_lossy(),
+      () => {
+        wait(10s)
+        expect dial_cities("A", "B", 2) == "connected B2 2 via C\n"  // The link is still held.
+        write_bytes_until("B1", "", 500ms, reply => reply.bytes().size >= expected.size).bytes()
+      },
+    )
+
+    expect heard.utf8_lossy() == expected
+    expect ending == "ended B1\n"
+  })
+}
+
+test "a caller that stops reading is dropped, and its partner goes on" with scenarios {
+  with_relay(() => {
+    expect dial_cities("A", "B", 1) == "connected B1 1 direct\n"
+    expect write_bytes("A1", speech("say", 120), 3m).bytes().starts_with("ended B1\n")
+    expect dial_cities("A", "B", 2) == "connected B2 2 direct\n"
+  })
+}
+
+test "a shutdown doesn't wait for a caller that is held back" with scenarios {
+  with_relay(() => {
+    expect dial_cities("A", "B", 1) == "connected B1 1 direct\n"
+    expect send("A1", speech("say", 120)) == ""
+    since = checkpoint()
+    send_sigterm()
+    expect since.exit_codes() == [0]
+    expect checkpoint().at - since.at <= 4000
   })
 }

@@ -12,15 +12,18 @@ pub const options: listener.Options = listener.Options {
   shutdown_timeout: 4s,
   limits: tasks.Limits { cpu: :per_slice(10s), memory: (1 << 20) + 16 * max_line_size },
   files_per_connection: 0,
+  memory_per_connection: 64 << 10,
 }
 
-type Command = cities | attach(name: Name, city: Name) | call(Name) | hang_up | quit
+type Command = cities | attach(name: Name, city: Name) | call(Name) | say(List<u8>) | hang_up | quit
 
 fn parse_command(line: [u8]) -> Command? {
+  if line.strip_prefix("say ") is some(text) { return :say(text) }
   match (try line.utf8()).words().list() {
     ["cities"] => :cities
     ["attach", name, city] => :attach(try Name.of(name), try Name.of(city))
     ["call", name] => :call(try Name.of(name))
+    ["say"] => :say([])
     ["hangup"] => :hang_up
     ["quit"] => :quit
     else => none
@@ -56,14 +59,25 @@ pub fn handle_connection(edit connection: listener.Connection) {
   }
 }
 
-// Returns none if there's something to send first.
+// Returns none if the wait ended without a line, as it does when there's something to send.
 fn Client.next_line(self, edit connection: listener.Connection) -> List<u8>? {
   name = @attachment?.name else return connection.read_line(max_line_size)
 
   // A caller may only be waiting for a ring. TCP keepalive drops a dead one.
   connection.idle_timeout = forever
-  connection.read_line_or(max_line_size, exchange.signal_for(name), () => has_output(name))
+  signal = exchange.signal_for(name)
+  if not must_wait(name) {
+    return connection.read_line_or(max_line_size, signal, () => has_output(name))
+  }
+
+  // Leaving the input unread makes TCP slow the sender, so nothing is dropped. A shutdown doesn't
+  // end this wait, which is why it's short.
+  if listener.is_draining() { fail listener.EndReason.draining }
+  _ = connection.wait_for(signal, 1s, () => has_output(name) or not must_wait(name))
+  none
 }
+
+fn must_wait(name: Str) -> Bool { shared_state.read(Shared, state => state.must_wait(name)) }
 
 fn has_output(name: Str) -> Bool { shared_state.read(Shared, state => state.has_output(name)) }
 
@@ -71,7 +85,7 @@ fn has_output(name: Str) -> Bool { shared_state.read(Shared, state => state.has_
 // happened.
 fn Client.send(self, edit connection: listener.Connection, reply: Str) {
   if @attachment?.name is some(name) and has_output(name) {
-    connection.send(shared_state.change(Shared, (state, _) => state.take_output(name)))
+    connection.send(shared_state.change(Shared, (state, tx) => state.take_output(edit tx, name)))
   }
 
   if not reply.is_empty() { connection.send(reply) }
@@ -93,6 +107,10 @@ fn Client.run(edit self, command: Command) -> Text fails Rejection {
     :call(peer) => {
       name = @name()
       shared_state.change(Shared, (state, tx) => state.call(edit tx, name, peer))
+    }
+    :say(text) => {
+      name = @name()
+      shared_state.change(Shared, (state, tx) => state.say(edit tx, name, text))
     }
     :hang_up => {
       name = @name()
