@@ -91,6 +91,8 @@ pub fn Circuits.visit_tables(edit self, edit visitor: Visitor) {
 
 pub fn Circuits.link(self, id: LinkId) -> read Link { @links.at(id) }
 
+pub fn Circuits.route(self, session: SessionId) -> read Route { @routes.at(session) }
+
 // Prefers the direct link, and then the detour with the most to spare on its tighter link.
 pub fn Circuits.decide(self, paths: Paths) -> Decision {
   // A direct caller may take any free circuit, whatever the reserve.
@@ -191,15 +193,16 @@ pub fn Circuits.end(edit self, session: SessionId) {
   @routes.remove(session)
 }
 
+// Whether the same sessions are under way, over the same circuits.
+pub spec fn Circuits.has_sessions_of(self, earlier: Circuits) -> Bool {
+  identical(@routes, earlier.routes)
+    and every id: LinkId, session: SessionId { @holds(session, id) == earlier.holds(session, id) }
+}
+
 // A reserve may be larger than what's free. Detours then wait for sessions to end by themselves.
 pub fn Circuits.set_reserve(edit self, id: LinkId, reserve: Size) {
   claim @links.get(id) is some(link) and link.reserve == reserve
-
-  // Every session goes on, over the same circuits.
-  claim identical(@routes, old @routes)
-  claim every link: LinkId, session: SessionId {
-    @holds(session, link) == (old self).holds(session, link)
-  }
+  claim @has_sessions_of(old self)
 
   @links.at_to_edit(id).reserve = reserve
 }

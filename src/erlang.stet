@@ -25,5 +25,7 @@ pub fn prices(load: F64, circuits: Size) -> List<F64> {
 
 // Prices rise as a link fills, so the circuits that are too dear for a detour are its last ones.
 pub fn reserve(load: F64, circuits: Size) -> Size {
+  // No price is above load / circuits, so a large backbone's quiet links take no work.
+  if load <= max_price * F64(circuits) { return 0 }
   prices(load, circuits).count(price => price > max_price)
 }

@@ -46,7 +46,15 @@ fn Exchange.visit_tables(edit self, edit visitor: Visitor) {
 }
 
 pub fn new(take topology: Topology) -> SharedState<Exchange> {
-  shared_state.new(Exchange { backbone: backbone.new(topology) }, Exchange.visit_tables)
+  start = Exchange { backbone: backbone.new(topology, Clock.monotonic()) }
+  shared_state.new(start, Exchange.visit_tables)
+}
+
+pub fn Exchange.update_reserves(edit self) {
+  claim identical(@callers, old @callers)
+  claim @backbone.circuits.has_sessions_of(old @backbone.circuits)
+
+  @backbone.update_reserves(Clock.monotonic())
 }
 
 // Wakes this caller's task when it has something to do.
@@ -80,7 +88,7 @@ pub fn Exchange.call(edit self, edit tx: Tx, name: Name, peer: Name) fails Rejec
 }
 
 fn Exchange.connect(edit self, edit tx: Tx, caller: Name, callee: Name) {
-  outcome = @backbone.connect(@callers.at(caller).city, @callers.at(callee).city)
+  outcome = @backbone.connect(@callers.at(caller).city, @callers.at(callee).city, Clock.monotonic())
   for (name, peer) in [(caller, callee), (callee, caller)] {
     match outcome {
       :carried(session, route) => {
@@ -129,7 +137,7 @@ pub fn Exchange.hang_up(edit self, edit tx: Tx, name: Name) fails Rejection {
 
 fn Exchange.end_any_call(edit self, edit tx: Tx, name: Name) {
   call = @callers.at(name).call else return
-  if call.stage is :talking(session) { @backbone.release(session) }
+  if call.stage is :talking(session) { @backbone.release(session, Clock.monotonic()) }
   @update(edit tx, name, none, "ended {call.peer}")
   @update(edit tx, call.peer, none, "ended {name}")
 }

@@ -1,5 +1,6 @@
 test "ringing can't grow the outbox of a caller that isn't reading" {
-  var state = Exchange { backbone: backbone.new(topology.parse("A B 1")) }, tx = Tx.for_test()
+  var state = Exchange { backbone: backbone.new(topology.parse("A B 1"), Clock.monotonic()) }
+  var tx = Tx.for_test()
   state.attach("pest", "A")
   state.attach("bob", "B")
   while state.callers.at("bob").outbox.size < 16 << 10 {

@@ -1,22 +1,36 @@
-// relay --listen HOST:PORT --backbone FILE
+// relay --listen HOST:PORT --backbone FILE [--window DURATION]
 //
 // Carries sessions between callers over a modeled backbone. README.md has the protocol.
 
 import cli
 import io
 import net
+import shared_state
 import tasks
 import server/listener
 import ./exchange { Shared }
 import ./talk
 import ./topology
+import ./traffic
 
 data Options {
-  listen: net.Address,  // where callers connect
-  backbone: cli.File,   // the links, one on each line as CITY CITY CIRCUITS
-}
+  listen: net.Address,    // where callers connect
+  backbone: cli.File,     // the links, one on each line as CITY CITY CIRCUITS
+  window: Duration = 5m,  // how much of the past the reserves are worked out from
+} where window >= 1s, "--window has to be at least 1s"
 
 Options is cli.Cli { backbone as "--backbone" }
+
+fn keep_reserves_current(window: Duration) {
+  while tasks.sleep(window / traffic.periods_per_window) is :woke {
+    // A panic here would otherwise end the process, and every session with it.
+    tasks.isolated(
+      () => shared_state.change(Shared, (state, _) => state.update_reserves())
+    ) catch why {
+      Log.line("the reserves weren't updated: {why}")
+    }
+  }
+}
 
 // The exit code is 2 for a bad option, and 1 for any other failure.
 fn main() {
@@ -30,6 +44,7 @@ fn main() {
       port => Console.line("listening on {address.line_with_port(port)}"),
       connection => talk.handle_connection(edit connection),
       talk.send_goodbye,
+      background: () => keep_reserves_current(options.window),
     )
     if not has_listened { tasks.quit(1) }
   }

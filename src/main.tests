@@ -222,3 +222,40 @@ test "a shutdown doesn't wait for a caller that is held back" with scenarios {
     expect checkpoint().at - since.at <= 4000
   })
 }
+
+// Fills the link from A to C with two sessions, and has a third pair turned away. One session then
+// ends, after the reserves have been worked out, so the link has one circuit free and keeps it.
+fn crowd_a_to_c() {
+  expect dial_cities("A", "C", 1) == "connected C1 1 direct\n"
+  expect dial_cities("A", "C", 2) == "connected C2 2 direct\n"
+  expect dial_cities("A", "B", 3) == "connected B3 3 direct\n"
+  expect dial_cities("A", "C", 4) == "blocked C4\n"
+  wait(20s)
+  expect send("A1", "hangup\n") == "ended C1\n" and receive("C1") == "ended A1\n"
+}
+
+test "a busy link refuses detours, and allows them again once it's quiet" with scenarios {
+  with_relay(() => {
+    crowd_a_to_c()
+    expect dial_cities("A", "B", 5) == "refused B5\n"
+    expect dial_cities("A", "D", 6) == "refused D6\n"
+    expect dial("A1", "C1") == "connected C1 4 direct\n"
+
+    expect send("A1", "hangup\n") == "ended C1\n"
+    wait(6m)
+    expect dial("A5", "B5") == "connected B5 5 via C\n"
+  })
+}
+
+test "a detour goes on while the reserves of its links rise and fall" with scenarios {
+  with_relay(() => {
+    expect dial_cities("A", "D", 1) == "connected D1 1 via C\n"
+    expect dial_cities("A", "C", 2) == "connected C2 2 direct\n"
+    for pair in 3..7 { expect dial_cities("C", "D", pair) == "blocked D{pair}\n" }
+    for pause in [20s, 10m] {
+      wait(pause)
+      expect send("A1", "say still here\n") == ""
+      expect receive("D1") == "said still here\n"
+    }
+  })
+}

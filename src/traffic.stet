@@ -1,0 +1,114 @@
+// Measures how often each link's own two cities ask for each other, and how long they then talk.
+// Time is cut into periods, and an estimate covers the latest ones.
+import shared_state { Table, Visitor }
+import ./circuits { SessionId }
+import ./topology { LinkId }
+
+pub const periods_per_window = 30
+
+pub data Estimate { arrivals_per_second: F64 = 0.0, mean_length: Duration = 0s }
+
+// In erlangs: how many sessions would be under way on average, if none were turned away.
+pub fn Estimate.load(self) -> F64 { @arrivals_per_second * @mean_length.float_seconds() }
+
+data Tally { span: Duration = 0s, arrivals: Int = 0, starts: Int = 0, session_time: Duration = 0s }
+
+// Sessions that are still under way count too. Timing only those that have ended would miss the
+// long ones, and would know nothing of a link whose sessions are all still going.
+fn Tally.mean_length(self) -> Duration? {
+  if @starts == 0 and @session_time == 0s { return none }
+  @session_time / max(@starts, 1)
+}
+
+type Meter {
+  counted_until: MonotonicTime,
+  under_way: Size = 0,
+  current: Tally = Tally {},
+  window: Deque<Tally> = Deque(),
+  estimate: Estimate = Estimate {},
+}
+
+fn Meter.advance(edit self, now: MonotonicTime) {
+  elapsed = now - @counted_until
+  @current.span += elapsed
+  @current.session_time += elapsed * @under_way
+  @counted_until = now
+}
+
+fn Meter.start(edit self, now: MonotonicTime) {
+  @advance(now)
+  @current.starts += 1
+  @under_way += 1
+}
+
+fn Meter.end(edit self, now: MonotonicTime) {
+  @advance(now)
+  @under_way -= 1
+}
+
+// `usual_length` stands in when the window has no session to time.
+fn Meter.close_period(edit self, now: MonotonicTime, usual_length: Duration) {
+  @advance(now)
+  @window.push_back(replace(edit @current, Tally {}))
+  if @window.size > periods_per_window { _ = @window.pop_front() }
+
+  var total = Tally {}
+  for period in @window {
+    total.span += period.span
+    total.arrivals += period.arrivals
+    total.starts += period.starts
+    total.session_time += period.session_time
+  }
+
+  if total.span == 0s { return }
+  @estimate = Estimate {
+    arrivals_per_second: F64(total.arrivals) / total.span.float_seconds(),
+    mean_length: total.mean_length() else usual_length,
+  }
+}
+
+// A session counts for the link between its two cities, even if it took a detour. Where a method
+// takes an optional link, none stands for two cities that have no link between them.
+pub type Traffic {
+  links: Table<LinkId, Meter>,
+  whole_backbone: Meter,
+  own_links: Table<SessionId, LinkId?> = Table(),
+}
+
+pub fn new(link_count: Size, now: MonotonicTime) -> Traffic {
+  var links = Table<LinkId, Meter>()
+  for id in 0..link_count { links.put(id, Meter { counted_until: now }) }
+  Traffic { links, whole_backbone: Meter { counted_until: now } }
+}
+
+pub fn Traffic.visit_tables(edit self, edit visitor: Visitor) {
+  @links.visit(edit visitor)
+  @own_links.visit(edit visitor)
+}
+
+// Call this whether or not the pair is then carried.
+pub fn Traffic.arrive(edit self, link: LinkId) { @links.at_to_edit(link).current.arrivals += 1 }
+
+pub fn Traffic.start(edit self, session: SessionId, link: LinkId?, now: MonotonicTime) {
+  @own_links.put(session, link)
+  @whole_backbone.start(now)
+  if link is some(id) { @links.at_to_edit(id).start(now) }
+}
+
+pub fn Traffic.end(edit self, session: SessionId, now: MonotonicTime) {
+  link = @own_links.at(session)
+  @own_links.remove(session)
+  @whole_backbone.end(now)
+  if link is some(id) { @links.at_to_edit(id).end(now) }
+}
+
+// A link that is full of other cities' detours has no sessions of its own to time, just when it
+// most needs a reserve. So it borrows the whole backbone's mean length.
+pub fn Traffic.close_period(edit self, now: MonotonicTime) {
+  @whole_backbone.close_period(now, 0s)
+  usual_length = @whole_backbone.estimate.mean_length
+  for id in @links.keys() { @links.at_to_edit(id).close_period(now, usual_length) }
+}
+
+// As of the last period that was closed.
+pub fn Traffic.estimate(self, link: LinkId) -> Estimate { @links.at(link).estimate }

@@ -1,0 +1,44 @@
+fn at(time: Duration) -> MonotonicTime { Clock.monotonic() + time }
+
+test "arrivals count whether or not they're carried, and sessions count before they end" {
+  var traffic = new(2, at(0s))
+  for _ in 0..5 { traffic.arrive(0) }
+  traffic.start(1, 0, at(0s))
+  traffic.start(2, 0, at(2s))
+  traffic.end(1, at(4s))
+  expect traffic.estimate(0).load() == 0.0
+
+  traffic.close_period(at(10s))
+  expect traffic.estimate(0) == Estimate { arrivals_per_second: 0.5, mean_length: 6s }
+  expect traffic.estimate(0).load() == 3.0
+  expect traffic.estimate(1).load() == 0.0
+}
+
+test "a link with no sessions of its own borrows the backbone's mean length" {
+  var traffic = new(2, at(0s))
+  traffic.start(1, none, at(0s))
+  traffic.start(2, 0, at(8s))
+  traffic.arrive(1)
+  traffic.close_period(at(10s))
+  expect traffic.estimate(0).mean_length == 2s
+  expect traffic.estimate(1) == Estimate { arrivals_per_second: 0.1, mean_length: 6s }
+}
+
+test "a period is forgotten once thirty more have closed" {
+  var traffic = new(1, at(0s))
+  traffic.arrive(0)
+  traffic.start(1, 0, at(0s))
+  for period in 1..=30 { traffic.close_period(at(period * 1s)) }
+  expect traffic.estimate(0).load().to_fixed(6) == "1.000000"
+
+  // The session goes on, but nobody else is asking for the link.
+  traffic.close_period(at(31s))
+  expect traffic.estimate(0) == Estimate { arrivals_per_second: 0.0, mean_length: 30s }
+}
+
+test "nothing is estimated before any time has passed" {
+  var traffic = new(1, at(0s))
+  traffic.arrive(0)
+  traffic.close_period(at(0s))
+  expect traffic.estimate(0) == Estimate {}
+}
