@@ -5,10 +5,20 @@ import ./erlang
 import ./topology { Topology }
 import ./traffic { Traffic }
 
+// What has become of the pairs that asked, since the relay started.
+pub data Totals {
+  direct: Int = 0,
+  detoured: Int = 0,
+  local: Int = 0,
+  refused: Int = 0,
+  blocked: Int = 0,
+}
+
 pub type Backbone {
   pub readonly topology: Frozen<Topology>,
   pub readonly circuits: Circuits,
   pub readonly traffic: Traffic,
+  pub readonly totals: Totals = Totals {},
 }
 
 pub type Outcome = carried(session: SessionId, route: Route) | refused | blocked
@@ -27,7 +37,10 @@ pub fn Backbone.visit_tables(edit self, edit visitor: Visitor) {
 }
 
 pub fn Backbone.connect(edit self, from: Str, to: Str, now: MonotonicTime) -> Outcome {
-  if from == to { return :carried(@circuits.start(:local), :local) }
+  if from == to {
+    @totals.local += 1
+    return :carried(@circuits.start(:local), :local)
+  }
 
   paths = @topology.paths(from, to)
   if paths.direct is some(id) { @traffic.arrive(id) }
@@ -35,10 +48,17 @@ pub fn Backbone.connect(edit self, from: Str, to: Str, now: MonotonicTime) -> Ou
     :carry(route) => {
       session = @circuits.start(route)
       @traffic.start(session, paths.direct, now)
+      if route is :direct(_) { @totals.direct += 1 } else { @totals.detoured += 1 }
       :carried(session, route)
     }
-    :refuse(_) => :refused
-    :block => :blocked
+    :refuse(_) => {
+      @totals.refused += 1
+      :refused
+    }
+    :block => {
+      @totals.blocked += 1
+      :blocked
+    }
   }
 }
 

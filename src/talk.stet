@@ -5,17 +5,29 @@ import tasks
 import server/listener
 import ./exchange { Rejection, Shared }
 import ./names { Name }
+import ./report
+import ./topology
 
 const max_line_size = 4096
 
+// Growing a text and copying it out can take three times its size.
+const max_report_memory = 3 * topology.max_links * report.max_line_size
+
 pub const options: listener.Options = listener.Options {
   shutdown_timeout: 4s,
-  limits: tasks.Limits { cpu: :per_slice(10s), memory: (1 << 20) + 16 * max_line_size },
+  limits: tasks.Limits { cpu: :per_slice(10s), memory: (1 << 20) + max_report_memory },
   files_per_connection: 0,
   memory_per_connection: 64 << 10,
 }
 
-type Command = cities | attach(name: Name, city: Name) | call(Name) | say(List<u8>) | hang_up | quit
+type Command =
+  | cities
+  | attach(name: Name, city: Name)
+  | call(Name)
+  | say(List<u8>)
+  | hang_up
+  | report
+  | quit
 
 fn parse_command(line: [u8]) -> Command? {
   if line.strip_prefix("say ") is some(text) { return :say(text) }
@@ -25,6 +37,7 @@ fn parse_command(line: [u8]) -> Command? {
     ["call", name] => :call(try Name.of(name))
     ["say"] => :say([])
     ["hangup"] => :hang_up
+    ["report"] => :report
     ["quit"] => :quit
     else => none
   }
@@ -53,10 +66,16 @@ pub fn handle_connection(edit connection: listener.Connection) {
 
     // A bad line closes the connection, since the client may be speaking some other protocol.
     command = parse_command(line) else return client.send(edit connection, "error bad_command\n")
+    if command is :cities | :report { reserve_memory_for_listing(edit connection) }
     reply = client.run(command) catch rejection { "error {rejection.name}\n" }
     client.send(edit connection, reply)
     if command is :quit { return }
   }
+}
+
+fn reserve_memory_for_listing(edit connection: listener.Connection) {
+  links = shared_state.read(Shared, state => state.backbone.topology.links.size)
+  connection.reserve_memory(3 * links * report.max_line_size)
 }
 
 // Returns none if the wait ended without a line, as it does when there's something to send.
@@ -116,6 +135,7 @@ fn Client.run(edit self, command: Command) -> Text fails Rejection {
       name = @name()
       shared_state.change(Shared, (state, tx) => state.hang_up(edit tx, name))
     }
+    :report => return shared_state.read(Shared, state => report.summary(state.backbone))
     :quit => return "bye\n"
   }
 
