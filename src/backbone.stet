@@ -2,26 +2,22 @@
 import shared_state { Visitor }
 import ./circuits { Circuits, Route, SessionId }
 import ./erlang
-import ./topology { Topology }
+import ./refusals { Leg, Refusal, RefusalId, Refusals }
+import ./topology { LinkId, Topology }
 import ./traffic { Traffic }
 
-// What has become of the pairs that asked, since the relay started.
-pub data Totals {
-  direct: Int = 0,
-  detoured: Int = 0,
-  local: Int = 0,
-  refused: Int = 0,
-  blocked: Int = 0,
-}
+// What has become of the pairs that asked, since the relay started. Refusals has the rest.
+pub data Totals { direct: Int = 0, detoured: Int = 0, local: Int = 0, blocked: Int = 0 }
 
 pub type Backbone {
   pub readonly topology: Frozen<Topology>,
   pub readonly circuits: Circuits,
   pub readonly traffic: Traffic,
+  pub readonly refusals: Refusals = refusals.new(),
   pub readonly totals: Totals = Totals {},
 }
 
-pub type Outcome = carried(session: SessionId, route: Route) | refused | blocked
+pub type Outcome = carried(session: SessionId, route: Route) | refused(RefusalId) | blocked
 
 pub fn new(take topology: Topology, now: MonotonicTime) -> Backbone {
   Backbone {
@@ -34,32 +30,58 @@ pub fn new(take topology: Topology, now: MonotonicTime) -> Backbone {
 pub fn Backbone.visit_tables(edit self, edit visitor: Visitor) {
   @circuits.visit_tables(edit visitor)
   @traffic.visit_tables(edit visitor)
+  @refusals.visit_tables(edit visitor)
 }
 
 pub fn Backbone.connect(edit self, from: Str, to: Str, now: MonotonicTime) -> Outcome {
-  if from == to {
-    @totals.local += 1
-    return :carried(@circuits.start(:local), :local)
-  }
+  if from == to { return :carried(@start(:local, now), :local) }
 
   paths = @topology.paths(from, to)
   if paths.direct is some(id) { @traffic.arrive(id) }
   match @circuits.decide(paths) {
     :carry(route) => {
-      session = @circuits.start(route)
+      session = @start(route, now)
       @traffic.start(session, paths.direct, now)
-      if route is :direct(_) { @totals.direct += 1 } else { @totals.detoured += 1 }
       :carried(session, route)
     }
-    :refuse(_) => {
-      @totals.refused += 1
-      :refused
+    :refuse(detour) => {
+      legs = [@leg(detour.first), @leg(detour.second)]
+      refusal = Refusal { at: now, cities: [from, detour.via, to], legs }
+      :refused(@refusals.record(refusal, @traffic.usual_length(paths.direct)))
     }
     :block => {
       @totals.blocked += 1
       :blocked
     }
   }
+}
+
+fn Backbone.start(edit self, route: Route, now: MonotonicTime) -> SessionId {
+  proved require @circuits.may_take(route)
+
+  session = @circuits.start(route)
+  match route {
+    :local => @totals.local += 1
+    :direct(id) => {
+      @totals.direct += 1
+      @refusals.circuit_taken(id, @circuits.link(id).free(), :protected(session), now)
+    }
+    :detour(detour) => {
+      @totals.detoured += 1
+      for id in [detour.first, detour.second] {
+        @refusals.circuit_taken(id, @circuits.link(id).free(), :unused, now)
+      }
+    }
+  }
+
+  session
+}
+
+// The link has to have a free circuit.
+fn Backbone.leg(self, id: LinkId) -> Leg {
+  link = @circuits.link(id)
+  price = erlang.prices(@traffic.estimate(id).load(), link.circuits)[link.busy()]
+  Leg { link: id, free: link.free(), reserve: link.reserve, price }
 }
 
 pub fn Backbone.release(edit self, session: SessionId, now: MonotonicTime) {

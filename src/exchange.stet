@@ -95,7 +95,7 @@ fn Exchange.connect(edit self, edit tx: Tx, caller: Name, callee: Name) {
         call = Call { peer, stage: :talking(session) }
         @update(edit tx, name, call, "connected {peer} {session} {describe(route)}")
       }
-      :refused => @update(edit tx, name, none, "refused {peer}")
+      :refused(refusal) => @update(edit tx, name, none, "refused {peer} {refusal}")
       :blocked => @update(edit tx, name, none, "blocked {peer}")
     }
   }

@@ -237,8 +237,8 @@ fn crowd_a_to_c() {
 test "a busy link refuses detours, and allows them again once it's quiet" with scenarios {
   with_relay(() => {
     crowd_a_to_c()
-    expect dial_cities("A", "B", 5) == "refused B5\n"
-    expect dial_cities("A", "D", 6) == "refused D6\n"
+    expect dial_cities("A", "B", 5) == "refused B5 1\n"
+    expect dial_cities("A", "D", 6) == "refused D6 2\n"
     expect dial("A1", "C1") == "connected C1 4 direct\n"
 
     expect send("A1", "hangup\n") == "ended C1\n"
@@ -263,14 +263,14 @@ test "a detour goes on while the reserves of its links rise and fall" with scena
 test "the report shows each link's load and reserve, and what became of each pair" with scenarios {
   with_relay(() => {
     crowd_a_to_c()
-    expect dial_cities("A", "B", 5) == "refused B5\n"
+    expect dial_cities("A", "B", 5) == "refused B5 1\n"
     expect dial("A4", "A5") == "connected A5 4 local\n"
     expect dial_cities("B", "D", 6) == "connected D6 5 via C\n"
     report = send("engineer", "report\n")
     lines = report.lines()
     expect lines.size == 7
     expect lines[1].starts_with("link A/C circuits=2 busy=1 reserve=2 arrivals_per_s=0.150 ")
-    expect lines[5] == "total direct=3 detoured=1 local=1 refused=1 blocked=1"
+    expect lines[5] == "total direct=3 detoured=1 local=1 blocked=1 refused=1 protected=0"
     expect lines[6] == "end"
   })
 }

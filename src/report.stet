@@ -10,7 +10,8 @@ pub fn summary(network: Backbone) -> Text {
   for id in 0..network.topology.links.size { text.add(link_line(network, id)) }
   totals = network.totals
   text.add("total direct={totals.direct} detoured={totals.detoured} local={totals.local}")
-  text.add(" refused={totals.refused} blocked={totals.blocked}\nend\n")
+  text.add(" blocked={totals.blocked} refused={network.refusals.count}")
+  text.add(" protected={network.refusals.protected}\nend\n")
   text
 }
 

@@ -110,5 +110,10 @@ pub fn Traffic.close_period(edit self, now: MonotonicTime) {
   for id in @links.keys() { @links.at_to_edit(id).close_period(now, usual_length) }
 }
 
+// How long a session between this link's cities usually lasts.
+pub fn Traffic.usual_length(self, link: LinkId?) -> Duration {
+  if link is some(id) { @estimate(id).mean_length } else { @whole_backbone.estimate.mean_length }
+}
+
 // As of the last period that was closed.
 pub fn Traffic.estimate(self, link: LinkId) -> Estimate { @links.at(link).estimate }

@@ -1,0 +1,82 @@
+// Records each refused detour, and follows what becomes of the circuits that it would have taken.
+//
+// A refusal marks one free circuit on each of its two links, for as long as its session would
+// usually have lasted. Sessions take the unmarked circuits first. So a direct session that takes a
+// marked one would have found the link full, and that is the session that the refusal protected.
+// Marks are only bookkeeping, and never affect who is carried.
+import shared_state { Table, Visitor }
+import ./circuits { SessionId }
+import ./topology { LinkId }
+
+pub const max_kept = 100_000
+
+// Refusals are numbered from 1.
+pub type RefusalId = Int
+
+pub type Fate =
+  | unused                        // No direct session can be credited to the refusal.
+  | marked(until: MonotonicTime)  // One still may be, until then.
+  | protected(SessionId)
+
+// One link of a refused detour, as it stood at the time.
+pub data Leg { link: LinkId, free: Int, reserve: Size, price: F64, fate: Fate = :unused }
+
+pub data Refusal { at: MonotonicTime, cities: [Text; 3], legs: [Leg; 2] }
+
+data Mark { refusal: RefusalId, leg: Int, until: MonotonicTime }
+
+pub type Refusals {
+  pub readonly count: Size = 0,
+  pub readonly protected: Size = 0,
+  kept: Table<RefusalId, Refusal> = Table(),
+
+  // Oldest first. A link never has more marks than free circuits.
+  marks: Table<LinkId, List<Mark>> = Table(),
+}
+
+pub fn new() -> Refusals { Refusals {} }
+
+pub fn Refusals.visit_tables(edit self, edit visitor: Visitor) {
+  @kept.visit(edit visitor)
+  @marks.visit(edit visitor)
+}
+
+// `length` is how long the refused session would usually have lasted.
+pub fn Refusals.record(edit self, take refusal: Refusal, length: Duration) -> RefusalId {
+  @count += 1
+  for leg in refusal.legs { @expire_marks(leg.link, refusal.at) }
+
+  // Had the earlier refusals been granted, this detour might not have fitted at all.
+  if refusal.legs.all(leg => @mark_count(leg.link) < leg.free) {
+    until = refusal.at + length
+    for position, edit leg in refusal.legs {
+      leg.fate = :marked(until)
+      @marks.get_or_insert(leg.link, []).push(Mark { refusal: @count, leg: position, until })
+    }
+  }
+
+  @kept.put(@count, refusal)
+  @kept.remove(@count - max_kept)
+  @count
+}
+
+// Call this whenever a session takes a circuit, with the number that are left free. `fate` is for
+// the refusal that had marked it, if any had.
+pub fn Refusals.circuit_taken(edit self, link: LinkId, free: Int, fate: Fate, now: MonotonicTime) {
+  @expire_marks(link, now)
+  if @mark_count(link) <= free { return }
+
+  mark = @marks.at_to_edit(link).remove(0)
+  if fate is :protected(_) { @protected += 1 }
+  if edit @kept.get_to_edit(mark.refusal) is some(refusal) { refusal.legs[mark.leg].fate = fate }
+}
+
+fn Refusals.expire_marks(edit self, link: LinkId, now: MonotonicTime) {
+  if edit @marks.get_to_edit(link) is some(marks) { marks.retain(mark => now < mark.until) }
+}
+
+fn Refusals.mark_count(self, link: LinkId) -> Size { @marks.get(link)?.size else 0 }
+
+pub fn Refusals.oldest_kept(self) -> RefusalId { max(@count - max_kept, 0) + 1 }
+
+pub fn Refusals.get(self, id: RefusalId) -> read Refusal { @kept.at(id) }
