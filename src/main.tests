@@ -268,9 +268,14 @@ test "the report shows each link's load and reserve, and what became of each pai
     expect dial_cities("B", "D", 6) == "connected D6 5 via C\n"
     report = send("engineer", "report\n")
     lines = report.lines()
-    expect lines.size == 7
+    expect lines.size == 8
     expect lines[1].starts_with("link A/C circuits=2 busy=1 reserve=2 arrivals_per_s=0.150 ")
     expect lines[5] == "total direct=3 detoured=1 local=1 blocked=1 refused=1 protected=0"
-    expect lines[6] == "end"
+    expect lines[6].starts_with("refusal 1 ") and lines[6].ends_with(" protected=pending,pending")
+    expect lines[7] == "end"
+
+    expect dial("A1", "C1") == "connected C1 6 direct\n"
+    expect send("engineer", "refusals\n").ends_with(" protected=6,pending\nend\n")
+    expect send("engineer", "refusals 2\n") == "end\n"
   })
 }

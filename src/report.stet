@@ -1,18 +1,61 @@
 // The report's text. Each line is a kind, what it's about, and then fields as NAME=VALUE.
 import ./backbone { Backbone }
+import ./refusals { Fate, RefusalId }
 import ./topology { LinkId }
 
-// More than any line of `summary` takes.
-pub const max_line_size = 400
+const refusals_in_summary = 20
+const refusals_in_page = 100
 
-pub fn summary(network: Backbone) -> Text {
+// More than any line takes.
+const max_line_size = 400
+
+// The most memory that any listing needs. Growing a text and copying it out can triple its size.
+pub fn memory_needed(links: Size) -> Int { 3 * (links + refusals_in_page + 2) * max_line_size }
+
+pub fn summary(network: Backbone, now: MonotonicTime) -> Text {
   var text = ""
   for id in 0..network.topology.links.size { text.add(link_line(network, id)) }
   totals = network.totals
   text.add("total direct={totals.direct} detoured={totals.detoured} local={totals.local}")
   text.add(" blocked={totals.blocked} refused={network.refusals.count}")
-  text.add(" protected={network.refusals.protected}\nend\n")
-  text
+  text.add(" protected={network.refusals.protected}\n")
+  text + page(network, network.refusals.count - refusals_in_summary + 1, now)
+}
+
+// Lists refusals from this number on, or from the oldest that is still kept.
+pub fn page(network: Backbone, from: RefusalId, now: MonotonicTime) -> Text {
+  var text = ""
+  first = max(from, network.refusals.oldest_kept())
+  for id in first..=network.refusals.count {
+    if id - first == refusals_in_page { return "{text}more {id}\n" }
+    text.add(refusal_line(network, id, now))
+  }
+
+  "{text}end\n"
+}
+
+// A field with two values has one for each link of the path.
+fn refusal_line(network: Backbone, id: RefusalId, now: MonotonicTime) -> Text {
+  refusal = network.refusals.get(id)
+  [first, second] = refusal.legs
+  fields = [
+    "age_s={(now - refusal.at).seconds()}",
+    "path={refusal.cities.join("/")}",
+    "free={first.free},{second.free}",
+    "reserve={first.reserve},{second.reserve}",
+    "price={first.price.to_fixed(2)},{second.price.to_fixed(2)}",
+    "protected={describe(first.fate, now)},{describe(second.fate, now)}",
+  ]
+
+  "refusal {id} {fields.join(" ")}\n"
+}
+
+fn describe(fate: Fate, now: MonotonicTime) -> Text {
+  match fate {
+    :protected(session) => "{session}"
+    :marked(until) if now < until => "pending"
+    :marked(_) | :unused => "none"
+  }
 }
 
 fn link_line(network: Backbone, id: LinkId) -> Text {

@@ -9,13 +9,11 @@ import ./report
 import ./topology
 
 const max_line_size = 4096
-
-// Growing a text and copying it out can take three times its size.
-const max_report_memory = 3 * topology.max_links * report.max_line_size
+const max_memory = (1 << 20) + report.memory_needed(topology.max_links)
 
 pub const options: listener.Options = listener.Options {
   shutdown_timeout: 4s,
-  limits: tasks.Limits { cpu: :per_slice(10s), memory: (1 << 20) + max_report_memory },
+  limits: tasks.Limits { cpu: :per_slice(10s), memory: max_memory },
   files_per_connection: 0,
   memory_per_connection: 64 << 10,
 }
@@ -27,6 +25,7 @@ type Command =
   | say(List<u8>)
   | hang_up
   | report
+  | refusals(from: Int)
   | quit
 
 fn parse_command(line: [u8]) -> Command? {
@@ -38,6 +37,8 @@ fn parse_command(line: [u8]) -> Command? {
     ["say"] => :say([])
     ["hangup"] => :hang_up
     ["report"] => :report
+    ["refusals"] => :refusals(1)
+    ["refusals", from] => :refusals(try from.parse_digits(10))
     ["quit"] => :quit
     else => none
   }
@@ -66,7 +67,7 @@ pub fn handle_connection(edit connection: listener.Connection) {
 
     // A bad line closes the connection, since the client may be speaking some other protocol.
     command = parse_command(line) else return client.send(edit connection, "error bad_command\n")
-    if command is :cities | :report { reserve_memory_for_listing(edit connection) }
+    if command is :cities | :report | :refusals(_) { reserve_memory_for_listing(edit connection) }
     reply = client.run(command) catch rejection { "error {rejection.name}\n" }
     client.send(edit connection, reply)
     if command is :quit { return }
@@ -75,7 +76,7 @@ pub fn handle_connection(edit connection: listener.Connection) {
 
 fn reserve_memory_for_listing(edit connection: listener.Connection) {
   links = shared_state.read(Shared, state => state.backbone.topology.links.size)
-  connection.reserve_memory(3 * links * report.max_line_size)
+  connection.reserve_memory(report.memory_needed(links))
 }
 
 // Returns none if the wait ended without a line, as it does when there's something to send.
@@ -135,7 +136,15 @@ fn Client.run(edit self, command: Command) -> Text fails Rejection {
       name = @name()
       shared_state.change(Shared, (state, tx) => state.hang_up(edit tx, name))
     }
-    :report => return shared_state.read(Shared, state => report.summary(state.backbone))
+    :report => {
+      return shared_state.read(Shared, state => report.summary(state.backbone, Clock.monotonic()))
+    }
+    :refusals(from) => {
+      return shared_state.read(
+        Shared,
+        state => report.page(state.backbone, from, Clock.monotonic()),
+      )
+    }
     :quit => return "bye\n"
   }
 
