@@ -33,11 +33,19 @@ pub fn Backbone.visit_tables(edit self, edit visitor: Visitor) {
   @refusals.visit_tables(edit visitor)
 }
 
-pub fn Backbone.connect(edit self, from: Str, to: Str, now: MonotonicTime) -> Outcome {
+// A redial is routed like any other call, but it isn't new demand. If it were counted, one
+// impatient pair could make a link look overloaded, and close it to detours.
+pub fn Backbone.connect(
+  edit self,
+  from: Str,
+  to: Str,
+  now: MonotonicTime,
+  is_redial: Bool = false,
+) -> Outcome {
   if from == to { return :carried(@start(:local, now), :local) }
 
   paths = @topology.paths(from, to)
-  if paths.direct is some(id) { @traffic.arrive(id) }
+  if paths.direct is some(id) and not is_redial { @traffic.arrive(id) }
   match @circuits.decide(paths) {
     :carry(route) => {
       session = @start(route, now)
@@ -46,7 +54,7 @@ pub fn Backbone.connect(edit self, from: Str, to: Str, now: MonotonicTime) -> Ou
     }
     :refuse(detour) => {
       legs = [@leg(detour.first), @leg(detour.second)]
-      refusal = Refusal { at: now, cities: [from, detour.via, to], legs }
+      refusal = Refusal { at: now, cities: [from, detour.via, to], legs, is_redial }
       :refused(@refusals.record(refusal, @traffic.usual_length(paths.direct)))
     }
     :block => {

@@ -11,6 +11,9 @@ import ./topology { Topology }
 // Once a caller has this many bytes unsent, its peer has to wait and nobody can ring it.
 const backlog_size = 16 << 10
 
+// A pair that asks again this soon after being turned away is redialing.
+const redial_time = 10s
+
 const caller_changed = tasks.Notify.new()
 
 pub shared port Shared = SharedState<Exchange>
@@ -33,8 +36,14 @@ type Stage = asking | asked | talking(SessionId)
 // The two callers of a call always name each other as their peers.
 data Call { peer: Name, stage: Stage }
 
+data FailedCall { peer: Name, at: MonotonicTime }
+
 // The outbox has the lines that the caller's own task has yet to send.
-data Caller { city: Name, call: Call? = none, outbox: Text = "" }
+data Caller { city: Name, call: Call? = none, last_failure: FailedCall? = none, outbox: Text = "" }
+
+fn Caller.is_redialing(self, peer: Name, now: MonotonicTime) -> Bool {
+  @last_failure is some(failure) and failure.peer == peer and now - failure.at < redial_time
+}
 
 fn Caller.is_behind(self) -> Bool { @outbox.size >= backlog_size }
 
@@ -88,8 +97,16 @@ pub fn Exchange.call(edit self, edit tx: Tx, name: Name, peer: Name) fails Rejec
 }
 
 fn Exchange.connect(edit self, edit tx: Tx, caller: Name, callee: Name) {
-  outcome = @backbone.connect(@callers.at(caller).city, @callers.at(callee).city, Clock.monotonic())
+  now = Clock.monotonic()
+  is_redial = @callers.at(caller).is_redialing(callee, now)
+  outcome = @backbone.connect(@callers.at(caller).city, @callers.at(callee).city, now, is_redial)
   for (name, peer) in [(caller, callee), (callee, caller)] {
+    @callers.at_to_edit(name).last_failure = if outcome is :carried(_, _) {
+      none
+    } else {
+      FailedCall { peer, at: now }
+    }
+
     match outcome {
       :carried(session, route) => {
         call = Call { peer, stage: :talking(session) }

@@ -279,3 +279,24 @@ test "the report shows each link's load and reserve, and what became of each pai
     expect send("engineer", "refusals 2\n") == "end\n"
   })
 }
+
+test "a pair that redials counts as one arrival, until it pauses or is carried" with scenarios {
+  with_relay(() => {
+    expect dial_cities("D", "E", 1) == "connected E1 1 direct\n"
+    expect dial_cities("D", "E", 2) == "blocked E2\n"
+    for _ in 0..5 {
+      expect dial("D2", "E2") == "blocked E2\n" and dial("E2", "D2") == "blocked D2\n"
+    }
+
+    wait(10s)
+    expect dial("D2", "E2") == "blocked E2\n"  // This is the third arrival.
+
+    expect send("D1", "hangup\n") == "ended E1\n"
+    expect dial("D2", "E2") == "connected E2 2 direct\n"
+    expect send("D2", "hangup\n") == "ended E2\n" and receive("E2") == "ended D2\n"
+    expect dial("D2", "E2") == "connected E2 3 direct\n"  // This is the fourth, within 20 seconds.
+    wait(5s)
+    expect send("engineer", "report\n")
+      .contains("D/E circuits=1 busy=1 reserve=1 arrivals_per_s=0.200 ")
+  })
+}

@@ -21,7 +21,7 @@ pub type Fate =
 // One link of a refused detour, as it stood at the time.
 pub data Leg { link: LinkId, free: Int, reserve: Size, price: F64, fate: Fate = :unused }
 
-pub data Refusal { at: MonotonicTime, cities: [Text; 3], legs: [Leg; 2] }
+pub data Refusal { at: MonotonicTime, cities: [Text; 3], legs: [Leg; 2], is_redial: Bool = false }
 
 data Mark { refusal: RefusalId, leg: Int, until: MonotonicTime }
 
@@ -46,8 +46,9 @@ pub fn Refusals.record(edit self, take refusal: Refusal, length: Duration) -> Re
   @count += 1
   for leg in refusal.legs { @expire_marks(leg.link, refusal.at) }
 
-  // Had the earlier refusals been granted, this detour might not have fitted at all.
-  if refusal.legs.all(leg => @mark_count(leg.link) < leg.free) {
+  // Had the earlier refusals been granted, this detour might not have fitted at all, and a redial
+  // wouldn't have been made.
+  if not refusal.is_redial and refusal.legs.all(leg => @mark_count(leg.link) < leg.free) {
     until = refusal.at + length
     for position, edit leg in refusal.legs {
       leg.fate = :marked(until)

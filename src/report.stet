@@ -41,6 +41,7 @@ fn refusal_line(network: Backbone, id: RefusalId, now: MonotonicTime) -> Text {
   fields = [
     "age_s={(now - refusal.at).seconds()}",
     "path={refusal.cities.join("/")}",
+    "redial={refusal.is_redial}",
     "free={first.free},{second.free}",
     "reserve={first.reserve},{second.reserve}",
     "price={first.price.to_fixed(2)},{second.price.to_fixed(2)}",

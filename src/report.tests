@@ -27,7 +27,7 @@ test "the summary gives the measurements behind each reserve" {
 test "a refusal shows why it was made, and then whom it protected" {
   var network = crowded_triangle()
   expect network.connect("B", "A", at(11s)) == :refused(1)
-  reasons = "path=B/C/A free=3,1 reserve=0,1 price=0.00,0.68"
+  reasons = "path=B/C/A redial=false free=3,1 reserve=0,1 price=0.00,0.68"
   expect page(network, 1, at(11s)) == "refusal 1 age_s=0 {reasons} protected=pending,pending\nend\n"
 
   // Sessions between A and B have lasted six seconds, so this one would still be going.
@@ -56,4 +56,11 @@ test "pages list every refusal once, and the summary has the last twenty" {
 
 fn refusal_numbers(text: Str) -> List<Int> {
   text.lines().filter_map(line => line.strip_prefix("refusal ")?.words().first()?.to_int())
+}
+
+test "a redial is listed, but only the first try is credited" {
+  var network = crowded_triangle()
+  expect network.connect("A", "B", at(11s), is_redial: true) == :refused(1)
+  expect page(network, 1, at(11s)).contains(" redial=true ")
+  expect page(network, 1, at(11s)).ends_with(" protected=none,none\nend\n")
 }
