@@ -1,3 +1,5 @@
+import random
+
 test "ringing can't grow the outbox of a caller that isn't reading" {
   var state = Exchange { backbone: backbone.new(topology.parse("A B 1"), Clock.monotonic()) }
   var tx = Tx.for_test()
@@ -12,4 +14,190 @@ test "ringing can't grow the outbox of a caller that isn't reading" {
   _ = state.take_output(edit tx, "bob")
   state.call(edit tx, "pest", "bob")
   expect state.take_output(edit tx, "bob") == "ring pest\n"
+}
+
+// Callers are numbered, and these are their cities. There are enough to overload the links.
+const callers = 40
+const pattern: List<Text> = ["A", "B", "C", "A", "B", "C", "A", "D"]
+const homes: List<Text> = List.filled_by(callers, who => pattern[who % pattern.size])
+const plan: List<(Text, Int)> = [("AB", 1), ("AC", 2), ("BC", 1), ("CD", 1)]
+
+type Who = Int where 0 <= it < callers
+type Step = ask(Who, Who) | meet(Who, Who) | say(Who) | hang_up(Who) | reattach(Who) | measure
+
+// What the callers know from the lines that they're sent, and from nothing else.
+type Observer {
+  asking: Map<Int, Int> = Map(),
+  partners: Map<Int, Int> = Map(),
+  routes: Map<Int, List<Text>> = Map(),  // Each session's links, under its lower-numbered caller.
+  direct_sessions: Map<Int, Text> = Map(),
+  refusal_numbers: List<Int> = [],
+}
+
+fn Observer.busy(self, link: Str) -> Int { @routes.count((_, links) => links.has(link)) }
+
+fn link_name(one: Str, other: Str) -> Text {
+  if one < other { one + other } else { other + one }
+}
+
+fn number(word: Str) -> Int { word.to_int() else panic("not a number: {word}") }
+
+fn name_of(who: Int) -> Name { Name.of("{who}") else panic("digits are a name") }
+
+// `free` and `spare` have the links that had a free circuit before the step, and one beyond the
+// reserve.
+fn Observer.hear(edit self, who: Int, line: Str, free: [Text], spare: [Text]) {
+  words = line.words().list()
+  peer = number(words[1])
+  if words[0] == "calling" { @asking[who] = peer }
+  if words[0] == "calling" or words[0] == "ring" { return }
+  if words[0] == "said" {
+    expect @partners.get(who) == peer
+    return
+  }
+
+  expect @asking.swap_remove(who) == peer or words[0] == "ended"
+  if words[0] == "ended" {
+    if @partners.swap_remove(who) is some(partner) { expect partner == peer }
+    _ = @routes.swap_remove(who)
+    return
+  }
+
+  if words[0] == "connected" { @partners[who] = peer }
+  if who > peer { return }
+
+  (from, to) = (homes[who], homes[peer])
+  own = link_name(from, to)
+  detours = ["A", "B", "C", "D"].map(via => [link_name(from, via), link_name(via, to)])
+  expect (words.last() == "local") == (from == to)
+  expect (words.last() == "direct") == free.has(own)
+  match words {
+    ["connected", _, _, "local"] => {}
+    ["connected", _, session, "direct"] => {
+      @routes[who] = [own]
+      @direct_sessions[number(session)] = own
+    }
+    ["connected", _, _, "via", via] => {
+      links: List<Text> = [link_name(from, via), link_name(via, to)]
+      expect links.all(link => spare.has(link))
+      @routes[who] = links
+    }
+    ["refused", _, id] => {
+      expect detours.any(links => links.all(link => free.has(link)))
+      expect not detours.any(links => links.all(link => spare.has(link)))
+      @refusal_numbers.push(number(id))
+    }
+    ["blocked", _] => {
+      expect not detours.any(links => links.all(link => free.has(link)))
+    }
+    else => panic("an unknown line: {line}")
+  }
+}
+
+// A command that is rejected changes nothing, since its draft is dropped.
+fn attempt(edit state: Exchange, command: fn(edit Exchange, edit Tx) fails Rejection) -> Bool {
+  var draft = copy state, tx = Tx.for_test()
+  command(edit draft, edit tx) catch _ { return false }
+  state = draft
+  true
+}
+
+fn Observer.take_step(edit self, edit state: Exchange, step: Step) {
+  var free = List<Text>(), spare = List<Text>(), tx = Tx.for_test()
+  for id, (link, circuits) in plan {
+    if @busy(link) < circuits { free.push(link) }
+    if @busy(link) + state.backbone.circuits.link(id).reserve < circuits { spare.push(link) }
+  }
+
+  var listeners = List<Int>()
+  match step {
+    :meet(who, peer) => {
+      for part in [Step.hang_up(who), :hang_up(peer), :ask(who, peer), :ask(peer, who)] {
+        @take_step(edit state, part)
+      }
+    }
+    :ask(who, peer) => {
+      if attempt(
+        edit state,
+        (edit draft, edit t) => draft.call(edit t, name_of(who), name_of(peer)),
+      ) {
+        @asking[who] = peer
+      }
+    }
+    :say(who) => {
+      _ = attempt(edit state, (edit draft, edit t) => draft.say(edit t, name_of(who), "{who}"))
+      if @partners.get(who) is some(partner) { listeners.push(partner) }
+    }
+    :hang_up(who) => {
+      _ = attempt(edit state, (edit draft, edit t) => draft.hang_up(edit t, name_of(who)))
+      _ = @asking.swap_remove(who)
+    }
+    :reattach(who) => {
+      state.detach(edit tx, name_of(who))
+      state.attach(name_of(who), homes[who])
+      @hear(who, "ended {@partners.get(who) else who}", free, spare)
+    }
+    :measure => {
+      _ = tasks.sleep(10s)
+      state.update_reserves()
+    }
+  }
+
+  var heard_by = List<Int>()
+  for who in 0..callers {
+    for line in state.take_output(edit tx, name_of(who)).lines() {
+      expect step is not :measure
+      if line.starts_with("said") { heard_by.push(who) }
+      @hear(who, line, free, spare)
+    }
+  }
+
+  expect heard_by == listeners
+  expect @partners.all((who, partner) => @partners.get(partner) == who)
+  for id, (link, circuits) in plan {
+    expect state.backbone.circuits.link(id).busy() == @busy(link) and @busy(link) <= circuits
+  }
+}
+
+// Returns how many direct sessions the refusals protected.
+fn check_history(steps: [Step]) -> Int {
+  links = plan.map(((link, circuits)) => "{link[..1]} {link[1..]} {circuits}").join("\n")
+  var state = Exchange { backbone: backbone.new(topology.parse(links), Clock.monotonic()) }
+  var observer = Observer {}
+  for who, city in homes { state.attach(name_of(who), city) }
+  for step in steps { observer.take_step(edit state, step) }
+
+  log = state.backbone.refusals
+  expect observer.refusal_numbers == List.filled_by(log.count, i => i + 1)
+  var credited = Set<Int>()
+  for id in observer.refusal_numbers {
+    for leg in log.get(id).legs {
+      :protected(session) = leg.fate else continue
+      expect observer.direct_sessions.get(session) == plan[leg.link].0
+      expect credited.add(session)
+    }
+  }
+
+  expect log.protected == credited.size
+  credited.size
+}
+
+test "what callers are told keeps every rule" (steps: List<Step>) { _ = check_history(steps) }
+
+// Generated histories are mostly too short to build up a reserve.
+test "the rules hold through a long, busy history" {
+  var rng = random.new(each(1..=4)), steps = List<Step>()
+  for _ in 0..1500 {
+    (who, peer) = (rng.below(callers), rng.below(callers))
+    steps.push(match rng.below(20) {
+      0 => :measure
+      1 => :reattach(who)
+      2 => :ask(who, peer)
+      3 | 4 => :say(who)
+      5 => :hang_up(who)
+      else => :meet(who, peer)
+    })
+  }
+
+  expect check_history(steps) > 0
 }
