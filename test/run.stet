@@ -1,22 +1,127 @@
-// Checks the built relay, for what a simulation can't show: real sockets, speed and memory.
+// Checks the built relay, for what a simulation can't show: real sockets, the largest sizes and
+// how it starts and stops.
 import exec
 import io
 import net
 import settings
+import tasks
+import server/listener
+
+fn port() -> net.Port { settings.port("PORT") else panic("PORT isn't set") }
+
+fn launch(backbone: Str, window: Str) -> exec.Child {
+  io.save("backbone.txt", backbone)
+  program = Env.get("PROGRAM") else panic("PROGRAM isn't set")
+  arguments = [
+    "--listen",
+    "127.0.0.1:{port()}",
+    "--backbone",
+    "backbone.txt",
+    "--window",
+    "{window}",
+  ]
+  start = exec.Start { output: :pipe, error: :inherit }
+  :started(relay) =
+    exec.start(exec.any_program(program, arguments), start) else panic("the relay didn't start")
+  relay
+}
+
+fn with_relay<E>(backbone: Str, window: Str, check: fn() fails E) {
+  relay = launch(backbone, window)
+  if Exec.stream(relay, :output)?.next() is none { panic("the relay didn't listen") }
+  check()
+  if exec.stop(relay, :term, 10s) is not :exited(0) { panic("the relay didn't stop cleanly") }
+}
+
+type Client { socket: net.Conn, connection: listener.Connection }
+
+fn Client.new() -> Client {
+  socket = net.connect("127.0.0.1", port())
+  connection = listener.wrap_outgoing(socket.id(), 30s)
+  Client { socket, connection }
+}
+
+fn Client.send(edit self, line: Str) {
+  @connection.send("{line}\n")
+  @connection.flush()
+}
+
+fn Client.receive(edit self) -> Text { @connection.read_line(1 << 20).utf8_lossy() }
+
+fn Client.hear(edit self, start: Str) {
+  line = @receive()
+  if not line.starts_with(start) { panic("expected {start}, but got {line}") }
+}
+
+fn attach(name: Str, city: Str) -> Client {
+  var client = Client()
+  client.send("attach {name} {city}")
+  client.hear("attached {name} {city}")
+  client
+}
+
+type Pair { caller: Client, callee: Client, outcome: Text }
+
+fn dial(from: Str, to: Str, number: Int) -> Pair {
+  var caller = attach("a{number}", from), callee = attach("b{number}", to)
+  caller.send("call b{number}")
+  caller.hear("calling ")
+  callee.hear("ring ")
+  callee.send("call a{number}")
+  outcome = caller.receive()
+  if callee.receive() != outcome.replace(" b", " a") { panic("the two were told different things") }
+  Pair { caller, callee, outcome }
+}
+
+fn check_bad_starts() {
+  if exec.wait_for_end(launch("A A 1\n", "5m")) is not :exited(1) { panic("a bad backbone passed") }
+  if exec.wait_for_end(launch("A B 1\n", "0s")) is not :exited(2) { panic("a bad window passed") }
+}
+
+// Every name is as long as it may be, and one city has all 5000 links.
+fn check_largest_backbone() {
+  hub = "h".repeat(32)
+  backbone = List.filled_by(5000, i => "{hub} {i.zero_pad(32)} 10000\n").join("")
+  with_relay(backbone, "1s", () => {
+    pair = dial(1.zero_pad(32), 4999.zero_pad(32), 0)
+    if pair.outcome != "connected b0 1 via {hub}" { panic("no detour: {pair.outcome}") }
+
+    var engineer = Client()
+    engineer.send("cities\nreport")
+    if engineer.receive().words().count() != 5002 { panic("cities are missing") }
+    for i in 0..5000 { engineer.hear("link {hub}/{i.zero_pad(32)} circuits=10000 ") }
+    engineer.hear("total direct=0 detoured=1 ")
+    engineer.hear("end")
+  })
+}
+
+fn check_crowd() {
+  with_relay("A B 100\nA C 50\nC B 60\n", "1h", () => {
+    pairs = tasks.map_index(200, i => dial("A", "B", i))
+    direct = pairs.count(pair => pair.outcome.ends_with(" direct"))
+    detoured = pairs.count(pair => pair.outcome.ends_with(" via C"))
+    if (direct, detoured) != (100, 50) { panic("{direct} went direct and {detoured} detoured") }
+  })
+}
+
+// 40 MB of the longest lines go to a reader that starts late.
+fn check_flood() {
+  with_relay("A B 1\n", "5m", () => {
+    pair = dial("A", "B", 0)
+    var clients = [take pair.caller, take pair.callee]
+    tasks.each(edit clients, (position, client) => {
+      if position == 1 { _ = tasks.sleep(1s) }
+      for i in 0..10_000 {
+        text = "{i}".pad_end(4092, 'x')
+        if position == 0 { client.send("say {text}") } else { client.hear("said {text}") }
+      }
+    })
+  })
+}
 
 fn main() {
-  program = Env.get("PROGRAM") else panic("PROGRAM isn't set")
-  port = settings.port("PORT") else panic("PORT isn't set")
-  io.save("backbone.txt", "A B 1\n")
-  arguments = ["--listen", "127.0.0.1:{port}", "--backbone", "backbone.txt"]
-  start = exec.Start { output: :pipe, error: :inherit }
-  :started(server) =
-    exec.start(exec.any_program(program, arguments), start) else panic("the relay didn't start")
-  if Exec.stream(server, :output)?.next() is none { panic("the relay didn't start") }
-
-  client = net.connect("127.0.0.1", port)
-  client.add("attach ann A\n".bytes)
-  if (client.next() else []) != "attached ann A\n" { panic("ann wasn't attached") }
-
-  if exec.stop(server, :term, 10s) is not :exited(0) { panic("the relay didn't stop cleanly") }
+  check_bad_starts()
+  check_largest_backbone()
+  check_crowd()
+  check_flood()
 }
