@@ -88,7 +88,7 @@ fn Backbone.start(edit self, route: Route, now: MonotonicTime) -> SessionId {
 // The link has to have a free circuit.
 fn Backbone.leg(self, id: LinkId) -> Leg {
   link = @circuits.link(id)
-  price = erlang.prices(@traffic.estimate(id).load(), link.circuits)[link.busy()]
+  price = erlang.prices(@traffic.estimate(id).load(), link.circuits)[link.busy]
   Leg { link: id, free: link.free(), reserve: link.reserve, price }
 }
 

@@ -8,13 +8,28 @@ pub type SessionId = Int
 pub type Link {
   pub readonly circuits: Capacity,
   pub readonly reserve: Size = 0,
-  sessions: Set<SessionId> = Set(),
+  pub readonly busy: Size = 0,
+
+  // Only the proofs need this. A real Set would be copied whole by every change to the link.
+  sessions: ProofOnly<SpecSet<SessionId>> = proof_only(SpecSet<SessionId>()),
 }
-  claim @sessions.size <= @circuits
+  claim @busy == @sessions.size() and @busy <= @circuits
 
-pub fn Link.busy(self) -> Size { @sessions.size }
+fn Link.add(edit self, session: SessionId) {
+  proved require @busy < @circuits and not @sessions.has(session)
 
-pub fn Link.free(self) -> Int { @circuits - @sessions.size }
+  @busy += 1
+  @sessions = proof_only(@sessions.with_key(session))
+}
+
+fn Link.remove(edit self, session: SessionId) {
+  proved require @sessions.has(session)
+
+  @busy -= 1
+  @sessions = proof_only(@sessions.without(session))
+}
+
+pub fn Link.free(self) -> Int { @circuits - @busy }
 
 // How many circuits detours may still take. It's negative once direct sessions use the reserve.
 pub fn Link.spare(self) -> Int { @free() - @reserve }
@@ -55,12 +70,12 @@ spec fn Circuits.holds(self, session: SessionId, id: LinkId) -> Bool {
 }
 
 spec fn Circuits.has_free(self, id: LinkId, count: Int) -> Bool {
-  @links.get(id) is some(link) and link.sessions.size + count <= link.circuits
+  @links.get(id) is some(link) and link.busy + count <= link.circuits
 }
 
 // Whether the link's whole reserve is free, with `extra` free circuits beyond it.
 spec fn Circuits.keeps_reserve(self, id: LinkId, extra: Int) -> Bool {
-  @links.get(id) is some(link) and link.sessions.size + link.reserve + extra <= link.circuits
+  @links.get(id) is some(link) and link.busy + link.reserve + extra <= link.circuits
 }
 
 spec fn Circuits.fits(self, detour: Detour) -> Bool {
@@ -164,10 +179,10 @@ pub fn Circuits.start(edit self, route: Route) -> SessionId {
   @routes.put(session, route)
   match route {
     :local => {}
-    :direct(id) => @links.at_to_edit(id).sessions.add(session)
+    :direct(id) => @links.at_to_edit(id).add(session)
     :detour(detour) => {
-      @links.at_to_edit(detour.first).sessions.add(session)
-      @links.at_to_edit(detour.second).sessions.add(session)
+      @links.at_to_edit(detour.first).add(session)
+      @links.at_to_edit(detour.second).add(session)
     }
   }
 
@@ -183,10 +198,10 @@ pub fn Circuits.end(edit self, session: SessionId) {
 
   match @routes.at(session) {
     :local => {}
-    :direct(id) => @links.at_to_edit(id).sessions.swap_remove(session)
+    :direct(id) => @links.at_to_edit(id).remove(session)
     :detour(detour) => {
-      @links.at_to_edit(detour.first).sessions.swap_remove(session)
-      @links.at_to_edit(detour.second).sessions.swap_remove(session)
+      @links.at_to_edit(detour.first).remove(session)
+      @links.at_to_edit(detour.second).remove(session)
     }
   }
 

@@ -25,7 +25,7 @@ test "calls go direct, then by the roomiest detour, until nothing is free" {
     == ["direct", "via C", "via C", "via D", "via C", "via D", "blocked"]
 
   circuits.end(4)
-  expect circuits.link(3).busy() == 1 and circuits.link(4).busy() == 1
+  expect circuits.link(3).busy == 1 and circuits.link(4).busy == 1
   expect place_many(edit circuits, "B", "A", 2) == ["via D", "blocked"]
 }
 
@@ -43,5 +43,5 @@ test "a reserve that grows leaves the detours that are under way" {
   var circuits = new(topology.parse(diamond).links)
   expect place_many(edit circuits, "A", "B", 3) == ["direct", "via C", "via C"]
   circuits.set_reserve(1, 3)
-  expect circuits.link(1).busy() == 2 and circuits.link(1).spare() == -2
+  expect circuits.link(1).busy == 2 and circuits.link(1).spare() == -2
 }

@@ -155,7 +155,7 @@ fn Observer.take_step(edit self, edit state: Exchange, step: Step) {
   expect heard_by == listeners
   expect @partners.all((who, partner) => @partners.get(partner) == who)
   for id, (link, circuits) in plan {
-    expect state.backbone.circuits.link(id).busy() == @busy(link) and @busy(link) <= circuits
+    expect state.backbone.circuits.link(id).busy == @busy(link) and @busy(link) <= circuits
   }
 }
 

@@ -64,7 +64,7 @@ fn link_line(network: Backbone, id: LinkId) -> Text {
   estimate = network.traffic.estimate(id)
   fields = [
     "circuits={link.circuits}",
-    "busy={link.busy()}",
+    "busy={link.busy}",
     "reserve={link.reserve}",
     "arrivals_per_s={estimate.arrivals_per_second.to_fixed(3)}",
     "mean_length_s={estimate.mean_length.float_seconds().to_fixed(3)}",

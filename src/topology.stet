@@ -12,7 +12,7 @@ pub type Capacity = Int where 1 <= it <= max_circuits
 pub data LinkPlan { ends: (Name, Name), circuits: Capacity }
 
 // A way between two cities through a third.
-pub data Detour { via: Text, first: LinkId, second: LinkId }
+pub data Detour { via: Text, first: LinkId, second: LinkId } where first != second
 
 // The ways between two different cities.
 pub data Paths { direct: LinkId?, detours: List<Detour> }
