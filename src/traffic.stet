@@ -11,13 +11,20 @@ pub data Estimate { arrivals_per_second: F64 = 0.0, mean_length: Duration = 0s }
 // In erlangs: how many sessions would be under way on average, if none were turned away.
 pub fn Estimate.load(self) -> F64 { @arrivals_per_second * @mean_length.float_seconds() }
 
-data Tally { span: Duration = 0s, arrivals: Int = 0, starts: Int = 0, session_time: Duration = 0s }
+data Tally {
+  span: Duration = 0s,
+  arrivals: Int = 0,
+  starts: Int = 0,
+  ends: Int = 0,
+  session_time: Duration = 0s,
+}
 
 // Sessions that are still under way count too. Timing only those that have ended would miss the
 // long ones, and would know nothing of a link whose sessions are all still going.
 fn Tally.mean_length(self) -> Duration? {
-  if @starts == 0 and @session_time == 0s { return none }
-  @session_time / max(@starts, 1)
+  sessions = max(@starts, @ends)
+  if sessions == 0 and @session_time == 0s { return none }
+  @session_time / max(sessions, 1)
 }
 
 type Meter {
@@ -43,6 +50,7 @@ fn Meter.start(edit self, now: MonotonicTime) {
 
 fn Meter.end(edit self, now: MonotonicTime) {
   @advance(now)
+  @current.ends += 1
   @under_way -= 1
 }
 
@@ -57,6 +65,7 @@ fn Meter.close_period(edit self, now: MonotonicTime, usual_length: Duration) {
     total.span += period.span
     total.arrivals += period.arrivals
     total.starts += period.starts
+    total.ends += period.ends
     total.session_time += period.session_time
   }
 

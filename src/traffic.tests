@@ -42,3 +42,12 @@ test "nothing is estimated before any time has passed" {
   traffic.close_period(at(0s))
   expect traffic.estimate(0) == Estimate {}
 }
+
+test "sessions that started before the window count when they end" {
+  var traffic = new(1, at(0s))
+  for session in 0..100 { traffic.start(session, 0, at(0s)) }
+  for period in 1..=30 { traffic.close_period(at(period * 1s)) }
+  for session in 0..100 { traffic.end(session, at(31s)) }
+  traffic.close_period(at(31s))
+  expect traffic.estimate(0).mean_length == 30s
+}
