@@ -6,6 +6,9 @@
 - **May two cities with no link between them be connected?** Yes, through one other city. That is a
   detour like any other, so it has to leave the reserves free, though the pair has no other route.
 - **May two callers in one city be connected?** Yes, and they use no circuit.
+- **Should a detour be granted when one link is dear and the other cheap?** Not here. The spec gives
+  each link a reserve of its own, so a price over a half on either link refuses it, even if the two
+  prices add up to less than one.
 - **Who may attach, or read the report?** Anyone who can reach the port. The spec has no accounts.
 
 ## Rules that must always hold
@@ -15,4 +18,26 @@
 4. A direct caller is never turned away while the link has a free circuit.
 5. When a session ends, however it ends, its circuits are free again.
 6. What I say reaches only the caller whom I asked for, whole and in order.
-7. The report lists every refusal once, and never credits one direct session to two of them.
+7. The report lists each refusal that it keeps once, and never credits one direct session to two.
+
+## Other rules
+- Of several detours, the one with the most unreserved circuits free on its tighter link is taken or
+  refused. A tie goes to the city whose name sorts first.
+- A session stays on its route, even if its direct link comes free.
+- Reserves are zero until the first update, which is 10 seconds after the start by default.
+- A mean length is the time in sessions during the window, over the number that started or the number
+  that ended, whichever is larger. Sessions still under way count. A link with no session in the
+  window uses the whole backbone's mean.
+- A pair that asks again within 10 seconds of being turned away is redialing. It's routed as usual,
+  but isn't counted as an arrival, and its refusal is credited with nothing. So a load generator
+  should use other callers for each new arrival.
+- The latest 100,000 refusals are kept. The totals cover all of them.
+- The report names cities and session numbers, and never callers.
+- Names are case-sensitive.
+- A caller that is ringing, being rung or in a session is `busy`, and so is your own name. A ring
+  has no time limit. Calling someone else declines it.
+- When a caller has 16 KB unsent, nobody can ring it, and its partner's input waits. That includes a
+  `hangup` or a disconnection, which takes effect after the text that came before it.
+- A caller that reads nothing of its output for 60 seconds is dropped. So is a connection that is
+  silent for 60 seconds before it attaches. An attached caller may be silent for ever.
+- Stopping the relay ends every session.
