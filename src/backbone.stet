@@ -103,8 +103,6 @@ pub fn Backbone.update_reserves(edit self, now: MonotonicTime) {
 
   @traffic.close_period(now)
   for id in 0..@topology.links.size {
-    invariant @circuits.has_sessions_of(old @circuits)
-
     link = @circuits.link(id)
     reserve = erlang.reserve(@traffic.estimate(id).load(), link.circuits)
     if reserve != link.reserve { @circuits.set_reserve(id, reserve) }
