@@ -1,14 +1,16 @@
-import arrays
-
 fn at(time: Duration) -> MonotonicTime { Clock.monotonic() + time }
 
 // Refuses a ten-second detour over links 0 and 1, which have these numbers of free circuits.
 fn Refusals.refuse(edit self, free: [Int; 2], time: Duration) {
-  legs = arrays.map([0, 1], link => Leg { link, free: free[link], reserve: 3, price: 0.6 })
+  first = Leg { link: 0, free: free[0], reserve: 3, price: 0.6 }
+  legs = [first, Leg { ..first, link: 1, free: free[1] }]
   _ = @record(Refusal { at: at(time), cities: ["A", "B", "C"], legs }, 10s)
 }
 
-fn Refusals.fates(self, id: RefusalId) -> [Fate; 2] { arrays.map(@get(id).legs, leg => leg.fate) }
+fn Refusals.fates(self, id: RefusalId) -> [Fate; 2] {
+  [first, second] = @get(id).legs
+  [first.fate, second.fate]
+}
 
 test "a refusal protects the direct session that needed its circuit, on each link" {
   var log = new()
