@@ -21,6 +21,24 @@ pub type Topology {
   pub readonly links: List<LinkPlan> = [],
   neighbors: Map<Text, Map<Text, LinkId>> = Map(),
 }
+  // `neighbors` is an index of `links`, in both directions, with nothing missing or added. So two
+  // cities have at most one link between them.
+  claim every one: Text, other: Text, id: LinkId {
+    (@link_between(one, other) == id) == @joins(id, one, other)
+  }
+  claim every link in @links { link.ends.0 != link.ends.1 }
+
+// Whether the file has this link between these two cities.
+pub spec fn Topology.joins(self, id: LinkId, one: Str, other: Str) -> Bool {
+  @links.get(id) is some(link)
+    and ((link.ends.0 == one and link.ends.1 == other)
+      or (link.ends.0 == other and link.ends.1 == one))
+}
+
+// Whether the detour's two links lead from one city to the other.
+pub spec fn Topology.leads(self, detour: Detour, from: Str, to: Str) -> Bool {
+  @joins(detour.first, from, detour.via) and @joins(detour.second, detour.via, to)
+}
 
 pub table Mistake | message: Literal {
   not_a_link      | "expected CITY CITY CIRCUITS"
@@ -42,10 +60,28 @@ pub BadBackbone is Shown {
   }
 }
 
+// The lines that have more than a comment.
+spec fn link_lines(lines: [Str]) -> [Str] { lines.filter(line => not line.cut('#').0.is_blank()) }
+
+spec fn describes(line: Str, link: LinkPlan) -> Bool {
+  line.cut('#').0.word_list() is [one, other, number]
+    and link.ends.0 == one
+    and link.ends.1 == other
+    and number.parse_digits(10) == link.circuits
+}
+
+spec fn Topology.is_read_from(self, lines: [Str]) -> Bool {
+  @links.size == lines.size and every id, link in @links { describes(lines[id], link) }
+}
+
 // Reads lines of `CITY CITY CIRCUITS`. A `#` begins a comment.
 pub fn parse(text: Str) -> Topology fails BadBackbone {
+  claim if succeeds { result.is_read_from(link_lines(text.lines())) }
+
   var topology = Topology {}
   for index, line in text.lines() {
+    invariant topology.is_read_from(link_lines(text.lines()[..index]))
+
     (content, _) = line.cut('#')
     if content.is_blank() { continue }
     topology.add(parse_link(content)) catch mistake { fail BadBackbone.line(index + 1, mistake) }
@@ -85,8 +121,20 @@ pub fn Topology.link_between(self, one: Str, other: Str) -> LinkId? {
 pub fn Topology.paths(self, from: Str, to: Str) -> Paths {
   require @has_city(from), from != to
 
+  // It finds every way that the file has between the two, and no other.
+  claim every id: LinkId { (result.direct == id) == @joins(id, from, to) }
+  claim every detour in result.detours { @leads(detour, from, to) }
+  claim every detour: Detour {
+    if @leads(detour, from, to) { result.detours.has(detour) }
+  }
+
   var detours = List<Detour>()
-  for via, first in @neighbors[from] {
+  neighbors = @neighbors[from]
+  for via, first in neighbors {
+    invariant every detour: Detour {
+      if @leads(detour, from, to) and not _rest.has(detour.via) { detours.has(detour) }
+    }
+
     if @link_between(via, to) is some(second) { detours.push(Detour { via, first, second }) }
   }
 

@@ -9,10 +9,15 @@ test "a link joins its cities in both directions" {
 
 expect parse("# nothing\n") fails :empty
 expect parse(each("A B", "A B 1 2")) fails :line(1, :not_a_link)
-expect parse("A B, 1") fails :line(1, :bad_name)
+expect parse(each("A B, 1", "A, B 1")) fails :line(1, :bad_name)
 expect parse("A B {each("0", "-1", "10001", "1.5", "9".repeat(30))}") fails :line(1, :bad_capacity)
 expect parse("A A 1") fails :line(1, :same_city)
 expect parse("A B 1\n\nB A 2") fails :line(3, :repeated)
+
+expect "{BadBackbone.empty}" == "the backbone has no links"
+
+expect "{BadBackbone.line(3, :repeated)}"
+  == "line 3 of the backbone: these cities already have a link"
 
 test "a backbone has at most 5000 links" {
   text = List.filled_by(5000, i => "hub c{i} 1\n").join("")
