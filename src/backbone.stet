@@ -16,10 +16,15 @@ pub type Backbone {
   pub readonly refusals: Refusals = refusals.new(),
   pub readonly totals: Totals = Totals {},
 }
+  // Each link has the circuits that the backbone file gave it, for as long as the relay runs.
+  claim every id: LinkId { @circuits.capacity(id) == @topology.links.get(id)?.circuits }
+  claim every method { identical(@topology, old @topology) }
 
 pub type Outcome = carried(session: SessionId, route: Route) | refused(RefusalId) | blocked
 
 pub fn new(take topology: Topology, now: MonotonicTime) -> Backbone {
+  claim result.topology.links == topology.links
+
   Backbone {
     circuits: circuits.new(topology.links),
     traffic: traffic.new(topology.links.size, now),

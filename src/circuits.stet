@@ -53,6 +53,14 @@ pub type Circuits {
     if @routes.has(session) { session <= @last_session }
   }
 
+  // No link is added or removed, and none gains or loses a circuit.
+  claim every method {
+    every id: LinkId { @capacity(id) == (old self).capacity(id) }
+  }
+
+// This is none if there's no such link.
+pub spec fn Circuits.capacity(self, id: LinkId) -> Capacity? { @links.get(id)?.circuits }
+
 spec fn includes(route: Route, id: LinkId) -> Bool {
   match route {
     :local => false
@@ -87,10 +95,16 @@ spec fn Circuits.allows(self, detour: Detour) -> Bool {
 }
 
 pub fn new(plans: [LinkPlan]) -> Circuits {
+  claim every id: LinkId { result.capacity(id) == plans.get(id)?.circuits }
+
   var links = Table<LinkId, Link>()
   for id, plan in plans {
     invariant every other: LinkId {
       if links.get(other) is some(link) { link.sessions.is_empty() }
+    }
+
+    invariant every other: LinkId {
+      links.get(other)?.circuits == plans[..id].get(other)?.circuits
     }
 
     links.put(id, Link { circuits: plan.circuits })

@@ -48,6 +48,7 @@ fn Caller.is_redialing(self, peer: Name, now: MonotonicTime) -> Bool {
 fn Caller.is_behind(self) -> Bool { @outbox.size >= backlog_size }
 
 pub type Exchange { pub readonly backbone: Backbone, callers: Table<Text, Caller> = Table() }
+  claim every method { identical(@backbone.topology, old @backbone.topology) }
 
 fn Exchange.visit_tables(edit self, edit visitor: Visitor) {
   @backbone.visit_tables(edit visitor)
