@@ -3,7 +3,7 @@ import shared_state { Visitor }
 import ./circuits { Circuits, Route, SessionId }
 import ./erlang
 import ./refusals { Leg, Refusal, RefusalId, Refusals }
-import ./topology { LinkId, Topology }
+import ./topology { Detour, LinkId, Topology }
 import ./traffic { Traffic }
 
 // What has become of the pairs that asked, since the relay started. Refusals has the rest.
@@ -38,6 +38,20 @@ pub fn Backbone.visit_tables(edit self, edit visitor: Visitor) {
   @refusals.visit_tables(edit visitor)
 }
 
+// Whether the route leads from one city to the other, over links of the backbone file.
+pub spec fn Backbone.joins(self, route: Route, from: Str, to: Str) -> Bool {
+  match route {
+    :local => from == to
+    :direct(id) => @topology.joins(id, from, to)
+    :detour(detour) => @topology.leads(detour, from, to)
+  }
+}
+
+// Whether the two cities have a link between them with a free circuit.
+pub spec fn Backbone.has_free_link(self, from: Str, to: Str) -> Bool {
+  any id: LinkId { @topology.joins(id, from, to) and @circuits.has_free(id, 1) }
+}
+
 // A redial is routed like any other call, but it isn't new demand. If it were counted, one
 // impatient pair could make a link look overloaded, and close it to detours.
 pub fn Backbone.connect(
@@ -47,6 +61,30 @@ pub fn Backbone.connect(
   now: MonotonicTime,
   is_redial: Bool = false,
 ) -> Outcome {
+  // A pair that is carried gets a new session, on a route between its own cities.
+  claim if result is :carried(session, route) {
+    @joins(route, from, to)
+      and not (old @circuits).routes.has(session)
+      and @circuits.routes.get(session) == route
+      and @circuits.changes_only(session, old @circuits)
+  } else {
+    identical(@circuits, old @circuits)
+  }
+
+  claim if result is :carried(_, :detour(detour)) {
+    @circuits.keeps_reserve(detour.first, 0) and @circuits.keeps_reserve(detour.second, 0)
+  }
+
+  claim if from == to { result is :carried(_, :local) }
+  claim if (old self).has_free_link(from, to) { result is :carried(_, :direct(_)) }
+
+  // A pair is turned away only if the reserves allow no detour, and blocked only if none has room.
+  claim every detour: Detour {
+    if @topology.leads(detour, from, to) and result is not :carried(_, _) {
+      not @circuits.allows(detour) and (result is :refused(_) or not @circuits.fits(detour))
+    }
+  }
+
   if from == to { return :carried(@start(:local, now), :local) }
 
   paths = @topology.paths(from, to)
@@ -98,6 +136,9 @@ fn Backbone.leg(self, id: LinkId) -> Leg {
 }
 
 pub fn Backbone.release(edit self, session: SessionId, now: MonotonicTime) {
+  claim not @circuits.routes.has(session) and every id: LinkId { not @circuits.holds(session, id) }
+  claim @circuits.changes_only(session, old @circuits)
+
   if @circuits.route(session) is not :local { @traffic.end(session, now) }
   @circuits.end(session)
 }

@@ -43,8 +43,8 @@ pub type Decision =
 
 pub type Circuits {
   links: Table<LinkId, Link> = Table(),
-  routes: Table<SessionId, Route> = Table(),
-  last_session: SessionId = 0,
+  pub readonly routes: Table<SessionId, Route> = Table(),
+  pub readonly last_session: SessionId = 0,
 }
   // A link's circuits are held by exactly the sessions that are routed over it. With Link's claim,
   // that means no link carries more sessions than it has circuits.
@@ -73,25 +73,32 @@ spec fn Circuits.crosses(self, session: SessionId, id: LinkId) -> Bool {
   @routes.get(session) is some(route) and includes(route, id)
 }
 
-spec fn Circuits.holds(self, session: SessionId, id: LinkId) -> Bool {
+pub spec fn Circuits.holds(self, session: SessionId, id: LinkId) -> Bool {
   @links.get(id) is some(link) and link.sessions.has(session)
 }
 
-spec fn Circuits.has_free(self, id: LinkId, count: Int) -> Bool {
+pub spec fn Circuits.has_free(self, id: LinkId, count: Int) -> Bool {
   @links.get(id) is some(link) and link.busy + count <= link.circuits
 }
 
 // Whether the link's whole reserve is free, with `extra` free circuits beyond it.
-spec fn Circuits.keeps_reserve(self, id: LinkId, extra: Int) -> Bool {
+pub spec fn Circuits.keeps_reserve(self, id: LinkId, extra: Int) -> Bool {
   @links.get(id) is some(link) and link.busy + link.reserve + extra <= link.circuits
 }
 
-spec fn Circuits.fits(self, detour: Detour) -> Bool {
+pub spec fn Circuits.fits(self, detour: Detour) -> Bool {
   @has_free(detour.first, 1) and @has_free(detour.second, 1)
 }
 
-spec fn Circuits.allows(self, detour: Detour) -> Bool {
+pub spec fn Circuits.allows(self, detour: Detour) -> Bool {
   @keeps_reserve(detour.first, 1) and @keeps_reserve(detour.second, 1)
+}
+
+// Whether every session but this one is as it was, on the same route.
+pub spec fn Circuits.changes_only(self, session: SessionId, earlier: Circuits) -> Bool {
+  every other: SessionId {
+    other == session or @routes.get(other) == earlier.routes.get(other)
+  }
 }
 
 pub fn new(plans: [LinkPlan]) -> Circuits {
@@ -138,7 +145,11 @@ pub fn Circuits.decide(self, paths: Paths) -> Decision {
 
   claim if result is :refuse(detour) { paths.detours.has(detour) and @fits(detour) }
   claim if result is :carry(route) { @may_take(route) }
+
+  // A call is only carried over one of its own paths.
   claim if result is :carry(:detour(detour)) { paths.detours.has(detour) }
+  claim if result is :carry(:direct(id)) { paths.direct == id }
+  claim result is not :carry(:local)
 
   if paths.direct is some(id) and @link(id).free() > 0 { return :carry(:direct(id)) }
   best = @roomiest(paths.detours) else return :block
@@ -179,9 +190,7 @@ pub spec fn Circuits.may_take(self, route: Route) -> Bool {
 pub fn Circuits.start(edit self, route: Route) -> SessionId {
   proved require @may_take(route)
   claim not (old self).routes.has(result) and @routes.get(result) == route
-  claim every other: SessionId {
-    other == result or @routes.get(other) == (old self).routes.get(other)
-  }
+  claim @changes_only(result, old self)
 
   // Both links of a detour keep their reserves free afterward.
   claim if route is :detour(detour) {
@@ -206,9 +215,7 @@ pub fn Circuits.start(edit self, route: Route) -> SessionId {
 pub fn Circuits.end(edit self, session: SessionId) {
   require @routes.has(session)
   claim not @routes.has(session) and every id: LinkId { not @holds(session, id) }
-  claim every other: SessionId {
-    other == session or @routes.get(other) == (old self).routes.get(other)
-  }
+  claim @changes_only(session, old self)
 
   match @routes.at(session) {
     :local => {}
