@@ -19,6 +19,7 @@ pub type Backbone {
   // Each link has the circuits that the backbone file gave it, for as long as the relay runs.
   claim every id: LinkId { @circuits.capacity(id) == @topology.links.get(id)?.circuits }
   claim every method { identical(@topology, old @topology) }
+  claim every method except [update_reserves] { @circuits.has_reserves_of(old @circuits) }
 
 pub type Outcome = carried(session: SessionId, route: Route) | refused(RefusalId) | blocked
 
@@ -146,6 +147,9 @@ pub fn Backbone.release(edit self, session: SessionId, now: MonotonicTime) {
 // Closes a period of measurement, and sets every link's reserve to suit its load.
 pub fn Backbone.update_reserves(edit self, now: MonotonicTime) {
   claim @circuits.has_sessions_of(old @circuits)
+  claim every id, plan in @topology.links {
+    @circuits.reserve(id) == erlang.reserve(@traffic.estimate(id).load(), plan.circuits)
+  }
 
   @traffic.close_period(now)
   for id in 0..@topology.links.size {

@@ -58,8 +58,17 @@ pub type Circuits {
     every id: LinkId { @capacity(id) == (old self).capacity(id) }
   }
 
+  // In particular, a detour can't make room for itself by lowering a reserve.
+  claim every method except [set_reserve] { @has_reserves_of(old self) }
+
 // This is none if there's no such link.
 pub spec fn Circuits.capacity(self, id: LinkId) -> Capacity? { @links.get(id)?.circuits }
+
+pub spec fn Circuits.reserve(self, id: LinkId) -> Size? { @links.get(id)?.reserve }
+
+pub spec fn Circuits.has_reserves_of(self, earlier: Circuits) -> Bool {
+  every id: LinkId { @reserve(id) == earlier.reserve(id) }
+}
 
 spec fn includes(route: Route, id: LinkId) -> Bool {
   match route {
@@ -238,6 +247,7 @@ pub spec fn Circuits.has_sessions_of(self, earlier: Circuits) -> Bool {
 // A reserve may be larger than what's free. Detours then wait for sessions to end by themselves.
 pub fn Circuits.set_reserve(edit self, id: LinkId, reserve: Size) {
   claim @links.get(id) is some(link) and link.reserve == reserve
+  claim every other: LinkId { other == id or @reserve(other) == (old self).reserve(other) }
   claim @has_sessions_of(old self)
 
   @links.at_to_edit(id).reserve = reserve
