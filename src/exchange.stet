@@ -3,7 +3,7 @@
 // the other connections carry on.
 import shared_state { SharedState, Table, Tx, Visitor }
 import tasks
-import ./backbone { Backbone }
+import ./backbone { Backbone, Outcome }
 import ./circuits { Route, SessionId }
 import ./names { Name }
 import ./topology { Topology }
@@ -33,7 +33,6 @@ pub type Rejection =
 
 type Stage = asking | asked | talking(SessionId)
 
-// The two callers of a call always name each other as their peers.
 data Call { peer: Name, stage: Stage }
 
 data FailedCall { peer: Name, at: MonotonicTime }
@@ -47,8 +46,82 @@ fn Caller.is_redialing(self, peer: Name, now: MonotonicTime) -> Bool {
 
 fn Caller.is_behind(self) -> Bool { @outbox.size >= backlog_size }
 
-pub type Exchange { pub readonly backbone: Backbone, callers: Table<Text, Caller> = Table() }
+type Callers = Table<Text, Caller>
+
+// Whether this caller is still attached to its city, and every other caller is as it was.
+spec fn changes_only(name: Str, callers: Callers, earlier: Callers) -> Bool {
+  callers.get(name) is some(now)
+    and earlier.get(name) is some(was)
+    and now.city == was.city
+    and every other: Text {
+      other == name or identical(callers.get(other), earlier.get(other))
+    }
+}
+
+pub type Exchange { pub readonly backbone: Backbone, callers: Callers = Table() }
+  // The two callers of a call name each other, and agree on how far it has got.
+  claim every one: Text, other: Text {
+    if @names(one, other) {
+      one != other and @names(other, one) and agree(@stage_of(one), @stage_of(other))
+    }
+  }
+
+  // The sessions that hold circuits are exactly those whose callers are talking.
+  claim every session: SessionId {
+    if @backbone.circuits.routes.has(session) {
+      any name: Text { @talks_in(name, session) }
+    }
+  }
+  claim every name: Text, session: SessionId {
+    if @talks_in(name, session) { @backbone.circuits.routes.has(session) }
+  }
+
+  // A session has only two callers, and its route joins their cities.
+  claim every one: Text, other: Text, session: SessionId {
+    if one != other and @talks_in(one, session) and @talks_in(other, session) {
+      @names(one, other)
+        and (@runs_between(session, one, other) or @runs_between(session, other, one))
+    }
+  }
+
   claim every method { identical(@backbone.topology, old @backbone.topology) }
+
+// Whether `one` is in a call, at any stage, with `other` as its peer.
+spec fn Exchange.names(self, one: Str, other: Str) -> Bool {
+  @callers.get(one) is some(caller) and caller.call is some(call) and call.peer == other
+}
+
+spec fn Exchange.stage_of(self, name: Str) -> Stage? { @callers.get(name)?.call?.stage }
+
+spec fn agree(one: Stage?, other: Stage?) -> Bool {
+  match one {
+    some(:asking) => other == :asked
+    some(:asked) => other == :asking
+    else => other == one
+  }
+}
+
+spec fn Exchange.talks_in(self, name: Str, session: SessionId) -> Bool {
+  @stage_of(name) == :talking(session)
+}
+
+spec fn Exchange.runs_between(self, session: SessionId, one: Str, other: Str) -> Bool {
+  @backbone.circuits.routes.get(session) is some(route)
+    and @callers.get(one) is some(from)
+    and @callers.get(other) is some(to)
+    and @backbone.joins(route, from.city, to.city)
+}
+
+// Whether this caller's call is over for both of its callers, and every other caller is as it was.
+spec fn Exchange.has_ended_call(self, name: Str, earlier: Exchange) -> Bool {
+  every other: Text {
+    if other == name or earlier.names(name, other) {
+      @stage_of(other) is none
+    } else {
+      identical(@callers.get(other), earlier.callers.get(other))
+    }
+  }
+}
 
 fn Exchange.visit_tables(edit self, edit visitor: Visitor) {
   @backbone.visit_tables(edit visitor)
@@ -93,29 +166,54 @@ pub fn Exchange.call(edit self, edit tx: Tx, name: Name, peer: Name) fails Rejec
 
   // Calling someone else declines a ring, so that nobody can keep a caller from calling out.
   @end_any_call(edit tx, name)
-  @update(edit tx, name, Call { peer, stage: :asking }, "calling {peer}")
-  @update(edit tx, peer, Call { peer: name, stage: :asked }, "ring {name}")
+  update(edit @callers, edit tx, name, Call { peer, stage: :asking }, "calling {peer}")
+  update(edit @callers, edit tx, peer, Call { peer: name, stage: :asked }, "ring {name}")
 }
 
 fn Exchange.connect(edit self, edit tx: Tx, caller: Name, callee: Name) {
+  proved require @names(caller, callee) and @stage_of(caller) == :asking
+
   now = Clock.monotonic()
   is_redial = @callers.at(caller).is_redialing(callee, now)
   outcome = @backbone.connect(@callers.at(caller).city, @callers.at(callee).city, now, is_redial)
-  for (name, peer) in [(caller, callee), (callee, caller)] {
-    @callers.at_to_edit(name).last_failure = if outcome is :carried(_, _) {
-      none
-    } else {
-      FailedCall { peer, at: now }
-    }
+  announce(edit @callers, edit tx, caller, callee, outcome, now)
+  announce(edit @callers, edit tx, callee, caller, outcome, now)
+  prove every name: Text, session: SessionId {
+    if (old self).talks_in(name, session) { @talks_in(name, session) }
+  }
 
-    match outcome {
-      :carried(session, route) => {
-        call = Call { peer, stage: :talking(session) }
-        @update(edit tx, name, call, "connected {peer} {session} {describe(route)}")
-      }
-      :refused(refusal) => @update(edit tx, name, none, "refused {peer} {refusal}")
-      :blocked => @update(edit tx, name, none, "blocked {peer}")
+  prove if outcome is :carried(session, _) { @talks_in(caller, session) }
+}
+
+// Gives one caller of a pair the outcome of their call.
+fn announce(
+  edit callers: Callers,
+  edit tx: Tx,
+  name: Name,
+  peer: Name,
+  outcome: Outcome,
+  now: MonotonicTime,
+) {
+  claim changes_only(name, callers, old callers)
+  claim callers.get(name) is some(told) and match outcome {
+    :carried(session, _) =>
+      told.call is some(call) and call.peer == peer and call.stage == :talking(session)
+    :refused(_) | :blocked => told.call is none
+  }
+
+  callers.at_to_edit(name).last_failure = if outcome is :carried(_, _) {
+    none
+  } else {
+    FailedCall { peer, at: now }
+  }
+
+  match outcome {
+    :carried(session, route) => {
+      call = Call { peer, stage: :talking(session) }
+      update(edit callers, edit tx, name, call, "connected {peer} {session} {describe(route)}")
     }
+    :refused(refusal) => update(edit callers, edit tx, name, none, "refused {peer} {refusal}")
+    :blocked => update(edit callers, edit tx, name, none, "blocked {peer}")
   }
 }
 
@@ -139,7 +237,7 @@ pub fn Exchange.say(edit self, edit tx: Tx, name: Name, bytes: [u8]) fails Rejec
   // With a control character, such as CR, the text could pass for a line of the relay's own.
   if bytes.any(byte => (byte < ' ' and byte != '\t') or byte == 0x7f) { fail Rejection.bad_text }
   text = bytes.utf8() else fail Rejection.bad_text
-  @tell(edit tx, partner, "said {text}")
+  tell(edit @callers, edit tx, partner, "said {text}")
 }
 
 // Whether this caller's input has to wait until its partner catches up.
@@ -154,20 +252,26 @@ pub fn Exchange.hang_up(edit self, edit tx: Tx, name: Name) fails Rejection {
 }
 
 fn Exchange.end_any_call(edit self, edit tx: Tx, name: Name) {
+  claim @has_ended_call(name, old self)
+
   call = @callers.at(name).call else return
   if call.stage is :talking(session) { @backbone.release(session, Clock.monotonic()) }
-  @update(edit tx, name, none, "ended {call.peer}")
-  @update(edit tx, call.peer, none, "ended {name}")
+  update(edit @callers, edit tx, name, none, "ended {call.peer}")
+  update(edit @callers, edit tx, call.peer, none, "ended {name}")
 }
 
-// Changes a caller's call, and tells the caller so.
-fn Exchange.update(edit self, edit tx: Tx, name: Str, take call: Call?, line: Str) {
-  @callers.at_to_edit(name).call = call
-  @tell(edit tx, name, line)
+// Changes one side of a call, and tells that caller so. Exchange's claims hold again only once the
+// other side has been changed too, which is why this isn't one of its methods.
+fn update(edit callers: Callers, edit tx: Tx, name: Str, take call: Call?, line: Str) {
+  claim changes_only(name, callers, old callers)
+  claim callers.get(name) is some(told) and told.call == call
+
+  callers.at_to_edit(name).call = call
+  tell(edit callers, edit tx, name, line)
 }
 
-fn Exchange.tell(edit self, edit tx: Tx, name: Str, line: Str) {
-  @callers.at_to_edit(name).outbox.add("{line}\n")
+fn tell(edit callers: Callers, edit tx: Tx, name: Str, line: Str) {
+  callers.at_to_edit(name).outbox.add("{line}\n")
   tx.wake_all(signal_for(name))
 }
 
