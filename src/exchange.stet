@@ -6,7 +6,7 @@ import tasks
 import ./backbone { Backbone, Outcome }
 import ./circuits { Route, SessionId }
 import ./names { Name }
-import ./topology { Topology }
+import ./topology { LinkId, Topology }
 
 // Once a caller has this many bytes unsent, its peer has to wait and nobody can ring it.
 const backlog_size = 16 << 10
@@ -68,12 +68,12 @@ pub type Exchange { pub readonly backbone: Backbone, callers: Callers = Table() 
 
   // The sessions that hold circuits are exactly those whose callers are talking.
   claim every session: SessionId {
-    if @backbone.circuits.routes.has(session) {
+    if @route_of(session) is not none {
       any name: Text { @talks_in(name, session) }
     }
   }
   claim every name: Text, session: SessionId {
-    if @talks_in(name, session) { @backbone.circuits.routes.has(session) }
+    if @talks_in(name, session) { @route_of(session) is not none }
   }
 
   // A session has only two callers, and its route joins their cities.
@@ -85,6 +85,15 @@ pub type Exchange { pub readonly backbone: Backbone, callers: Callers = Table() 
   }
 
   claim every method { identical(@backbone.topology, old @backbone.topology) }
+
+  // Only a hangup or a disconnection ends a session, and nothing moves one to another route.
+  claim every method except [hang_up, detach, end_any_call] {
+    every name: Text, session: SessionId {
+      if (old self).talks_in(name, session) {
+        @talks_in(name, session) and @route_of(session) == (old self).route_of(session)
+      }
+    }
+  }
 
 // Whether `one` is in a call, at any stage, with `other` as its peer.
 spec fn Exchange.names(self, one: Str, other: Str) -> Bool {
@@ -105,8 +114,12 @@ spec fn Exchange.talks_in(self, name: Str, session: SessionId) -> Bool {
   @stage_of(name) == :talking(session)
 }
 
+spec fn Exchange.route_of(self, session: SessionId) -> Route? {
+  @backbone.circuits.routes.get(session)
+}
+
 spec fn Exchange.runs_between(self, session: SessionId, one: Str, other: Str) -> Bool {
-  @backbone.circuits.routes.get(session) is some(route)
+  @route_of(session) is some(route)
     and @callers.get(one) is some(from)
     and @callers.get(other) is some(to)
     and @backbone.joins(route, from.city, to.city)
@@ -119,6 +132,17 @@ spec fn Exchange.has_ended_call(self, name: Str, earlier: Exchange) -> Bool {
       @stage_of(other) is none
     } else {
       identical(@callers.get(other), earlier.callers.get(other))
+    }
+  }
+}
+
+// Whether this caller's session holds no circuit any more, and every other is on its route.
+spec fn Exchange.has_released(self, name: Str, earlier: Exchange) -> Bool {
+  every session: SessionId {
+    if earlier.talks_in(name, session) {
+      @route_of(session) is none and every id: LinkId { not @backbone.circuits.holds(session, id) }
+    } else {
+      @route_of(session) == earlier.route_of(session)
     }
   }
 }
@@ -150,6 +174,9 @@ pub fn Exchange.attach(edit self, name: Name, city: Name) fails Rejection {
 }
 
 pub fn Exchange.detach(edit self, edit tx: Tx, name: Name) {
+  claim @has_ended_call(name, old self) and @has_released(name, old self)
+  claim not @callers.has(name)
+
   @end_any_call(edit tx, name)
   @callers.remove(name)
 }
@@ -247,12 +274,15 @@ pub fn Exchange.must_wait(self, name: Str) -> Bool {
 
 // Ends a session, withdraws a call or declines a ring.
 pub fn Exchange.hang_up(edit self, edit tx: Tx, name: Name) fails Rejection {
+  claim fails == ((old self).stage_of(name) is none)
+  claim @has_ended_call(name, old self) and @has_released(name, old self)
+
   if @callers.at(name).call is none { fail Rejection.no_call }
   @end_any_call(edit tx, name)
 }
 
 fn Exchange.end_any_call(edit self, edit tx: Tx, name: Name) {
-  claim @has_ended_call(name, old self)
+  claim @has_ended_call(name, old self) and @has_released(name, old self)
 
   call = @callers.at(name).call else return
   if call.stage is :talking(session) { @backbone.release(session, Clock.monotonic()) }
