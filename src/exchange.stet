@@ -86,6 +86,13 @@ pub type Exchange { pub readonly backbone: Backbone, callers: Callers = Table() 
 
   claim every method { identical(@backbone.topology, old @backbone.topology) }
 
+  // Nobody comes to ask for a peer, or to talk with one, except by a `call` of its own.
+  claim every method except [call, connect] {
+    every one: Text, other: Text {
+      if @has_asked_for(one, other) { (old self).has_asked_for(one, other) }
+    }
+  }
+
   // Only a hangup or a disconnection ends a session, and nothing moves one to another route.
   claim every method except [hang_up, detach, end_any_call] {
     every name: Text, session: SessionId {
@@ -102,6 +109,10 @@ spec fn Exchange.names(self, one: Str, other: Str) -> Bool {
 
 spec fn Exchange.stage_of(self, name: Str) -> Stage? { @callers.get(name)?.call?.stage }
 
+spec fn Exchange.has_asked_for(self, one: Str, other: Str) -> Bool {
+  @names(one, other) and @stage_of(one) != :asked
+}
+
 spec fn agree(one: Stage?, other: Stage?) -> Bool {
   match one {
     some(:asking) => other == :asked
@@ -116,6 +127,16 @@ spec fn Exchange.talks_in(self, name: Str, session: SessionId) -> Bool {
 
 spec fn Exchange.route_of(self, session: SessionId) -> Route? {
   @backbone.circuits.routes.get(session)
+}
+
+spec fn Exchange.has_free_link(self, one: Str, other: Str) -> Bool {
+  @callers.get(one) is some(from)
+    and @callers.get(other) is some(to)
+    and @backbone.has_free_link(from.city, to.city)
+}
+
+spec fn Exchange.talks_directly(self, name: Str) -> Bool {
+  @stage_of(name) is some(:talking(session)) and @route_of(session) is some(:direct(_))
 }
 
 spec fn Exchange.runs_between(self, session: SessionId, one: Str, other: Str) -> Bool {
@@ -183,6 +204,28 @@ pub fn Exchange.detach(edit self, edit tx: Tx, name: Name) {
 
 // Rings `peer`, or connects the two if `peer` has already asked for this caller.
 pub fn Exchange.call(edit self, edit tx: Tx, name: Name, peer: Name) fails Rejection {
+  claim every one: Text, other: Text {
+    if @has_asked_for(one, other) {
+      (old self).has_asked_for(one, other) or (one == name and other == peer)
+    }
+  }
+
+  // A caller who is free can ring any other who is free and has kept up with its output.
+  claim if (old self).stage_of(name) is none
+      and peer != name
+      and (old @callers).get(peer) is some(callee)
+      and callee.call is none
+      and callee.outbox.size < backlog_size {
+    succeeds and @has_asked_for(name, peer)
+  }
+
+  // Calling back connects the two over their own link, if it has a free circuit.
+  claim if (old self).names(peer, name)
+      and (old self).stage_of(peer) == :asking
+      and (old self).has_free_link(peer, name) {
+    succeeds and @names(name, peer) and @talks_directly(name)
+  }
+
   if @callers.at(name).call is some(call) {
     if call.stage is not :asked { fail Rejection.already_in_call }
     if call.peer == peer { return @connect(edit tx, peer, name) }
@@ -199,6 +242,15 @@ pub fn Exchange.call(edit self, edit tx: Tx, name: Name, peer: Name) fails Rejec
 
 fn Exchange.connect(edit self, edit tx: Tx, caller: Name, callee: Name) {
   proved require @names(caller, callee) and @stage_of(caller) == :asking
+  claim if (old self).has_free_link(caller, callee) {
+    @names(callee, caller) and @talks_directly(callee)
+  }
+
+  claim every one: Text, other: Text {
+    if @has_asked_for(one, other) {
+      (old self).has_asked_for(one, other) or (one == callee and other == caller)
+    }
+  }
 
   now = Clock.monotonic()
   is_redial = @callers.at(caller).is_redialing(callee, now)
