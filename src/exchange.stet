@@ -48,14 +48,16 @@ fn Caller.is_behind(self) -> Bool { @outbox.size >= backlog_size }
 
 type Callers = Table<Text, Caller>
 
-// Whether this caller is still attached to its city, and every other caller is as it was.
+// Whether a caller that was attached still is, to the same city, and has lost none of its output.
+spec fn keeps_caller(name: Str, callers: Callers, earlier: Callers) -> Bool {
+  was = earlier.get(name) else return true
+  callers.get(name) is some(now) and now.city == was.city and was.outbox.is_prefix_of(now.outbox)
+}
+
 spec fn changes_only(name: Str, callers: Callers, earlier: Callers) -> Bool {
-  callers.get(name) is some(now)
-    and earlier.get(name) is some(was)
-    and now.city == was.city
-    and every other: Text {
-      other == name or identical(callers.get(other), earlier.get(other))
-    }
+  every other: Text {
+    other == name or identical(callers.get(other), earlier.get(other))
+  }
 }
 
 pub type Exchange { pub readonly backbone: Backbone, callers: Callers = Table() }
@@ -93,6 +95,11 @@ pub type Exchange { pub readonly backbone: Backbone, callers: Callers = Table() 
     }
   }
 
+  // While a caller is attached it stays in its city, and output is only added after what's there.
+  claim every method except [detach, take_output] {
+    every name: Text { keeps_caller(name, @callers, old @callers) }
+  }
+
   // Only a hangup or a disconnection ends a session, and nothing moves one to another route.
   claim every method except [hang_up, detach, end_any_call] {
     every name: Text, session: SessionId {
@@ -108,6 +115,10 @@ spec fn Exchange.names(self, one: Str, other: Str) -> Bool {
 }
 
 spec fn Exchange.stage_of(self, name: Str) -> Stage? { @callers.get(name)?.call?.stage }
+
+spec fn Exchange.outbox_of(self, name: Str) -> [u8] {
+  if @callers.get(name) is some(caller) { caller.outbox.bytes } else { [] }
+}
 
 spec fn Exchange.has_asked_for(self, one: Str, other: Str) -> Bool {
   @names(one, other) and @stage_of(one) != :asked
@@ -189,6 +200,13 @@ pub fn Exchange.update_reserves(edit self) {
 pub fn signal_for(name: Str) -> tasks.Notify { caller_changed.derive_from_text(name) }
 
 pub fn Exchange.attach(edit self, name: Name, city: Name) fails Rejection {
+  claim succeeds == (@backbone.topology.has_city(city) and not (old @callers).has(name))
+
+  // A new caller gets nothing that was meant for an earlier one of the same name.
+  claim if succeeds {
+    @callers.get(name) is some(caller) and caller.city == city and caller.outbox == ""
+  }
+
   if not @backbone.topology.has_city(city) { fail Rejection.no_such_city }
   if @callers.has(name) { fail Rejection.name_taken }
   @callers.put(name, Caller { city })
@@ -197,6 +215,7 @@ pub fn Exchange.attach(edit self, name: Name, city: Name) fails Rejection {
 pub fn Exchange.detach(edit self, edit tx: Tx, name: Name) {
   claim @has_ended_call(name, old self) and @has_released(name, old self)
   claim not @callers.has(name)
+  claim every other: Text { other == name or keeps_caller(other, @callers, old @callers) }
 
   @end_any_call(edit tx, name)
   @callers.remove(name)
@@ -273,6 +292,7 @@ fn announce(
   outcome: Outcome,
   now: MonotonicTime,
 ) {
+  claim (old callers).has(name) and keeps_caller(name, callers, old callers)
   claim changes_only(name, callers, old callers)
   claim callers.get(name) is some(told) and match outcome {
     :carried(session, _) =>
@@ -311,6 +331,30 @@ fn Exchange.partner(self, name: Str) -> Name? {
 }
 
 pub fn Exchange.say(edit self, edit tx: Tx, name: Name, bytes: [u8]) fails Rejection {
+  claim succeeds
+    == ((old self).stage_of(name) is some(:talking(_))
+      and is_utf8(bytes)
+      and every byte in bytes { byte == '\t' or (byte >= 0x20 and byte != 0x7f) })
+
+  // The whole text goes to the end of the partner's outbox, and nowhere else.
+  claim every other: Text {
+    if succeeds and (old self).names(name, other) {
+      @outbox_of(other) == (old self).outbox_of(other) + "said " + bytes + "\n"
+    } else {
+      @outbox_of(other) == (old self).outbox_of(other)
+    }
+  }
+
+  // Nobody hears from a caller that it didn't ask for, or gets a line that the caller forged.
+  claim every other: Text {
+    if @outbox_of(other) != (old self).outbox_of(other) {
+      @has_asked_for(name, other)
+        and @has_asked_for(other, name)
+        and not bytes.has('\n')
+        and not bytes.has('\r')
+    }
+  }
+
   partner = @partner(name) else fail Rejection.not_connected
 
   // With a control character, such as CR, the text could pass for a line of the relay's own.
@@ -345,6 +389,7 @@ fn Exchange.end_any_call(edit self, edit tx: Tx, name: Name) {
 // Changes one side of a call, and tells that caller so. Exchange's claims hold again only once the
 // other side has been changed too, which is why this isn't one of its methods.
 fn update(edit callers: Callers, edit tx: Tx, name: Str, take call: Call?, line: Str) {
+  claim (old callers).has(name) and keeps_caller(name, callers, old callers)
   claim changes_only(name, callers, old callers)
   claim callers.get(name) is some(told) and told.call == call
 
@@ -360,6 +405,10 @@ fn tell(edit callers: Callers, edit tx: Tx, name: Str, line: Str) {
 pub fn Exchange.has_output(self, name: Str) -> Bool { not @callers.at(name).outbox.is_empty() }
 
 pub fn Exchange.take_output(edit self, edit tx: Tx, name: Str) -> Text {
+  claim result == (old self).outbox_of(name) and @outbox_of(name) == ""
+  claim changes_only(name, @callers, old @callers)
+  claim @callers.get(name)?.city == (old @callers).get(name)?.city
+
   if @callers.at(name).is_behind() and @partner(name) is some(partner) {
     tx.wake_all(signal_for(partner))
   }
