@@ -21,6 +21,9 @@ pub type Backbone {
   claim every method { identical(@topology, old @topology) }
   claim every method except [update_reserves] { @circuits.has_reserves_of(old @circuits) }
 
+  // A link never has more marks than free circuits.
+  claim every id: LinkId { @refusals.mark_count(id) <= @circuits.free(id) }
+
 pub type Outcome = carried(session: SessionId, route: Route) | refused(RefusalId) | blocked
 
 pub fn new(take topology: Topology, now: MonotonicTime) -> Backbone {
@@ -153,6 +156,10 @@ pub fn Backbone.update_reserves(edit self, now: MonotonicTime) {
 
   @traffic.close_period(now)
   for id in 0..@topology.links.size {
+    invariant every done, plan in @topology.links[..id] {
+      @circuits.reserve(done) == erlang.reserve(@traffic.estimate(done).load(), plan.circuits)
+    }
+
     link = @circuits.link(id)
     reserve = erlang.reserve(@traffic.estimate(id).load(), link.circuits)
     if reserve != link.reserve { @circuits.set_reserve(id, reserve) }

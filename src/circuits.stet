@@ -66,6 +66,10 @@ pub spec fn Circuits.capacity(self, id: LinkId) -> Capacity? { @links.get(id)?.c
 
 pub spec fn Circuits.reserve(self, id: LinkId) -> Size? { @links.get(id)?.reserve }
 
+pub spec fn Circuits.free(self, id: LinkId) -> Int {
+  if @links.get(id) is some(link) { link.circuits - link.busy } else { 0 }
+}
+
 pub spec fn Circuits.has_reserves_of(self, earlier: Circuits) -> Bool {
   every id: LinkId { @reserve(id) == earlier.reserve(id) }
 }
@@ -200,6 +204,7 @@ pub fn Circuits.start(edit self, route: Route) -> SessionId {
   proved require @may_take(route)
   claim not (old self).routes.has(result) and @routes.get(result) == route
   claim @changes_only(result, old self)
+  claim every id: LinkId { @free(id) == (old self).free(id) - Int(includes(route, id)) }
 
   // Both links of a detour keep their reserves free afterward.
   claim if route is :detour(detour) {
@@ -225,6 +230,9 @@ pub fn Circuits.end(edit self, session: SessionId) {
   require @routes.has(session)
   claim not @routes.has(session) and every id: LinkId { not @holds(session, id) }
   claim @changes_only(session, old self)
+  claim every id: LinkId {
+    @free(id) == (old self).free(id) + Int((old self).crosses(session, id))
+  }
 
   match @routes.at(session) {
     :local => {}
@@ -249,6 +257,7 @@ pub fn Circuits.set_reserve(edit self, id: LinkId, reserve: Size) {
   claim @links.get(id) is some(link) and link.reserve == reserve
   claim every other: LinkId { other == id or @reserve(other) == (old self).reserve(other) }
   claim @has_sessions_of(old self)
+  claim every other: LinkId { @free(other) == (old self).free(other) }
 
   @links.at_to_edit(id).reserve = reserve
 }

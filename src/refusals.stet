@@ -30,11 +30,15 @@ pub type Refusals {
   pub readonly protected: Size = 0,
   kept: Table<RefusalId, Refusal> = Table(),
 
-  // Oldest first. A link never has more marks than free circuits.
+  // Oldest first.
   marks: Table<LinkId, List<Mark>> = Table(),
 }
 
-pub fn new() -> Refusals { Refusals {} }
+pub fn new() -> Refusals {
+  claim every link: LinkId { result.mark_count(link) == 0 }
+
+  Refusals {}
+}
 
 pub fn Refusals.visit_tables(edit self, edit visitor: Visitor) {
   @kept.visit(edit visitor)
@@ -43,6 +47,12 @@ pub fn Refusals.visit_tables(edit self, edit visitor: Visitor) {
 
 // `length` is how long the refused session would usually have lasted.
 pub fn Refusals.record(edit self, take refusal: Refusal, length: Duration) -> RefusalId {
+  proved require refusal.legs[0].link != refusal.legs[1].link
+  claim every link: LinkId {
+    @mark_count(link) <= (old self).mark_count(link)
+      or any leg in refusal.legs { leg.link == link and @mark_count(link) <= leg.free }
+  }
+
   @count += 1
   for leg in refusal.legs { @expire_marks(leg.link, refusal.at) }
 
@@ -64,6 +74,9 @@ pub fn Refusals.record(edit self, take refusal: Refusal, length: Duration) -> Re
 // Call this whenever a session takes a circuit, with the number that are left free. `fate` is for
 // the refusal that had marked it, if any had.
 pub fn Refusals.circuit_taken(edit self, link: LinkId, free: Int, fate: Fate, now: MonotonicTime) {
+  claim if (old self).mark_count(link) <= free + 1 { @mark_count(link) <= free }
+  claim every other: LinkId { @mark_count(other) <= (old self).mark_count(other) }
+
   @expire_marks(link, now)
   if @mark_count(link) <= free { return }
 
@@ -76,7 +89,7 @@ fn Refusals.expire_marks(edit self, link: LinkId, now: MonotonicTime) {
   if edit @marks.get_to_edit(link) is some(marks) { marks.retain(mark => now < mark.until) }
 }
 
-fn Refusals.mark_count(self, link: LinkId) -> Size { @marks.get(link)?.size else 0 }
+pub fn Refusals.mark_count(self, link: LinkId) -> Size { @marks.get(link)?.size else 0 }
 
 pub fn Refusals.oldest_kept(self) -> RefusalId { max(@count - max_kept, 0) + 1 }
 
