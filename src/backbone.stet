@@ -24,6 +24,11 @@ pub type Backbone {
   // A link never has more marks than free circuits.
   claim every id: LinkId { @refusals.mark_count(id) <= @circuits.free(id) }
 
+  // So a new session can't have been credited to a refusal already.
+  claim every session: SessionId {
+    if @refusals.has_credited(session) { session <= @circuits.last_session }
+  }
+
 pub type Outcome = carried(session: SessionId, route: Route) | refused(RefusalId) | blocked
 
 pub fn new(take topology: Topology, now: MonotonicTime) -> Backbone {
@@ -79,6 +84,15 @@ pub fn Backbone.connect(
     @circuits.keeps_reserve(detour.first, 0) and @circuits.keeps_reserve(detour.second, 0)
   }
 
+  // Each refusal is recorded once, and only a direct session is credited to one, as it starts.
+  claim @refusals.count == old @refusals.count + Int(result is :refused(_))
+  claim if result is :refused(id) { id == @refusals.count }
+  claim every session: SessionId {
+    if @refusals.has_credited(session) and not (old @refusals).has_credited(session) {
+      result is :carried(started, :direct(_)) and started == session
+    }
+  }
+
   claim if from == to { result is :carried(_, :local) }
   claim if (old self).has_free_link(from, to) { result is :carried(_, :direct(_)) }
 
@@ -113,6 +127,18 @@ pub fn Backbone.connect(
 
 fn Backbone.start(edit self, route: Route, now: MonotonicTime) -> SessionId {
   proved require @circuits.may_take(route)
+  claim not (old @circuits).routes.has(result) and @circuits.routes.get(result) == route
+  claim @circuits.changes_only(result, old @circuits)
+  claim if route is :detour(detour) {
+    @circuits.keeps_reserve(detour.first, 0) and @circuits.keeps_reserve(detour.second, 0)
+  }
+
+  claim @refusals.count == old @refusals.count
+  claim every session: SessionId {
+    if @refusals.has_credited(session) and not (old @refusals).has_credited(session) {
+      route is :direct(_) and session == result
+    }
+  }
 
   session = @circuits.start(route)
   match route {

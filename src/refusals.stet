@@ -32,10 +32,33 @@ pub type Refusals {
 
   // Oldest first.
   marks: Table<LinkId, List<Mark>> = Table(),
+
+  // Only the proofs need this: the leg that each session was credited to, even if it's no longer
+  // kept.
+  credits: ProofOnly<SpecMap<SessionId, (RefusalId, Int)>> =
+    proof_only(SpecMap<SessionId, (RefusalId, Int)>()),
 }
+  claim every id: RefusalId {
+    @kept.has(id) == (0 < id <= @count and @count - id < max_kept)
+  }
+
+  // No session is credited to two refusals, or counted twice in the total.
+  claim every id: RefusalId, position: Int, session: SessionId {
+    if @protects(id, position, session) { @credits.get(session) == (id, position) }
+  }
+  claim @protected == @credits.size()
+
+pub spec fn Refusals.protects(self, id: RefusalId, position: Int, session: SessionId) -> Bool {
+  @kept.get(id) is some(refusal)
+    and refusal.legs.get(position) is some(leg)
+    and leg.fate == :protected(session)
+}
+
+pub spec fn Refusals.has_credited(self, session: SessionId) -> Bool { @credits.has(session) }
 
 pub fn new() -> Refusals {
   claim every link: LinkId { result.mark_count(link) == 0 }
+  claim every session: SessionId { not result.has_credited(session) }
 
   Refusals {}
 }
@@ -48,13 +71,16 @@ pub fn Refusals.visit_tables(edit self, edit visitor: Visitor) {
 // `length` is how long the refused session would usually have lasted.
 pub fn Refusals.record(edit self, take refusal: Refusal, length: Duration) -> RefusalId {
   proved require refusal.legs[0].link != refusal.legs[1].link
+  proved require every leg in refusal.legs { leg.fate is :unused }
+  claim result == @count and @count == old @count + 1
+  claim every session: SessionId { @has_credited(session) == (old self).has_credited(session) }
   claim every link: LinkId {
     @mark_count(link) <= (old self).mark_count(link)
       or any leg in refusal.legs { leg.link == link and @mark_count(link) <= leg.free }
   }
 
-  @count += 1
   for leg in refusal.legs { @expire_marks(leg.link, refusal.at) }
+  id = @count + 1
 
   // Had the earlier refusals been granted, this detour might not have fitted at all, and a redial
   // wouldn't have been made.
@@ -62,18 +88,26 @@ pub fn Refusals.record(edit self, take refusal: Refusal, length: Duration) -> Re
     until = refusal.at + length
     for position, edit leg in refusal.legs {
       leg.fate = :marked(until)
-      @marks.get_or_insert(leg.link, []).push(Mark { refusal: @count, leg: position, until })
+      @marks.get_or_insert(leg.link, []).push(Mark { refusal: id, leg: position, until })
     }
   }
 
-  @kept.put(@count, refusal)
-  @kept.remove(@count - max_kept)
-  @count
+  @count = id
+  @kept.put(id, refusal)
+  @kept.remove(id - max_kept)
+  id
 }
 
 // Call this whenever a session takes a circuit, with the number that are left free. `fate` is for
 // the refusal that had marked it, if any had.
 pub fn Refusals.circuit_taken(edit self, link: LinkId, free: Int, fate: Fate, now: MonotonicTime) {
+  proved require if fate is :protected(session) { not @has_credited(session) }
+  claim every session: SessionId {
+    if @has_credited(session) {
+      (old self).has_credited(session) or fate == :protected(session)
+    }
+  }
+
   claim if (old self).mark_count(link) <= free + 1 { @mark_count(link) <= free }
   claim every other: LinkId { @mark_count(other) <= (old self).mark_count(other) }
 
@@ -81,7 +115,11 @@ pub fn Refusals.circuit_taken(edit self, link: LinkId, free: Int, fate: Fate, no
   if @mark_count(link) <= free { return }
 
   mark = @marks.at_to_edit(link).remove(0)
-  if fate is :protected(_) { @protected += 1 }
+  if fate is :protected(session) {
+    @protected += 1
+    @credits = proof_only(@credits.with_entry(session, (mark.refusal, mark.leg)))
+  }
+
   if edit @kept.get_to_edit(mark.refusal) is some(refusal) { refusal.legs[mark.leg].fate = fate }
 }
 
