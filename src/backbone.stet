@@ -33,6 +33,7 @@ pub type Outcome = carried(session: SessionId, route: Route) | refused(RefusalId
 
 pub fn new(take topology: Topology, now: MonotonicTime) -> Backbone {
   claim result.topology.links == topology.links
+  claim every session: SessionId { not result.circuits.routes.has(session) }
 
   Backbone {
     circuits: circuits.new(topology.links),
@@ -93,6 +94,13 @@ pub fn Backbone.connect(
     }
   }
 
+  // That refusal had wanted the session's link, and would still have been on it.
+  claim every id: RefusalId, position: Int, session: SessionId {
+    if @refusals.protects(id, position, session) and not (old @refusals).has_credited(session) {
+      result is :carried(_, :direct(link)) and (old @refusals).is_pending(id, position, link, now)
+    }
+  }
+
   claim if from == to { result is :carried(_, :local) }
   claim if (old self).has_free_link(from, to) { result is :carried(_, :direct(_)) }
 
@@ -137,6 +145,12 @@ fn Backbone.start(edit self, route: Route, now: MonotonicTime) -> SessionId {
   claim every session: SessionId {
     if @refusals.has_credited(session) and not (old @refusals).has_credited(session) {
       route is :direct(_) and session == result
+    }
+  }
+
+  claim every id: RefusalId, position: Int {
+    if route is :direct(link) and @refusals.protects(id, position, result) {
+      (old @refusals).is_pending(id, position, link, now)
     }
   }
 

@@ -116,6 +116,7 @@ pub spec fn Circuits.changes_only(self, session: SessionId, earlier: Circuits) -
 
 pub fn new(plans: [LinkPlan]) -> Circuits {
   claim every id: LinkId { result.capacity(id) == plans.get(id)?.circuits }
+  claim every session: SessionId { not result.routes.has(session) }
 
   var links = Table<LinkId, Link>()
   for id, plan in plans {

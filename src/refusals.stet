@@ -48,10 +48,49 @@ pub type Refusals {
   }
   claim @protected == @credits.size()
 
+  // Each mark stands for a different refusal's leg on that link, whose fate is still open.
+  claim every link: LinkId {
+    if @marks.get(link) is some(marks) {
+      is_oldest_first(marks) and every mark in marks { @stands_for(mark, link) }
+    }
+  }
+
+  // So a credit is never taken back, for as long as its refusal is kept.
+  claim every session: SessionId {
+    if @credits.get(session) is some((id, position)) {
+      id <= @count and (@protects(id, position, session) or not @kept.has(id))
+    }
+  }
+
+spec fn is_oldest_first(marks: [Mark]) -> Bool {
+  every i in 0..marks.size {
+    every j in 0..i { marks[j].refusal < marks[i].refusal }
+  }
+}
+
+spec fn Refusals.stands_for(self, mark: Mark, link: LinkId) -> Bool {
+  refusal = @kept.get(mark.refusal) else return mark.refusal <= @count
+  refusal.legs.get(mark.leg) is some(leg) and leg.link == link and leg.fate == :marked(mark.until)
+}
+
 pub spec fn Refusals.protects(self, id: RefusalId, position: Int, session: SessionId) -> Bool {
   @kept.get(id) is some(refusal)
     and refusal.legs.get(position) is some(leg)
     and leg.fate == :protected(session)
+}
+
+pub spec fn Refusals.is_pending(
+  self,
+  id: RefusalId,
+  position: Int,
+  link: LinkId,
+  now: MonotonicTime,
+) -> Bool {
+  @kept.get(id) is some(refusal)
+    and refusal.legs.get(position) is some(leg)
+    and leg.link == link
+    and leg.fate is :marked(until)
+    and now < until
 }
 
 pub spec fn Refusals.has_credited(self, session: SessionId) -> Bool { @credits.has(session) }
@@ -80,22 +119,33 @@ pub fn Refusals.record(edit self, take refusal: Refusal, length: Duration) -> Re
   }
 
   for leg in refusal.legs { @expire_marks(leg.link, refusal.at) }
-  id = @count + 1
 
   // Had the earlier refusals been granted, this detour might not have fitted at all, and a redial
   // wouldn't have been made.
-  if not refusal.is_redial and refusal.legs.all(leg => @mark_count(leg.link) < leg.free) {
-    until = refusal.at + length
-    for position, edit leg in refusal.legs {
-      leg.fate = :marked(until)
-      @marks.get_or_insert(leg.link, []).push(Mark { refusal: id, leg: position, until })
-    }
+  may_protect = not refusal.is_redial and refusal.legs.all(leg => @mark_count(leg.link) < leg.free)
+  until = refusal.at + length
+
+  @count += 1
+  @kept.put(@count, refusal)
+  @kept.remove(@count - max_kept)
+  if may_protect {
+    @mark_latest(0, until)
+    @mark_latest(1, until)
   }
 
-  @count = id
-  @kept.put(id, refusal)
-  @kept.remove(id - max_kept)
-  id
+  @count
+}
+
+// Marks a circuit for one leg of the latest refusal.
+fn Refusals.mark_latest(edit self, position: Int, until: MonotonicTime) {
+  proved require @kept.get(@count) is some(latest)
+    and latest.legs[0].link != latest.legs[1].link
+    and latest.legs.get(position) is some(leg)
+    and leg.fate is :unused
+
+  edit leg = @kept.at_to_edit(@count).legs[position]
+  leg.fate = :marked(until)
+  @marks.get_or_insert(leg.link, []).push(Mark { refusal: @count, leg: position, until })
 }
 
 // Call this whenever a session takes a circuit, with the number that are left free. `fate` is for
@@ -105,6 +155,13 @@ pub fn Refusals.circuit_taken(edit self, link: LinkId, free: Int, fate: Fate, no
   claim every session: SessionId {
     if @has_credited(session) {
       (old self).has_credited(session) or fate == :protected(session)
+    }
+  }
+
+  // A session is only credited to a refusal that wanted this link, and would still have been on it.
+  claim every id: RefusalId, position: Int, session: SessionId {
+    if @protects(id, position, session) and not (old self).protects(id, position, session) {
+      fate == :protected(session) and (old self).is_pending(id, position, link, now)
     }
   }
 
