@@ -22,11 +22,27 @@ pub fn summary(network: Backbone, now: MonotonicTime) -> Text {
   text + page(network, network.refusals.count - refusals_in_summary + 1, now)
 }
 
+// A line for each refusal from `first` up to, but not including, `stop`.
+spec fn listing(network: Backbone, first: Int, stop: Int, now: MonotonicTime) -> [u8] {
+  range_list(first, stop).flat_map(id => refusal_line(network, id, now).bytes)
+}
+
 // Lists refusals from this number on, or from the oldest that is still kept.
 pub fn page(network: Backbone, from: RefusalId, now: MonotonicTime) -> Text {
+  // Each kept refusal is listed once, in order, and `more` names the first that was left out.
+  spec start = max(from, max(network.refusals.count - refusals.max_kept + 1, 1))
+  spec next = start + refusals_in_page
+  claim if next <= network.refusals.count {
+    result == listing(network, start, next, now) + "more " + signed_decimal(next) + "\n"
+  } else {
+    result == listing(network, start, network.refusals.count + 1, now) + "end\n"
+  }
+
   var text = ""
   first = max(from, network.refusals.oldest_kept())
   for id in first..=network.refusals.count {
+    invariant id - first <= refusals_in_page and text == listing(network, first, id, now)
+
     if id - first == refusals_in_page { return "{text}more {id}\n" }
     text.add(refusal_line(network, id, now))
   }
@@ -36,6 +52,8 @@ pub fn page(network: Backbone, from: RefusalId, now: MonotonicTime) -> Text {
 
 // A field with two values has one for each link of the path.
 fn refusal_line(network: Backbone, id: RefusalId, now: MonotonicTime) -> Text {
+  claim result.starts_with("refusal {id} ")
+
   refusal = network.refusals.get(id)
   [first, second] = refusal.legs
   fields = [

@@ -64,3 +64,15 @@ test "a redial is listed, but only the first try is credited" {
   expect page(network, 1, at(11s)).contains(" redial=true ")
   expect page(network, 1, at(11s)).ends_with(" protected=none,none\nend\n")
 }
+
+test "once the oldest refusals are dropped, the pages list the latest 100,000" {
+  set_time_limit(120s)
+  var network = crowded_triangle()
+  for _ in 0..100_050 { _ = network.connect("A", "B", at(11s)) }
+
+  first_page = page(network, 1, at(12s))
+  expect refusal_numbers(first_page) == List.filled_by(100, i => i + 51)
+  expect first_page.ends_with("\nmore 151\n")
+  expect refusal_numbers(page(network, 100_049, at(12s))) == [100_049, 100_050]
+  expect summary(network, at(12s)).contains(" refused=100050 ")
+}
