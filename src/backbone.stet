@@ -21,6 +21,13 @@ pub type Backbone {
   claim every method { identical(@topology, old @topology) }
   claim every method except [update_reserves] { @circuits.has_reserves_of(old @circuits) }
 
+  // The sessions that are being timed are exactly those that hold circuits. Otherwise releasing one
+  // could panic, and its circuits would never be freed.
+  claim every session: SessionId {
+    @traffic.is_timing(session)
+      == (@circuits.routes.get(session) is some(route) and route != :local)
+  }
+
   // A link never has more marks than free circuits.
   claim every id: LinkId { @refusals.mark_count(id) <= @circuits.free(id) }
 
@@ -111,16 +118,12 @@ pub fn Backbone.connect(
     }
   }
 
-  if from == to { return :carried(@start(:local, now), :local) }
+  if from == to { return :carried(@start(:local, none, now), :local) }
 
   paths = @topology.paths(from, to)
   if paths.direct is some(id) and not is_redial { @traffic.arrive(id) }
   match @circuits.decide(paths) {
-    :carry(route) => {
-      session = @start(route, now)
-      @traffic.start(session, paths.direct, now)
-      :carried(session, route)
-    }
+    :carry(route) => :carried(@start(route, paths.direct, now), route)
     :refuse(detour) => {
       legs = [@leg(detour.first), @leg(detour.second)]
       refusal = Refusal { at: now, cities: [from, detour.via, to], legs, is_redial }
@@ -133,7 +136,8 @@ pub fn Backbone.connect(
   }
 }
 
-fn Backbone.start(edit self, route: Route, now: MonotonicTime) -> SessionId {
+// `own_link` is the link between the pair's cities, if they have one.
+fn Backbone.start(edit self, route: Route, own_link: LinkId?, now: MonotonicTime) -> SessionId {
   proved require @circuits.may_take(route)
   claim not (old @circuits).routes.has(result) and @circuits.routes.get(result) == route
   claim @circuits.changes_only(result, old @circuits)
@@ -155,6 +159,7 @@ fn Backbone.start(edit self, route: Route, now: MonotonicTime) -> SessionId {
   }
 
   session = @circuits.start(route)
+  if route is not :local { @traffic.start(session, own_link, now) }
   match route {
     :local => @totals.local += 1
     :direct(id) => {
@@ -163,9 +168,8 @@ fn Backbone.start(edit self, route: Route, now: MonotonicTime) -> SessionId {
     }
     :detour(detour) => {
       @totals.detoured += 1
-      for id in [detour.first, detour.second] {
-        @refusals.circuit_taken(id, @circuits.link(id).free(), :unused, now)
-      }
+      @refusals.circuit_taken(detour.first, @circuits.link(detour.first).free(), :unused, now)
+      @refusals.circuit_taken(detour.second, @circuits.link(detour.second).free(), :unused, now)
     }
   }
 

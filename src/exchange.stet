@@ -7,6 +7,7 @@ import ./backbone { Backbone, Outcome }
 import ./circuits { Route, SessionId }
 import ./names { Name }
 import ./topology { LinkId, Topology }
+import ./traffic
 
 // Once a caller has this many bytes unsent, its peer has to wait and nobody can ring it.
 const backlog_size = 16 << 10
@@ -213,6 +214,11 @@ pub fn Exchange.attach(edit self, name: Name, city: Name) fails Rejection {
 }
 
 pub fn Exchange.detach(edit self, edit tx: Tx, name: Name) {
+  require @callers.has(name)
+
+  // Nothing would try again, so a panic here would keep the session's circuits for good.
+  claim never panics except [shared_state.Table.remove, traffic.too_many_ends]
+
   claim @has_ended_call(name, old self) and @has_released(name, old self)
   claim not @callers.has(name)
   claim every other: Text { other == name or keeps_caller(other, @callers, old @callers) }
@@ -381,6 +387,7 @@ fn Exchange.end_any_call(edit self, edit tx: Tx, name: Name) {
   claim @has_ended_call(name, old self) and @has_released(name, old self)
 
   call = @callers.at(name).call else return
+  prove @names(name, call.peer) and @callers.has(call.peer)
   if call.stage is :talking(session) { @backbone.release(session, Clock.monotonic()) }
   update(edit @callers, edit tx, name, none, "ended {call.peer}")
   update(edit @callers, edit tx, call.peer, none, "ended {name}")

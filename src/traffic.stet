@@ -33,7 +33,11 @@ type Meter {
   current: Tally = Tally {},
   window: Deque<Tally> = Deque(),
   estimate: Estimate = Estimate {},
+
+  // Only the proofs need this.
+  sessions: ProofOnly<SpecSet<SessionId>> = proof_only(SpecSet<SessionId>()),
 }
+  claim @under_way == @sessions.size()
 
 fn Meter.advance(edit self, now: MonotonicTime) {
   elapsed = now - @counted_until
@@ -42,17 +46,26 @@ fn Meter.advance(edit self, now: MonotonicTime) {
   @counted_until = now
 }
 
-fn Meter.start(edit self, now: MonotonicTime) {
+fn Meter.start(edit self, session: SessionId, now: MonotonicTime) {
+  proved require not @sessions.has(session)
+
   @advance(now)
   @current.starts += 1
   @under_way += 1
+  @sessions = proof_only(@sessions.with_key(session))
 }
 
-fn Meter.end(edit self, now: MonotonicTime) {
+fn Meter.end(edit self, session: SessionId, now: MonotonicTime) {
+  proved require @sessions.has(session)
+
   @advance(now)
-  @current.ends += 1
+  @current.ends = @current.ends.checked_add(1) else too_many_ends()
+  prove @sessions.without(session).size() == @under_way - 1
   @under_way -= 1
+  @sessions = proof_only(@sessions.without(session))
 }
+
+pub fn too_many_ends() -> never { panic("2^63 sessions ended in one period") }
 
 // `usual_length` stands in when the window has no session to time.
 fn Meter.close_period(edit self, now: MonotonicTime, usual_length: Duration) {
@@ -83,10 +96,31 @@ pub type Traffic {
   whole_backbone: Meter,
   own_links: Table<SessionId, LinkId?> = Table(),
 }
+  // Each meter counts exactly the sessions under way between its cities.
+  claim every session: SessionId { @whole_backbone.sessions.has(session) == @is_timing(session) }
+  claim every id: LinkId, session: SessionId {
+    (@links.get(id) is some(meter) and meter.sessions.has(session))
+      == (@own_links.get(session) is some(link) and link == id)
+  }
+
+  claim every method except [start, end] {
+    every session: SessionId { @is_timing(session) == (old self).is_timing(session) }
+  }
+
+pub spec fn Traffic.is_timing(self, session: SessionId) -> Bool { @own_links.has(session) }
 
 pub fn new(link_count: Size, now: MonotonicTime) -> Traffic {
+  claim every session: SessionId { not result.is_timing(session) }
+
   var links = Table<LinkId, Meter>()
-  for id in 0..link_count { links.put(id, Meter { counted_until: now }) }
+  for id in 0..link_count {
+    invariant every other: LinkId {
+      if links.get(other) is some(meter) { meter.sessions.is_empty() }
+    }
+
+    links.put(id, Meter { counted_until: now })
+  }
+
   Traffic { links, whole_backbone: Meter { counted_until: now } }
 }
 
@@ -99,16 +133,26 @@ pub fn Traffic.visit_tables(edit self, edit visitor: Visitor) {
 pub fn Traffic.arrive(edit self, link: LinkId) { @links.at_to_edit(link).current.arrivals += 1 }
 
 pub fn Traffic.start(edit self, session: SessionId, link: LinkId?, now: MonotonicTime) {
+  proved require not @is_timing(session)
+  claim every other: SessionId {
+    @is_timing(other) == (other == session or (old self).is_timing(other))
+  }
+
   @own_links.put(session, link)
-  @whole_backbone.start(now)
-  if link is some(id) { @links.at_to_edit(id).start(now) }
+  @whole_backbone.start(session, now)
+  if link is some(id) { @links.at_to_edit(id).start(session, now) }
 }
 
 pub fn Traffic.end(edit self, session: SessionId, now: MonotonicTime) {
+  proved require @is_timing(session)
+  claim every other: SessionId {
+    @is_timing(other) == (other != session and (old self).is_timing(other))
+  }
+
   link = @own_links.at(session)
   @own_links.remove(session)
-  @whole_backbone.end(now)
-  if link is some(id) { @links.at_to_edit(id).end(now) }
+  @whole_backbone.end(session, now)
+  if link is some(id) { @links.at_to_edit(id).end(session, now) }
 }
 
 // A link that is full of other cities' detours has no sessions of its own to time, just when it
