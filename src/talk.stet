@@ -3,7 +3,7 @@ import net
 import shared_state
 import tasks
 import server/listener
-import ./exchange { Rejection, Shared }
+import ./exchange { Exchange, Rejection, Shared }
 import ./names { Name }
 import ./report
 import ./topology
@@ -29,6 +29,8 @@ type Command =
   | quit
 
 fn parse_command(line: [u8]) -> Command? {
+  claim if line.starts_with("say ") { result is some(:say(text)) and text == line[4..] }
+
   if line.strip_prefix("say ") is some(text) { return :say(text) }
   match (try line.utf8()).words().list() {
     ["cities"] => :cities
@@ -104,6 +106,8 @@ fn has_output(name: Str) -> Bool { shared_state.read(Shared, state => state.has_
 // Sends the caller's outbox ahead of `reply`, so that it learns of things in the order they
 // happened.
 fn Client.send(self, edit connection: listener.Connection, reply: Str) {
+  claim before Exchange.take_output(_, _, name) { @attachment?.name == name }
+
   if @attachment?.name is some(name) and has_output(name) {
     connection.send(shared_state.change(Shared, (state, tx) => state.take_output(edit tx, name)))
   }
@@ -113,6 +117,19 @@ fn Client.send(self, edit connection: listener.Connection, reply: Str) {
 
 // Returns the reply, which is empty for a command that answers through the outbox.
 fn Client.run(edit self, command: Command) -> Text fails Rejection {
+  // A connection acts only in its own name, and passes on just what its client sent.
+  claim before Exchange.say(_, _, name, bytes) {
+    old @attachment?.name == name and command is :say(text) and text == bytes
+  }
+
+  claim before Exchange.call(_, _, name, peer) {
+    old @attachment?.name == name and command == :call(peer)
+  }
+
+  claim before Exchange.hang_up(_, _, name) {
+    old @attachment?.name == name and command is :hang_up
+  }
+
   match command {
     :cities => {
       cities = shared_state.read(Shared, state => state.backbone.topology.cities())
