@@ -186,6 +186,8 @@ fn Exchange.visit_tables(edit self, edit visitor: Visitor) {
 }
 
 pub fn new(take topology: Topology) -> SharedState<Exchange> {
+  claim before backbone.new(given, _) { given.links == topology.links }
+
   start = Exchange { backbone: backbone.new(topology, Clock.monotonic()) }
   shared_state.new(start, Exchange.visit_tables)
 }
