@@ -72,3 +72,17 @@ test "in overload, free detours carry far less, and reserves prevent that" {
   expect losses(:every_detour, load) > without_detours + 100
   expect losses(:reserves, load) <= without_detours + 5
 }
+
+test "a detour is timed for its own cities' link, and not for the links that it crosses" {
+  var network = new(topology.parse("A B 1\nA C 1\nC B 1"), at(0s))
+  expect network.connect("A", "B", at(0s)) is :carried(1, :direct(_))
+  expect network.connect("A", "B", at(0s)) is :carried(2, :detour(_))
+  network.release(1, at(2s))
+  network.release(2, at(8s))
+  expect network.connect("A", "C", at(8s)) is :carried(3, :direct(_))
+  expect network.connect("C", "C", at(8s)) is :carried(4, :local)
+  network.update_reserves(at(10s))
+
+  // C to B has had no session of its own, so it uses the mean of the three that held circuits.
+  expect [0, 1, 2].map(id => network.traffic.estimate(id).mean_length) == [5s, 2s, 4s]
+}

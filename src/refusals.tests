@@ -1,3 +1,5 @@
+import random
+
 fn at(time: Duration) -> MonotonicTime { Clock.monotonic() + time }
 
 // Refuses a ten-second detour over links 0 and 1, which have these numbers of free circuits.
@@ -55,4 +57,92 @@ test "a refusal that is no longer kept still counts in the totals" {
   log.circuit_taken(0, 0, :protected(7), at(1s))
   expect log.count == 100_001 and log.protected == 1
   expect log.oldest_kept() == 2 and log.kept.size() == 100_000
+}
+
+// The model pretends that each refused detour was granted if it would have fitted, as a phantom
+// session. A real session that finds its link full of sessions and phantoms ousts the oldest
+// phantom.
+const model_circuits = 4
+
+type ModelLink = Int where 0 <= it < 3
+type Seconds = Int where 0 <= it <= 6
+
+type Event =
+  | refuse(ModelLink, Seconds)
+  | direct(ModelLink)
+  | detour(ModelLink)
+  | free(ModelLink)
+  | tick
+
+data Phantom { refusal: Int, link: Int, until: Duration }
+
+// Returns how many sessions were credited.
+fn check_credits(events: [Event]) -> Int {
+  var log = new(), busy = [0; 3], time = 0s, refused = 0
+  var phantoms = List<Phantom>(), expected = Map<(Int, Int), SessionId>()
+  for session, event in events {
+    phantoms.retain(phantom => phantom.until > time)
+    room = List.filled_by(
+      3,
+      link => model_circuits - busy[link] - phantoms.count(each_one => each_one.link == link),
+    )
+    match event {
+      :refuse(first, seconds) => {
+        links = [Int(first), (first + 1) % 3]
+        if links.any(link => busy[link] == model_circuits) { continue }
+        legs =
+          links.map(link => Leg { link, free: model_circuits - busy[link], reserve: 4, price: 0.6 })
+        refusal = Refusal { at: at(time), cities: ["A", "B", "C"], legs: [legs[0], legs[1]] }
+        refused += 1
+        expect log.record(refusal, seconds * 1s) == refused
+        if links.any(link => room[link] == 0) { continue }
+        for link in links {
+          phantoms.push(Phantom { refusal: refused, link, until: time + seconds * 1s })
+        }
+      }
+      :direct(link) | :detour(link) => {
+        if busy[link] == model_circuits { continue }
+        busy[link] += 1
+        fate: Fate = if event is :direct(_) { :protected(session) } else { :unused }
+        log.circuit_taken(link, model_circuits - busy[link], fate, at(time))
+        if room[link] == 0
+            and phantoms.find_where(phantom => phantom.link == link) is some(oldest) {
+          ousted = phantoms.remove(oldest)
+          if event is :direct(_) { expected[(ousted.refusal, link)] = session }
+        }
+      }
+      :free(link) => if busy[link] > 0 { busy[link] -= 1 }
+      :tick => time += 1s
+    }
+  }
+
+  var credits = Map<(Int, Int), SessionId>()
+  for id in 1..=refused {
+    for leg in log.get(id).legs {
+      if leg.fate is :protected(session) { credits[(id, leg.link)] = session }
+    }
+  }
+
+  expect credits == expected and log.protected == expected.size
+  expected.size
+}
+
+test "credits agree with a model that grants each refused detour" (events: List<Event>) {
+  _ = check_credits(events)
+}
+
+test "credits agree with that model through a long history" {
+  var rng = random.new(each(1..=3)), events = List<Event>()
+  for _ in 0..3000 {
+    link = ModelLink.of(rng.below(3)) else panic("there are three links")
+    events.push(match rng.below(10) {
+      0..=2 => :refuse(link, Seconds.of(rng.below(7)) else panic("it's at most six"))
+      3 | 4 => :direct(link)
+      5 => :detour(link)
+      6..=8 => :free(link)
+      else => :tick
+    })
+  }
+
+  expect check_credits(events) > 100
 }

@@ -22,6 +22,7 @@ test "a link with no sessions of its own borrows the backbone's mean length" {
   traffic.close_period(at(10s))
   expect traffic.estimate(0).mean_length == 2s
   expect traffic.estimate(1) == Estimate { arrivals_per_second: 0.1, mean_length: 6s }
+  expect traffic.usual_length(0) == 2s and traffic.usual_length(none) == 6s
 }
 
 test "a period is forgotten once thirty more have closed" {
@@ -49,5 +50,5 @@ test "sessions that started before the window count when they end" {
   for period in 1..=30 { traffic.close_period(at(period * 1s)) }
   for session in 0..100 { traffic.end(session, at(31s)) }
   traffic.close_period(at(31s))
-  expect traffic.estimate(0).mean_length == 30s
+  expect traffic.estimate(0).mean_length == 30s and traffic.usual_length(none) == 30s
 }
