@@ -7,13 +7,11 @@ import server/scenarios { checkpoint, close, send_sigterm, wait, write_bytes, wr
 // and E is three.
 const backbone = "A B 1\nA C 2\nC B 2\nC D 1\nD E 1\n"
 
-fn with_relay(scenario: fn()) {
-  scenarios.run(
-    main,
-    settings: ["--listen", "127.0.0.1:8090", "--backbone", "backbone.txt"],
-    files: [("backbone.txt", backbone)],
-    scenario,
-  )
+fn with_relay(scenario: fn()) { with_options([], scenario) }
+
+fn with_options(options: [Str], scenario: fn()) {
+  usual: List<Str> = ["--listen", "127.0.0.1:8090", "--backbone", "backbone.txt"]
+  scenarios.run(main, settings: usual + options, files: [("backbone.txt", backbone)], scenario)
 }
 
 // Sends text on the named connection, which stays open, and returns what arrives soon after.
@@ -80,6 +78,19 @@ test "quit, a bad line and a long line each close the connection" with scenarios
     expect reply.bytes().utf8_lossy() == answer
     expect reply.is_closed()
     attach("ann", "B")
+  })
+}
+
+test "a silent connection is dropped after a minute, unless it has attached" with scenarios {
+  with_relay(() => {
+    expect dial_cities("A", "B", 1) == "connected B1 1 direct\n"
+    expect send("stranger", "cities\n") == "cities A B C D E\n"
+    expect not write_bytes("stranger", "", 55s).is_closed()
+    expect write_bytes("stranger", "", 10s).is_closed()
+
+    wait(24h)
+    expect send("A1", "say still here\n") == ""
+    expect receive("B1") == "said still here\n"
   })
 }
 
@@ -178,6 +189,55 @@ test "text reaches the partner alone, and only during the session" with scenario
       == "ended B1\nerror not_connected\ncalling B1\nerror not_connected\n"
     expect receive("B1") == "said bye\nended A1\nring A1\n"
     expect receive("A2") == "" and receive("B2") == ""
+  })
+}
+
+test "a line of 4096 bytes arrives whole, and none of a longer one does" with scenarios {
+  with_relay(() => {
+    expect dial_cities("A", "B", 1) == "connected B1 1 direct\n"
+    text = "x".repeat(4092)
+    expect send("A1", "say {text[..2000]}") == "" and receive("B1") == ""
+    expect send("A1", "{text[2000..]}\n") == ""
+    expect receive("B1") == "said {text}\n"
+    expect send("A1", "say {text}x\n") == "error line_too_long\n"
+    expect receive("B1") == "ended A1\n"
+  })
+}
+
+test "a caller that takes over a name hears nothing that was meant for the last" with scenarios {
+  with_relay(() => {
+    expect dial_cities("A", "B", 1) == "connected B1 1 direct\n"
+    expect send("A1", "say secret\n") == ""
+    close("B1")
+    expect receive("A1") == "ended B1\n"
+    attach("B1", "B")
+    expect send("A1", "say secret\n") == "error not_connected\n"
+    expect send("B1", "call A1\n") == "calling A1\n"
+    expect send("A1", "say secret\n") == "ring B1\nerror not_connected\n"
+    expect receive("B1") == ""
+  })
+}
+
+test "pairs that all talk and leave at once hear only each other, and free every circuit"
+    with scenarios {
+  with_relay(() => {
+    for pair in 0..3 { expect dial_cities("A", "B", pair).starts_with("connected ") }
+    names = List.filled_by(6, i => (if i < 3 { "A{i}" } else { "B{i - 3}" }))
+    heard = simulate(only: [], () => tasks.map_index(6, i => {
+      name = names[i]
+      text = send(name, "say {name} 1\nsay {name} 2\n") + send(name, "say {name} 3\n")
+      wait(5s)
+      rest = receive(name)
+      if i % 2 == 0 { close(name) } else { _ = send(name, "hangup\n") }
+      text + rest
+    }))
+
+    for i, text in heard {
+      peer = names[(i + 3) % 6]
+      expect text.trim_suffix("ended {peer}\n") == "said {peer} 1\nsaid {peer} 2\nsaid {peer} 3\n"
+    }
+
+    expect send("engineer", "report\n").count(" busy=0 ") == 5
   })
 }
 
@@ -298,5 +358,34 @@ test "a pair that redials counts as one arrival, until it pauses or is carried" 
     wait(5s)
     expect send("engineer", "report\n")
       .contains("D/E circuits=1 busy=1 reserve=1 arrivals_per_s=0.200 ")
+  })
+}
+
+test "a redial is to the same peer, within ten seconds" with scenarios {
+  with_relay(() => {
+    crowd_a_to_c()
+    expect dial_cities("A", "B", 5) == "refused B5 1\n"
+    wait(9s)
+    expect dial("A5", "B5") == "refused B5 2\n"
+    attach("B6", "B")
+    expect dial("A5", "B6") == "refused B6 3\n"
+    wait(10s)
+    expect dial("A5", "B6") == "refused B6 4\n"
+    lines = send("engineer", "refusals\n").lines()
+    expect lines[..4].map(line => line.contains(" redial=true ")) == [false, true, false, false]
+  })
+}
+
+test "--window says how soon arrivals are measured, and how soon they're forgotten" with scenarios {
+  with_options(["--window", "30s"], () => {
+    expect dial_cities("D", "E", 1) == "connected E1 1 direct\n"
+    forgotten = "D/E circuits=1 busy=1 reserve=0 arrivals_per_s=0.000 "
+    for pause in [1s, 25s] {
+      wait(pause)
+      expect not send("engineer", "report\n").contains(forgotten)
+    }
+
+    wait(5s)
+    expect send("engineer", "report\n").contains(forgotten)
   })
 }
