@@ -9,10 +9,15 @@ import server/listener
 
 fn port() -> net.Port { settings.port("PORT") else panic("PORT isn't set") }
 
-fn launch(backbone: Str, window: Str) -> exec.Child {
+// `files` lowers the relay's limit on open files.
+fn launch(backbone: Str, window: Str, files: Int? = none) -> exec.Child {
   io.save("backbone.txt", backbone)
   program = Env.get("PROGRAM") else panic("PROGRAM isn't set")
+  limit = if files is some(count) { "ulimit -n {count}" } else { "true" }
   arguments = [
+    "-c",
+    "{limit} && exec \"$0\" \"$@\"",
+    "{program}",
     "--listen",
     "127.0.0.1:{port()}",
     "--backbone",
@@ -22,12 +27,12 @@ fn launch(backbone: Str, window: Str) -> exec.Child {
   ]
   start = exec.Start { output: :pipe, error: :inherit }
   :started(relay) =
-    exec.start(exec.any_program(program, arguments), start) else panic("the relay didn't start")
+    exec.start(exec.any_program("/bin/sh", arguments), start) else panic("the relay didn't start")
   relay
 }
 
-fn with_relay<E>(backbone: Str, window: Str, check: fn() fails E) {
-  relay = launch(backbone, window)
+fn with_relay<E>(backbone: Str, window: Str, files: Int? = none, check: fn() fails E) {
+  relay = launch(backbone, window, files)
   if Exec.stream(relay, :output)?.next() is none { panic("the relay didn't listen") }
   check()
   if exec.stop(relay, :term, 10s) is not :exited(0) { panic("the relay didn't stop cleanly") }
@@ -76,6 +81,9 @@ fn dial(from: Str, to: Str, number: Int) -> Pair {
 fn check_bad_starts() {
   if exec.wait_for_end(launch("A A 1\n", "5m")) is not :exited(1) { panic("a bad backbone passed") }
   if exec.wait_for_end(launch("A B 1\n", "0s")) is not :exited(2) { panic("a bad window passed") }
+  with_relay("A B 1\n", "5m", () => {
+    if exec.wait_for_end(launch("A B 1\n", "5m")) is not :exited(1) { panic("a taken port passed") }
+  })
 }
 
 // Every name is as long as it may be, and one city has all 5000 links.
@@ -119,9 +127,44 @@ fn check_flood() {
   })
 }
 
+// One circuit carries 10,000 sessions in turn, so each has to have freed it.
+fn check_turnover() {
+  with_relay("A B 1\n", "5m", () => {
+    var pair = dial("A", "B", 0)
+    for session in 2..=10_000 {
+      pair.caller.send("hangup\ncall b0")
+      for line in ["ended b0", "calling b0"] { pair.caller.hear(line) }
+      for line in ["ended a0", "ring a0"] { pair.callee.hear(line) }
+      pair.callee.send("call a0")
+      pair.caller.hear("connected b0 {session} direct")
+      pair.callee.hear("connected a0 {session} direct")
+    }
+  })
+}
+
+// A relay that has run out of connections turns newcomers away, and cuts off no session.
+fn check_full() {
+  with_relay("A B 1\n", "5m", files: 128, () => {
+    var pair = dial("A", "B", 0), others = List<Client>()
+    loop {
+      var client = Client()
+      client.send("attach c{others.size} A")
+      reply = client.receive()
+      if reply == "error relay_full" { break }
+      if reply != "attached c{others.size} A" or others.size > 128 { panic("not full: {reply}") }
+      others.push(client)
+    }
+
+    pair.caller.send("say still here")
+    pair.callee.hear("said still here")
+  })
+}
+
 fn main() {
   check_bad_starts()
   check_largest_backbone()
   check_crowd()
   check_flood()
+  check_turnover()
+  check_full()
 }
