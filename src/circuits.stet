@@ -121,10 +121,6 @@ pub fn new(plans: [LinkPlan]) -> Circuits {
   var links = Table<LinkId, Link>()
   for id, plan in plans {
     invariant every other: LinkId {
-      if links.get(other) is some(link) { link.sessions.is_empty() }
-    }
-
-    invariant every other: LinkId {
       links.get(other)?.circuits == plans[..id].get(other)?.circuits
     }
 

@@ -60,7 +60,6 @@ fn Meter.end(edit self, session: SessionId, now: MonotonicTime) {
 
   @advance(now)
   @current.ends = @current.ends.checked_add(1) else too_many_ends()
-  prove @sessions.without(session).size() == @under_way - 1
   @under_way -= 1
   @sessions = proof_only(@sessions.without(session))
 }
@@ -113,13 +112,7 @@ pub fn new(link_count: Size, now: MonotonicTime) -> Traffic {
   claim every session: SessionId { not result.is_timing(session) }
 
   var links = Table<LinkId, Meter>()
-  for id in 0..link_count {
-    invariant every other: LinkId {
-      if links.get(other) is some(meter) { meter.sessions.is_empty() }
-    }
-
-    links.put(id, Meter { counted_until: now })
-  }
+  for id in 0..link_count { links.put(id, Meter { counted_until: now }) }
 
   Traffic { links, whole_backbone: Meter { counted_until: now } }
 }
