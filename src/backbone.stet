@@ -31,7 +31,13 @@ pub type Backbone {
   // A link never has more marks than free circuits.
   claim every id: LinkId { @refusals.mark_count(id) <= @circuits.free(id) }
 
-  // So a new session can't have been credited to a refusal already.
+  // A session is only credited to a refusal as it starts, so a new one can't have been already.
+  claim every method except [connect, start] {
+    every session: SessionId {
+      @refusals.has_credited(session) == (old @refusals).has_credited(session)
+    }
+  }
+
   claim every session: SessionId {
     if @refusals.has_credited(session) { session <= @circuits.last_session }
   }
@@ -67,6 +73,13 @@ pub spec fn Backbone.joins(self, route: Route, from: Str, to: Str) -> Bool {
 // Whether the two cities have a link between them with a free circuit.
 pub spec fn Backbone.has_free_link(self, from: Str, to: Str) -> Bool {
   any id: LinkId { @topology.joins(id, from, to) and @circuits.has_free(id, 1) }
+}
+
+// Whether the reserves allow some detour between the two cities.
+pub spec fn Backbone.has_open_detour(self, from: Str, to: Str) -> Bool {
+  any detour: Detour {
+    @topology.leads(detour, from, to) and @circuits.allows(detour)
+  }
 }
 
 // A redial is routed like any other call, but it isn't new demand. If it were counted, one
@@ -110,6 +123,7 @@ pub fn Backbone.connect(
 
   claim if from == to { result is :carried(_, :local) }
   claim if (old self).has_free_link(from, to) { result is :carried(_, :direct(_)) }
+  claim if (old self).has_open_detour(from, to) { result is :carried(_, _) }
 
   // A pair is turned away only if the reserves allow no detour, and blocked only if none has room.
   claim every detour: Detour {

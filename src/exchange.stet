@@ -147,6 +147,12 @@ spec fn Exchange.has_free_link(self, one: Str, other: Str) -> Bool {
     and @backbone.has_free_link(from.city, to.city)
 }
 
+spec fn Exchange.has_open_detour(self, one: Str, other: Str) -> Bool {
+  @callers.get(one) is some(from)
+    and @callers.get(other) is some(to)
+    and @backbone.has_open_detour(from.city, to.city)
+}
+
 spec fn Exchange.talks_directly(self, name: Str) -> Bool {
   @stage_of(name) is some(:talking(session)) and @route_of(session) is some(:direct(_))
 }
@@ -195,6 +201,7 @@ pub fn new(take topology: Topology) -> SharedState<Exchange> {
 pub fn Exchange.update_reserves(edit self) {
   claim identical(@callers, old @callers)
   claim @backbone.circuits.has_sessions_of(old @backbone.circuits)
+  claim Backbone.update_reserves called
 
   @backbone.update_reserves(Clock.monotonic())
 }
@@ -246,11 +253,14 @@ pub fn Exchange.call(edit self, edit tx: Tx, name: Name, peer: Name) fails Rejec
     succeeds and @has_asked_for(name, peer)
   }
 
-  // Calling back connects the two over their own link, if it has a free circuit.
-  claim if (old self).names(peer, name)
-      and (old self).stage_of(peer) == :asking
-      and (old self).has_free_link(peer, name) {
+  // Calling back connects the two if there's a way, and over their own link if it has room.
+  spec is_calling_back = (old self).names(peer, name) and (old self).stage_of(peer) == :asking
+  claim if is_calling_back and (old self).has_free_link(peer, name) {
     succeeds and @names(name, peer) and @talks_directly(name)
+  }
+
+  claim if is_calling_back and (old self).has_open_detour(peer, name) {
+    succeeds and @names(name, peer) and @stage_of(name) is some(:talking(_))
   }
 
   if @callers.at(name).call is some(call) {
@@ -271,6 +281,10 @@ fn Exchange.connect(edit self, edit tx: Tx, caller: Name, callee: Name) {
   proved require @names(caller, callee) and @stage_of(caller) == :asking
   claim if (old self).has_free_link(caller, callee) {
     @names(callee, caller) and @talks_directly(callee)
+  }
+
+  claim if (old self).has_open_detour(caller, callee) {
+    @names(callee, caller) and @stage_of(callee) is some(:talking(_))
   }
 
   claim every one: Text, other: Text {

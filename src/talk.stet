@@ -59,6 +59,11 @@ type Client { attachment: Attachment? = none }
 fn Client.name(self) -> Name fails Rejection { @attachment?.name else fail Rejection.not_attached }
 
 pub fn handle_connection(edit connection: listener.Connection) {
+  claim never uses Exchange.call except [Client.run]
+  claim never uses Exchange.say except [Client.run]
+  claim never uses Exchange.hang_up except [Client.run]
+  claim never uses Exchange.take_output except [Client.send]
+
   var client = Client {}
   loop {
     connection.mark_idle()  // A shutdown doesn't wait for a connection that is between requests.
@@ -128,6 +133,13 @@ fn Client.run(edit self, command: Command) -> Text fails Rejection {
 
   claim before Exchange.hang_up(_, _, name) {
     old @attachment?.name == name and command is :hang_up
+  }
+
+  // The name that it holds is the one that it attached under.
+  claim if succeeds and command is :attach(name, city) {
+    @attachment?.name == name and Exchange.attach(_, name, city) returned _
+  } else {
+    @attachment?.name == old @attachment?.name
   }
 
   match command {
