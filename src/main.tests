@@ -376,6 +376,43 @@ test "a redial is to the same peer, within ten seconds" with scenarios {
   })
 }
 
+test "a pair is still redialing after it tries others, or reconnects" with scenarios {
+  between_tries = each("tries another", "reconnects")
+  with_relay(() => {
+    expect dial_cities("D", "E", 1) == "connected E1 1 direct\n"
+    expect dial_cities("D", "E", 2) == "blocked E2\n"
+    attach("A3", "A")
+    for _ in 0..5 {
+      if between_tries == "tries another" {
+        expect dial("E2", "A3") == "blocked A3\n"
+      } else {
+        close("E2")
+        wait(100ms)
+        attach("E2", "E")
+      }
+
+      expect dial("E2", "D2") == "blocked D2\n"
+    }
+
+    wait(5s)
+    expect send("engineer", "report\n")
+      .contains("D/E circuits=1 busy=1 reserve=1 arrivals_per_s=0.200 ")
+  })
+}
+
+test "a name that has moved to another city makes a new pair" with scenarios {
+  with_relay(() => {
+    expect dial_cities("A", "E", 1) == "blocked E1\n"
+    close("E1")
+    wait(100ms)
+    attach("E1", "B")
+    expect dial("A1", "E1") == "connected E1 1 direct\n"
+    wait(10s)
+    expect send("engineer", "report\n")
+      .contains("A/B circuits=1 busy=1 reserve=0 arrivals_per_s=0.100 ")
+  })
+}
+
 test "--window says how soon arrivals are measured, and how soon they're forgotten" with scenarios {
   with_options(["--window", "30s"], () => {
     expect dial_cities("D", "E", 1) == "connected E1 1 direct\n"
