@@ -201,3 +201,100 @@ test "the rules hold through a long, busy history" {
 
   expect check_history(steps) > 0
 }
+
+// A model of pairs that keep trying, which remembers every try that was ever made.
+const dialers = 16
+const triangle: List<(Text, Int)> = [("AB", 1), ("AC", 3), ("BC", 2)]
+const corners: List<Text> = ["A", "B", "C"]
+
+// `pair` has each caller's number and city, in order.
+data Try { pair: List<(Int, Text)>, at: Duration, was_carried: Bool }
+
+type Dialing {
+  state: Exchange,
+  cities: List<Text>,
+  time: Duration = 0s,
+  tries: List<Try> = [],
+  arrivals: Map<Text, Int> = Map(),
+}
+
+fn Dialing.new() -> Dialing {
+  links = triangle.map(((link, circuits)) => "{link[..1]} {link[1..]} {circuits}").join("\n")
+  var state = Exchange { backbone: backbone.new(topology.parse(links), Clock.monotonic()) }
+  cities = List.filled_by(dialers, who => corners[who % corners.size])
+  for who, city in cities { state.attach(name_of(who), city) }
+  Dialing { state, cities }
+}
+
+fn Dialing.hang_up(edit self, who: Int) {
+  _ = attempt(edit @state, (edit draft, edit tx) => draft.hang_up(edit tx, name_of(who)))
+}
+
+fn Dialing.reattach(edit self, who: Int, city: Str) {
+  var tx = Tx.for_test()
+  @state.detach(edit tx, name_of(who))
+  @cities[who] = city
+  @state.attach(name_of(who), @cities[who])
+}
+
+// Does nothing unless both callers are free.
+fn Dialing.dial(edit self, who: Int, peer: Int) {
+  if who == peer or [who, peer].any(one => @state.partner(name_of(one)) is not none) { return }
+
+  var tx = Tx.for_test()
+  @state.call(edit tx, name_of(who), name_of(peer))
+  @state.call(edit tx, name_of(peer), name_of(who))
+  _ = @state.take_output(edit tx, name_of(peer))
+  told = @state.take_output(edit tx, name_of(who))
+  words = (told.lines().last() else panic("the caller is told")).words().list()
+
+  pair = [min(who, peer), max(who, peer)].map(one => (one, @cities[one]))
+  is_redial = @tries.last_where(earlier => earlier.pair == pair) is some(latest)
+    and not latest.was_carried
+    and @time - latest.at < 10s
+  if not is_redial { @arrivals.increment(link_name(@cities[who], @cities[peer])) }
+  if words is ["refused", _, id] {
+    expect @state.backbone.refusals.get(number(id)).is_redial == is_redial
+  }
+
+  @tries.push(Try { pair, at: @time, was_carried: words[0] == "connected" })
+}
+
+fn Dialing.wait(edit self, time: Duration) {
+  _ = tasks.sleep(time)
+  @time += time
+}
+
+// The window has to reach back to the start.
+fn Dialing.measure(edit self) {
+  @wait(1s)
+  @state.update_reserves()
+  for id, (link, _) in triangle {
+    measured = @state.backbone.traffic.estimate(id).arrivals_per_second * @time.float_seconds()
+    expect measured.round() == F64(@arrivals.get(link) else 0)
+  }
+}
+
+test "a pair arrives once for each run of tries, whatever else its callers do" (seed: u64) {
+  var rng = random.new(seed), model = Dialing()
+  for _ in 0..traffic.periods_per_window {
+    for _ in 0..30 {
+      who = rng.below(dialers)
+      match rng.below(20) {
+        0 => model.reattach(who, model.cities[who])
+        1 => model.reattach(who, corners[rng.below(corners.size)])
+        2..=4 => model.wait(rng.below(4) * 1s)
+        5..=7 => model.hang_up(who)
+        8..=13 => model.dial(who, rng.below(dialers))
+        else => {
+          recent = model.tries.filter(earlier => not earlier.was_carried)
+          again = rng.choice(recent.last_items(4)) else continue
+          side = rng.below(2)
+          model.dial(again.pair[side].0, again.pair[1 - side].0)
+        }
+      }
+    }
+
+    model.measure()
+  }
+}
