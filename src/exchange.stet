@@ -6,14 +6,12 @@ import tasks
 import ./backbone { Backbone, Outcome }
 import ./circuits { Route, SessionId }
 import ./names { Name }
+import ./redials { Pair, Redials }
 import ./topology { LinkId, Topology }
 import ./traffic
 
 // Once a caller has this many bytes unsent, its peer has to wait and nobody can ring it.
 const backlog_size = 16 << 10
-
-// A pair that asks again this soon after being turned away is redialing.
-const redial_time = 10s
 
 const caller_changed = tasks.Notify.new()
 
@@ -36,14 +34,8 @@ type Stage = asking | asked | talking(SessionId)
 
 data Call { peer: Name, stage: Stage }
 
-data FailedCall { peer: Name, at: MonotonicTime }
-
 // The outbox has the lines that the caller's own task has yet to send.
-data Caller { city: Name, call: Call? = none, last_failure: FailedCall? = none, outbox: Text = "" }
-
-fn Caller.is_redialing(self, peer: Name, now: MonotonicTime) -> Bool {
-  @last_failure is some(failure) and failure.peer == peer and now - failure.at < redial_time
-}
+data Caller { city: Name, call: Call? = none, outbox: Text = "" }
 
 fn Caller.is_behind(self) -> Bool { @outbox.size >= backlog_size }
 
@@ -61,7 +53,11 @@ spec fn changes_only(name: Str, callers: Callers, earlier: Callers) -> Bool {
   }
 }
 
-pub type Exchange { pub readonly backbone: Backbone, callers: Callers = Table() }
+pub type Exchange {
+  pub readonly backbone: Backbone,
+  callers: Callers = Table(),
+  redials: Redials = redials.new(),
+}
   // The two callers of a call name each other, and agree on how far it has got.
   claim every one: Text, other: Text {
     if @names(one, other) {
@@ -189,6 +185,7 @@ spec fn Exchange.has_released(self, name: Str, earlier: Exchange) -> Bool {
 fn Exchange.visit_tables(edit self, edit visitor: Visitor) {
   @backbone.visit_tables(edit visitor)
   @callers.visit(edit visitor)
+  @redials.visit_tables(edit visitor)
 }
 
 pub fn new(take topology: Topology) -> SharedState<Exchange> {
@@ -294,10 +291,12 @@ fn Exchange.connect(edit self, edit tx: Tx, caller: Name, callee: Name) {
   }
 
   now = Clock.monotonic()
-  is_redial = @callers.at(caller).is_redialing(callee, now)
-  outcome = @backbone.connect(@callers.at(caller).city, @callers.at(callee).city, now, is_redial)
-  announce(edit @callers, edit tx, caller, callee, outcome, now)
-  announce(edit @callers, edit tx, callee, caller, outcome, now)
+  (from, to) = (@callers.at(caller).city, @callers.at(callee).city)
+  pair = Pair((caller, from), (callee, to))
+  outcome = @backbone.connect(from, to, now, @redials.is_redialing(pair, now))
+  @redials.record(pair, outcome is :carried(_, _), now)
+  announce(edit @callers, edit tx, caller, callee, outcome)
+  announce(edit @callers, edit tx, callee, caller, outcome)
   prove every name: Text, session: SessionId {
     if (old self).talks_in(name, session) { @talks_in(name, session) }
   }
@@ -306,26 +305,13 @@ fn Exchange.connect(edit self, edit tx: Tx, caller: Name, callee: Name) {
 }
 
 // Gives one caller of a pair the outcome of their call.
-fn announce(
-  edit callers: Callers,
-  edit tx: Tx,
-  name: Name,
-  peer: Name,
-  outcome: Outcome,
-  now: MonotonicTime,
-) {
+fn announce(edit callers: Callers, edit tx: Tx, name: Name, peer: Name, outcome: Outcome) {
   claim (old callers).has(name) and keeps_caller(name, callers, old callers)
   claim changes_only(name, callers, old callers)
   claim callers.get(name) is some(told) and match outcome {
     :carried(session, _) =>
       told.call is some(call) and call.peer == peer and call.stage == :talking(session)
     :refused(_) | :blocked => told.call is none
-  }
-
-  callers.at_to_edit(name).last_failure = if outcome is :carried(_, _) {
-    none
-  } else {
-    FailedCall { peer, at: now }
   }
 
   match outcome {

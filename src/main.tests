@@ -394,7 +394,7 @@ test "a pair is still redialing after it tries others, or reconnects" with scena
       expect dial("E2", "D2") == "blocked D2\n"
     }
 
-    wait(5s)
+    wait(10s)
     expect send("engineer", "report\n")
       .contains("D/E circuits=1 busy=1 reserve=1 arrivals_per_s=0.200 ")
   })
