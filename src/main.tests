@@ -413,6 +413,19 @@ test "a name that has moved to another city makes a new pair" with scenarios {
   })
 }
 
+test "a pair that was blocked and is then refused is credited with whom that protected"
+    with scenarios {
+  with_relay(() => {
+    crowd_a_to_c()
+    expect dial("A1", "C1") == "connected C1 4 direct\n"
+    expect dial_cities("A", "B", 5) == "blocked B5\n"
+    expect send("A1", "hangup\n") == "ended C1\n" and receive("C1") == "ended A1\n"
+    expect dial("A5", "B5") == "refused B5 1\n"
+    expect dial("A1", "C1") == "connected C1 5 direct\n"
+    expect send("engineer", "refusals\n").ends_with(" protected=5,pending\nend\n")
+  })
+}
+
 test "--window says how soon arrivals are measured, and how soon they're forgotten" with scenarios {
   with_options(["--window", "30s"], () => {
     expect dial_cities("D", "E", 1) == "connected E1 1 direct\n"
