@@ -202,13 +202,21 @@ test "the rules hold through a long, busy history" {
   expect check_history(steps) > 0
 }
 
-// A model of pairs that keep trying, which remembers every try that was ever made.
-const dialers = 16
-const triangle: List<(Text, Int)> = [("AB", 1), ("AC", 3), ("BC", 2)]
+// A model of pairs that keep trying, which remembers every try that was ever made. A run of tries
+// is one call, and stands for one session. The model pretends that a refused call was granted if it
+// would have fitted, as a phantom. A session that finds its link full with them ousts the oldest.
+const dialers = 24
+const triangle: List<(Text, Int)> = [("AB", 1), ("AC", 4), ("BC", 3)]
 const corners: List<Text> = ["A", "B", "C"]
 
-// `pair` has each caller's number and city, in order.
-data Try { pair: List<(Int, Text)>, at: Duration, was_carried: Bool }
+// `pair` has each caller's number and city, in order. A call is numbered by its first try.
+data Try { pair: List<(Int, Text)>, call: Int, at: Duration, was_carried: Bool }
+
+data Phantom { call: Int, refusal: Int, link: LinkId, until: Duration }
+
+fn link_id(one: Str, other: Str) -> LinkId {
+  triangle.find_where(((link, _)) => link == link_name(one, other)) else panic("it's a triangle")
+}
 
 type Dialing {
   state: Exchange,
@@ -216,6 +224,9 @@ type Dialing {
   time: Duration = 0s,
   tries: List<Try> = [],
   arrivals: Map<Text, Int> = Map(),
+  granted_calls: Set<Int> = Set(),
+  phantoms: List<Phantom> = [],
+  credits: Map<(Int, LinkId), SessionId> = Map(),
 }
 
 fn Dialing.new() -> Dialing {
@@ -237,9 +248,10 @@ fn Dialing.reattach(edit self, who: Int, city: Str) {
   @state.attach(name_of(who), @cities[who])
 }
 
-// Does nothing unless both callers are free.
+// Both callers first end any session that they're in.
 fn Dialing.dial(edit self, who: Int, peer: Int) {
-  if who == peer or [who, peer].any(one => @state.partner(name_of(one)) is not none) { return }
+  if who == peer { return }
+  for one in [who, peer] { @hang_up(one) }
 
   var tx = Tx.for_test()
   @state.call(edit tx, name_of(who), name_of(peer))
@@ -249,15 +261,46 @@ fn Dialing.dial(edit self, who: Int, peer: Int) {
   words = (told.lines().last() else panic("the caller is told")).words().list()
 
   pair = [min(who, peer), max(who, peer)].map(one => (one, @cities[one]))
-  is_redial = @tries.last_where(earlier => earlier.pair == pair) is some(latest)
-    and not latest.was_carried
-    and @time - latest.at < 10s
-  if not is_redial { @arrivals.increment(link_name(@cities[who], @cities[peer])) }
-  if words is ["refused", _, id] {
-    expect @state.backbone.refusals.get(number(id)).is_redial == is_redial
+  call = match @tries.last_where(earlier => earlier.pair == pair) {
+    some(latest) if not latest.was_carried and @time - latest.at < 10s => latest.call
+    else => @tries.size
   }
 
-  @tries.push(Try { pair, at: @time, was_carried: words[0] == "connected" })
+  is_redial = call < @tries.size
+  @tries.push(Try { pair, call, at: @time, was_carried: words[0] == "connected" })
+  (from, to) = (@cities[who], @cities[peer])
+  if from == to { return }
+  if not is_redial { @arrivals.increment(link_name(from, to)) }
+
+  own = link_id(from, to)
+  others = [0, 1, 2].filter(link => link != own)
+  match words {
+    ["connected", _, session, "direct"] => {
+      if @oust(own) is some(phantom) { @credits[(phantom.refusal, own)] = number(session) }
+    }
+    ["connected", _, _, "via", _] => for link in others { _ = @oust(link) }
+    ["refused", _, id] => {
+      expect @state.backbone.refusals.get(number(id)).is_redial == is_redial
+      if others.all(link => @room(link) > 0) and @granted_calls.add(call) {
+        until = @time + @state.backbone.traffic.estimate(own).mean_length
+        for link in others {
+          @phantoms.push(Phantom { call, refusal: number(id), link, until })
+        }
+      }
+    }
+    else => {}
+  }
+}
+
+fn Dialing.room(self, link: LinkId) -> Int {
+  @state.backbone.circuits.link(link).free()
+    - @phantoms.count(phantom => phantom.link == link and phantom.until > @time)
+}
+
+fn Dialing.oust(edit self, link: LinkId) -> Phantom? {
+  if @room(link) >= 0 { return none }
+  oldest = @phantoms.find_where(phantom => phantom.link == link and phantom.until > @time)
+  @phantoms.remove(oldest else panic("only a phantom can overfill a link"))
 }
 
 fn Dialing.wait(edit self, time: Duration) {
@@ -275,7 +318,8 @@ fn Dialing.measure(edit self) {
   }
 }
 
-test "a pair arrives once for each run of tries, whatever else its callers do" (seed: u64) {
+// Returns how many sessions were credited.
+fn check_dialing(seed: u64) -> Int {
   var rng = random.new(seed), model = Dialing()
   for _ in 0..traffic.periods_per_window {
     for _ in 0..30 {
@@ -283,9 +327,9 @@ test "a pair arrives once for each run of tries, whatever else its callers do" (
       match rng.below(20) {
         0 => model.reattach(who, model.cities[who])
         1 => model.reattach(who, corners[rng.below(corners.size)])
-        2..=4 => model.wait(rng.below(4) * 1s)
-        5..=7 => model.hang_up(who)
-        8..=13 => model.dial(who, rng.below(dialers))
+        2 | 3 => model.wait(rng.below(4) * 1s)
+        4 => model.hang_up(who)
+        5..=14 => model.dial(who, rng.below(dialers))
         else => {
           recent = model.tries.filter(earlier => not earlier.was_carried)
           again = rng.choice(recent.last_items(4)) else continue
@@ -297,4 +341,21 @@ test "a pair arrives once for each run of tries, whatever else its callers do" (
 
     model.measure()
   }
+
+  log = model.state.backbone.refusals
+  var credits = Map<(Int, LinkId), SessionId>()
+  for id in 1..=log.count {
+    for leg in log.get(id).legs {
+      if leg.fate is :protected(session) { credits[(id, leg.link)] = session }
+    }
+  }
+
+  expect credits == model.credits and log.protected == credits.size
+  credits.size
 }
+
+test "a run of tries is one arrival, and is credited as one session" (seed: u64) {
+  _ = check_dialing(seed)
+}
+
+test "the drawn tries lead to credits" { expect check_dialing(each(u64(2), 3, 8)) > 5 }
