@@ -2,7 +2,7 @@
 import shared_state { Visitor }
 import ./circuits { Circuits, Route, SessionId }
 import ./erlang
-import ./refusals { Leg, Refusal, RefusalId, Refusals }
+import ./refusals { Attempt, Leg, Refusal, RefusalId, Refusals }
 import ./topology { Detour, LinkId, Topology }
 import ./traffic { Traffic }
 
@@ -89,7 +89,7 @@ pub fn Backbone.connect(
   from: Str,
   to: Str,
   now: MonotonicTime,
-  is_redial: Bool = false,
+  attempt: Attempt = :first,
 ) -> Outcome {
   // A pair that is carried gets a new session, on a route between its own cities.
   claim if result is :carried(session, route) {
@@ -135,18 +135,27 @@ pub fn Backbone.connect(
   if from == to { return :carried(@start(:local, none, now), :local) }
 
   paths = @topology.paths(from, to)
-  if paths.direct is some(id) and not is_redial { @traffic.arrive(id) }
+  if paths.direct is some(id) and attempt is :first { @traffic.arrive(id) }
   match @circuits.decide(paths) {
     :carry(route) => :carried(@start(route, paths.direct, now), route)
     :refuse(detour) => {
       legs = [@leg(detour.first), @leg(detour.second)]
-      refusal = Refusal { at: now, cities: [from, detour.via, to], legs, is_redial }
+      refusal = Refusal { at: now, cities: [from, detour.via, to], legs, attempt }
       :refused(@refusals.record(refusal, @traffic.usual_length(paths.direct)))
     }
     :block => {
       @totals.blocked += 1
       :blocked
     }
+  }
+}
+
+// What the pair's next try will be, if it comes soon. Call this straight after `connect`.
+pub fn Backbone.next_attempt(self, attempt: Attempt, outcome: Outcome) -> Attempt {
+  match outcome {
+    :carried(_, _) => :first
+    :refused(id) if @refusals.get(id).legs[0].fate is :marked(_) => :redial(id)
+    :refused(_) | :blocked => :redial(attempt.marked_by())
   }
 }
 

@@ -293,8 +293,9 @@ fn Exchange.connect(edit self, edit tx: Tx, caller: Name, callee: Name) {
   now = Clock.monotonic()
   (from, to) = (@callers.at(caller).city, @callers.at(callee).city)
   pair = Pair((caller, from), (callee, to))
-  outcome = @backbone.connect(from, to, now, @redials.is_redialing(pair, now))
-  @redials.record(pair, outcome is :carried(_, _), now)
+  attempt = @redials.attempt(pair, now)
+  outcome = @backbone.connect(from, to, now, attempt)
+  @redials.record(pair, @backbone.next_attempt(attempt, outcome), now)
   announce(edit @callers, edit tx, caller, callee, outcome)
   announce(edit @callers, edit tx, callee, caller, outcome)
   prove every name: Text, session: SessionId {

@@ -280,7 +280,7 @@ fn Dialing.dial(edit self, who: Int, peer: Int) {
     }
     ["connected", _, _, "via", _] => for link in others { _ = @oust(link) }
     ["refused", _, id] => {
-      expect @state.backbone.refusals.get(number(id)).is_redial == is_redial
+      expect (@state.backbone.refusals.get(number(id)).attempt is :redial(_)) == is_redial
       if others.all(link => @room(link) > 0) and @granted_calls.add(call) {
         until = @time + @state.backbone.traffic.estimate(own).mean_length
         for link in others {

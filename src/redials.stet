@@ -1,6 +1,7 @@
 // Remembers the pairs that were turned away a moment ago, to tell a redial from new demand. What's
 // remembered belongs to the pair, so it outlasts its callers' other calls and their connections.
 import shared_state { KeyQueue, Table, Visitor }
+import ./refusals { Attempt }
 
 // A pair that asks again this soon after being turned away is redialing.
 const redial_time = 10s
@@ -12,8 +13,10 @@ pub fn Pair.new(take one: (Text, Text), take other: (Text, Text)) -> Pair {
   if one < other { Pair { first: one, second: other } } else { Pair { first: other, second: one } }
 }
 
+data Failure { at: MonotonicTime, next: Attempt }
+
 pub type Redials {
-  turned_away: Table<Pair, MonotonicTime> = Table(),
+  turned_away: Table<Pair, Failure> = Table(),
   oldest_first: KeyQueue<Pair> = KeyQueue(),
 }
 
@@ -24,21 +27,22 @@ pub fn Redials.visit_tables(edit self, edit visitor: Visitor) {
   @oldest_first.visit(edit visitor)
 }
 
-pub fn Redials.is_redialing(self, pair: Pair, now: MonotonicTime) -> Bool {
-  @turned_away.get(pair) is some(at) and now - at < redial_time
+pub fn Redials.attempt(self, pair: Pair, now: MonotonicTime) -> Attempt {
+  failure = @turned_away.get(pair) else return :first
+  if now - failure.at < redial_time { failure.next } else { :first }
 }
 
-// Call this after each of a pair's tries.
-pub fn Redials.record(edit self, pair: Pair, was_carried: Bool, now: MonotonicTime) {
+// Call this after each of a pair's tries, with what the next one would be.
+pub fn Redials.record(edit self, pair: Pair, next: Attempt, now: MonotonicTime) {
   @forget(pair)
-  if not was_carried {
-    @turned_away.put(pair, now)
+  if next is :redial(_) {
+    @turned_away.put(pair, Failure { at: now, next })
     @oldest_first.push_back(pair)
   }
 
   // Two may go for each one that comes, so a burst is cleared without holding up any one call.
   for _ in 0..2 {
-    if @oldest_first.first() is some(oldest) and not @is_redialing(oldest, now) { @forget(oldest) }
+    if @oldest_first.first() is some(oldest) and @attempt(oldest, now) is :first { @forget(oldest) }
   }
 }
 

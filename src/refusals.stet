@@ -21,7 +21,15 @@ pub type Fate =
 // One link of a refused detour, as it stood at the time.
 pub data Leg { link: LinkId, free: Int, reserve: Size, price: F64, fate: Fate = :unused }
 
-pub data Refusal { at: MonotonicTime, cities: [Text; 3], legs: [Leg; 2], is_redial: Bool = false }
+// A pair's run of tries stands for one session, so only one of its refusals may mark circuits.
+// `marked_by` is that refusal, once there has been one.
+pub type Attempt = first | redial(marked_by: RefusalId?)
+
+pub fn Attempt.marked_by(self) -> RefusalId? {
+  if self is :redial(id) { id } else { none }
+}
+
+pub data Refusal { at: MonotonicTime, cities: [Text; 3], legs: [Leg; 2], attempt: Attempt = :first }
 
 data Mark { refusal: RefusalId, leg: Int, until: MonotonicTime }
 
@@ -120,9 +128,10 @@ pub fn Refusals.record(edit self, take refusal: Refusal, length: Duration) -> Re
 
   for leg in refusal.legs { @expire_marks(leg.link, refusal.at) }
 
-  // Had the earlier refusals been granted, this detour might not have fitted at all, and a redial
-  // wouldn't have been made.
-  may_protect = not refusal.is_redial and refusal.legs.all(leg => @mark_count(leg.link) < leg.free)
+  // Had the earlier refusals been granted, this pair might have been talking already, or its detour
+  // might not have fitted at all.
+  may_protect = refusal.attempt.marked_by() is none
+    and refusal.legs.all(leg => @mark_count(leg.link) < leg.free)
   until = refusal.at + length
 
   @count += 1

@@ -59,7 +59,7 @@ fn refusal_line(network: Backbone, id: RefusalId, now: MonotonicTime) -> Text {
   fields = [
     "age_s={(now - refusal.at).seconds()}",
     "path={refusal.cities.join("/")}",
-    "redial={refusal.is_redial}",
+    "redial={refusal.attempt is :redial(_)}",
     "free={first.free},{second.free}",
     "reserve={first.reserve},{second.reserve}",
     "price={first.price.to_fixed(2)},{second.price.to_fixed(2)}",

@@ -58,11 +58,14 @@ fn refusal_numbers(text: Str) -> List<Int> {
   text.lines().filter_map(line => line.strip_prefix("refusal ")?.words().first()?.to_int())
 }
 
-test "a redial is listed, but only the first try is credited" {
+test "a redial is listed, but a run of tries is credited only once" {
   var network = crowded_triangle()
-  expect network.connect("A", "B", at(11s), is_redial: true) == :refused(1)
-  expect page(network, 1, at(11s)).contains(" redial=true ")
-  expect page(network, 1, at(11s)).ends_with(" protected=none,none\nend\n")
+  expect network.connect("A", "B", at(11s)) == :refused(1)
+
+  // The first try's marks have expired by now, so there would be room for another's.
+  expect network.connect("A", "B", at(18s), :redial(1)) == :refused(2)
+  expect page(network, 2, at(18s)).contains(" redial=true ")
+  expect page(network, 2, at(18s)).ends_with(" protected=none,none\nend\n")
 }
 
 test "once the oldest refusals are dropped, the pages list the latest 100,000" {
