@@ -426,6 +426,24 @@ test "a pair that was blocked and is then refused is credited with whom that pro
   })
 }
 
+test "a refusal protects nobody once its pair is carried over that detour after all"
+    with scenarios {
+  with_relay(() => {
+    expect dial_cities("A", "C", 1) == "connected C1 1 direct\n"
+    expect dial_cities("A", "C", 2) == "connected C2 2 direct\n"
+    expect dial_cities("A", "B", 3) == "connected B3 3 direct\n"
+    wait(20s)  // A to C now keeps one of its two circuits.
+    expect send("A1", "hangup\n") == "ended C1\n" and receive("C1") == "ended A1\n"
+    expect dial_cities("A", "B", 4) == "refused B4 1\n"
+    expect send("A2", "hangup\n") == "ended C2\n" and receive("C2") == "ended A2\n"
+    expect dial("A4", "B4") == "connected B4 4 via C\n"
+
+    // This one would have fitted just as well if the first try had been granted.
+    expect dial("A1", "C1") == "connected C1 5 direct\n"
+    expect send("engineer", "refusals\n").ends_with(" protected=none,none\nend\n")
+  })
+}
+
 test "--window says how soon arrivals are measured, and how soon they're forgotten" with scenarios {
   with_options(["--window", "30s"], () => {
     expect dial_cities("D", "E", 1) == "connected E1 1 direct\n"
