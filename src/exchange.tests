@@ -278,7 +278,11 @@ fn Dialing.dial(edit self, who: Int, peer: Int) {
     ["connected", _, session, "direct"] => {
       if @oust(own) is some(phantom) { @credits[(phantom.refusal, own)] = number(session) }
     }
-    ["connected", _, _, "via", _] => for link in others { _ = @oust(link) }
+    ["connected", _, _, "via", _] => {
+      // A call never needs two circuits of one link.
+      @phantoms.retain(phantom => phantom.call != call)
+      for link in others { _ = @oust(link) }
+    }
     ["refused", _, id] => {
       expect (@state.backbone.refusals.get(number(id)).attempt is :redial(_)) == is_redial
       if others.all(link => @room(link) > 0) and @granted_calls.add(call) {
