@@ -31,7 +31,8 @@
 - A pair that asks again within 10 seconds of being turned away is redialing. It's routed as usual,
   but isn't counted as an arrival.
 - A run of tries stands for one session, so only one of its refusals can be credited. That is the
-  first whose detour would have fitted, had the earlier refusals been granted.
+  first whose detour would have fitted, had the earlier refusals been granted. If a redial then
+  gets that very detour, the refusal protects nobody from then on.
 - A pair is the same two names in the same cities, whichever of them rings, even if they reconnected
   or called others in between. So a load generator should use new names for each new arrival.
 - The latest 100,000 refusals are kept. The totals cover all of them.

@@ -137,7 +137,15 @@ pub fn Backbone.connect(
   paths = @topology.paths(from, to)
   if paths.direct is some(id) and attempt is :first { @traffic.arrive(id) }
   match @circuits.decide(paths) {
-    :carry(route) => :carried(@start(route, paths.direct, now), route)
+    :carry(route) => {
+      // A pair that gets the detour that it was refused holds those circuits either way.
+      if route is :detour(detour) and attempt.marked_by() is some(refusal) {
+        @refusals.unmark(refusal, detour.first)
+        @refusals.unmark(refusal, detour.second)
+      }
+
+      :carried(@start(route, paths.direct, now), route)
+    }
     :refuse(detour) => {
       legs = [@leg(detour.first), @leg(detour.second)]
       refusal = Refusal { at: now, cities: [from, detour.via, to], legs, attempt }

@@ -189,6 +189,18 @@ pub fn Refusals.circuit_taken(edit self, link: LinkId, free: Int, fate: Fate, no
   if edit @kept.get_to_edit(mark.refusal) is some(refusal) { refusal.legs[mark.leg].fate = fate }
 }
 
+// Takes back this refusal's mark on the link, if it has one there.
+pub fn Refusals.unmark(edit self, id: RefusalId, link: LinkId) {
+  claim @count == old @count
+  claim every session: SessionId { @has_credited(session) == (old self).has_credited(session) }
+  claim every other: LinkId { @mark_count(other) <= (old self).mark_count(other) }
+
+  edit marks = @marks.get_to_edit(link) else return
+  position = marks.find_where(mark => mark.refusal == id) else return
+  leg = marks.remove(position).leg
+  if edit @kept.get_to_edit(id) is some(refusal) { refusal.legs[leg].fate = :unused }
+}
+
 fn Refusals.expire_marks(edit self, link: LinkId, now: MonotonicTime) {
   if edit @marks.get_to_edit(link) is some(marks) { marks.retain(mark => now < mark.until) }
 }
