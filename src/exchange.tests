@@ -363,3 +363,40 @@ test "a run of tries is one arrival, and is credited as one session" (seed: u64)
 }
 
 test "the drawn tries lead to credits" { expect check_dialing(each(u64(2), 3, 8)) > 5 }
+
+fn meet(edit state: Exchange, one: Int, other: Int) {
+  var tx = Tx.for_test()
+  state.call(edit tx, name_of(one), name_of(other))
+  state.call(edit tx, name_of(other), name_of(one))
+}
+
+// Every table has at least 1,000 rows. Each spoke's link keeps its one circuit, so a pair from two
+// spokes is refused. Each link to the rim carries a session.
+fn large_exchange() -> Exchange {
+  links = List.filled_by(2000, i => "hub spoke{i} 1\nhub rim{i} 1\n").join("")
+  var state = Exchange { backbone: backbone.new(topology.parse(links), Clock.monotonic()) }
+  var tx = Tx.for_test()
+  for i in 0..2000 {
+    for at, city in ["spoke{i}", "hub", "spoke{i}", "hub", "rim{i}", "hub"] {
+      state.attach(name_of(6 * i + at), city)
+    }
+
+    for at in 0..6 by 2 { meet(edit state, 6 * i + at, 6 * i + at + 1) }
+  }
+
+  _ = tasks.sleep(10s)
+  state.update_reserves()
+  for i in 0..2000 { state.hang_up(edit tx, name_of(6 * i)) }
+  for i in 0..2000 by 2 { meet(edit state, 6 * i, 6 * i + 6) }
+  expect state.backbone.refusals.count == 1000
+  state
+}
+
+// A table that `visit_tables` leaves out would be copied whole by every change.
+test "a change takes little memory, however much the relay holds"
+    with Shared = shared_state.new(large_exchange(), Exchange.visit_tables) {
+  tasks.isolated(limits: tasks.Limits { memory: 32 << 10 }, () => {
+    shared_state.change(Shared, (state, _) => meet(edit state, 0, 1))
+    shared_state.change(Shared, (state, _) => meet(edit state, 6, 12))
+  })
+}
