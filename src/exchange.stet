@@ -85,6 +85,17 @@ pub type Exchange {
 
   claim every method { identical(@backbone.topology, old @backbone.topology) }
 
+  // Only an update changes a reserve, and only a call is refused, once at most.
+  claim every method except [update_reserves] {
+    @backbone.circuits.has_reserves_of(old @backbone.circuits)
+  }
+  claim every method except [call, connect] {
+    @backbone.refusals.count == old @backbone.refusals.count
+  }
+  claim every method {
+    0 <= @backbone.refusals.count - old @backbone.refusals.count <= 1
+  }
+
   // Nobody comes to ask for a peer, or to talk with one, except by a `call` of its own.
   claim every method except [call, connect] {
     every one: Text, other: Text {

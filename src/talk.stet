@@ -135,6 +135,12 @@ fn Client.run(edit self, command: Command) -> Text fails Rejection {
     old @attachment?.name == name and command is :hang_up
   }
 
+  // And it passes on all of it, once it has attached.
+  spec is_attached = old @attachment is not none
+  claim if is_attached and command is :say(_) { Exchange.say called }
+  claim if is_attached and command is :call(_) { Exchange.call called }
+  claim if is_attached and command is :hang_up { Exchange.hang_up called }
+
   // The name that it holds is the one that it attached under.
   claim if succeeds and command is :attach(name, city) {
     @attachment?.name == name and Exchange.attach(_, name, city) returned _

@@ -27,6 +27,12 @@ pub type Topology {
     (@link_between(one, other) == id) == @joins(id, one, other)
   }
   claim every link in @links { link.ends.0 != link.ends.1 }
+  claim every city: Text { @neighbors.has(city) == @lists(city) }
+
+// Whether some link of the file ends at this city.
+spec fn Topology.lists(self, city: Str) -> Bool {
+  any link in @links { link.ends.0 == city or link.ends.1 == city }
+}
 
 // Whether the file has this link between these two cities.
 pub spec fn Topology.joins(self, id: LinkId, one: Str, other: Str) -> Bool {
@@ -109,7 +115,11 @@ fn Topology.add(edit self, link: LinkPlan) fails Mistake {
   @links.push(link)
 }
 
-pub fn Topology.has_city(self, city: Str) -> Bool { @neighbors.has(city) }
+pub fn Topology.has_city(self, city: Str) -> Bool {
+  claim result == @lists(city)
+
+  @neighbors.has(city)
+}
 
 pub fn Topology.cities(self) -> List<Text> { @neighbors.keys().sorted() }
 
