@@ -35,6 +35,7 @@
   gets that very detour, the refusal protects nobody from then on.
 - A pair is the same two names in the same cities, whichever of them rings, even if they reconnected
   or called others in between. So a load generator should use new names for each new arrival.
+  Only the latest 100,000 pairs that were turned away are remembered.
 - The latest 100,000 refusals are kept. The totals cover all of them.
 - The report names cities and session numbers, and never callers.
 - Names are case-sensitive.

@@ -6,11 +6,16 @@ import ./refusals { Attempt }
 // A pair that asks again this soon after being turned away is redialing.
 const redial_time = 10s
 
-// Each caller's name and city, in order, so it doesn't matter which of them rings.
-pub type Pair { first: (Text, Text), second: (Text, Text) }
+// A few callers can make very many pairs, so beyond this the oldest are forgotten early.
+const max_pairs = 100_000
 
-pub fn Pair.new(take one: (Text, Text), take other: (Text, Text)) -> Pair {
-  if one < other { Pair { first: one, second: other } } else { Pair { first: other, second: one } }
+// Each caller's name and city, in order, so it doesn't matter which of them rings. They're joined
+// to save memory, with spaces, which no name has.
+pub type Pair { key: Text }
+
+pub fn Pair.new(one: (Str, Str), other: (Str, Str)) -> Pair {
+  (first, second) = if one < other { (one, other) } else { (other, one) }
+  Pair { key: "{first.0} {first.1} {second.0} {second.1}" }
 }
 
 data Failure { at: MonotonicTime, next: Attempt }
@@ -42,7 +47,8 @@ pub fn Redials.record(edit self, pair: Pair, next: Attempt, now: MonotonicTime) 
 
   // Two may go for each one that comes, so a burst is cleared without holding up any one call.
   for _ in 0..2 {
-    if @oldest_first.first() is some(oldest) and @attempt(oldest, now) is :first { @forget(oldest) }
+    oldest = @oldest_first.first() else return
+    if @attempt(oldest, now) is :first or @turned_away.size() > max_pairs { @forget(oldest) }
   }
 }
 
