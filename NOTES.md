@@ -9,6 +9,20 @@
 - **Should a detour be granted when one link is dear and the other cheap?** Not here. The spec gives
   each link a reserve of its own, so a price over a half on either link refuses it, even if the two
   prices add up to less than one.
+- **How soon should reserves answer a surge?** Here the load is averaged over the whole window. After
+  a quiet window, a load equal to a link's circuits gets no reserve for about 3 minutes by default,
+  and up to twice as many pairs are turned away meanwhile. A shorter `--window` answers sooner and
+  is noisier. The relay could instead take the larger of a short and a long estimate.
+- **Should a long detour cost more?** Not here. A price assumes that the detour lasts as long as the
+  link's own sessions, so cities that talk for much longer crowd out more than it says.
+- **Is a caller that reconnects still the same caller?** For redials it is, if its name and city are
+  the same. Otherwise a client that reconnects for each try would count as new demand each time.
+- **May a ring keep a caller from being reached?** Here it does, until it's declined. So two callers
+  who ask for each other are both told `busy` if each is being rung by someone else, and a pest can
+  ring again at once. The relay could instead let a caller have several rings.
+- **Should a hangup overtake unread text?** Not here, so no text is lost. But a slow reader keeps the
+  circuits after its partner has left, until it has caught up. And a caller whose output is stuck
+  isn't heard, even to hang up, until it reads or is dropped.
 - **Who may attach, or read the report?** Anyone who can reach the port. The spec has no accounts.
 
 ## Rules that must always hold
