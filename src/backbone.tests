@@ -3,7 +3,6 @@ import random
 fn at(time: Duration) -> MonotonicTime { Clock.monotonic() + time }
 
 const cities: List<Text> = ["A", "B", "C", "D", "E", "F"]
-const mean_length = 20s
 
 type Policy = reserves | every_detour | no_detours
 
@@ -21,15 +20,31 @@ fn exponential(edit rng: random.Rng, mean: Duration) -> Duration {
   Duration.from_float_seconds(seconds) else panic("the logarithm is finite")
 }
 
-// Offers `load` erlangs to each of fifteen links of 30 circuits, for ten minutes, and returns how
-// many pairs in a thousand were turned away. Every policy sees the same calls.
-fn losses(policy: Policy, load: Int) -> Int {
-  var network = new(mesh(30), at(0s)), rng = random.new(load)
-  var endings = Heap<(Duration, SessionId)>(), time = 0s, next_update = 10s, offered = 0, lost = 0
-  while time < 10m {
-    time += exponential(edit rng, mean_length / (15 * load))
+// Random calls to fifteen links of 30 circuits. The backbone is quiet until `start`.
+data Offer {
+  load: Int,  // in erlangs, on each link
+  mean_length: Duration = 20s,
+  start: Duration = 0s,
+  counted_from: Duration = 0s,
+  stop: Duration = 10m,
+}
+
+fn losses(policy: Policy, load: Int) -> Int { losses_under(policy, Offer { load }) }
+
+// Returns how many pairs in a thousand were turned away. Every policy sees the same calls.
+fn losses_under(policy: Policy, offer: Offer) -> Int {
+  var network = new(mesh(30), at(0s)), rng = random.new(offer.load)
+  var endings = Heap<(Duration, SessionId)>(), time = offer.start, next_update = 10s
+  var offered = 0, lost = 0
+  while next_update <= offer.start {
+    network.update_reserves(at(next_update))
+    next_update += 10s
+  }
+
+  while time < offer.stop {
+    time += exponential(edit rng, offer.mean_length / (15 * offer.load))
     pair = rng.sample(cities, 2)
-    length = exponential(edit rng, mean_length)
+    length = exponential(edit rng, offer.mean_length)
     while endings.peek() is some((end, session)) and end <= time {
       network.release(session, at(end))
       _ = endings.pop((a, b) => a < b)
@@ -41,13 +56,14 @@ fn losses(policy: Policy, load: Int) -> Int {
       next_update += 10s
     }
 
-    offered += 1
+    is_counted = time >= offer.counted_from
+    offered += Int(is_counted)
     own_link = network.topology.link_between(pair[0], pair[1]) else panic("the mesh is full")
     may_try = policy is not :no_detours or network.circuits.link(own_link).free() > 0
     if may_try and network.connect(pair[0], pair[1], at(time)) is :carried(session, _) {
       endings.push((time + length, session), (a, b) => a < b)
     } else {
-      lost += 1
+      lost += Int(is_counted)
     }
   }
 
@@ -71,6 +87,15 @@ test "in overload, free detours carry far less, and reserves prevent that" {
   without_detours = losses(:no_detours, load)
   expect losses(:every_detour, load) > without_detours + 100
   expect losses(:reserves, load) <= without_detours + 5
+}
+
+test "after a quiet window, a surge loses under a fifth in its second and third minutes" {
+  surge = Offer { load: 30, mean_length: 10s, start: 5m, counted_from: 6m, stop: 8m }
+  expect losses_under(:reserves, surge) < 200
+}
+
+test "a steady load near capacity loses under 3% over half an hour" {
+  expect losses_under(:reserves, Offer { load: 24, mean_length: 10s, stop: 30m }) < 30
 }
 
 test "a detour is timed for its own cities' link, and not for the links that it crosses" {

@@ -1,7 +1,9 @@
 // These tests run the real main on a simulated network and clock, so a wait takes no time and a
 // race can be repeated.
 import tasks
-import server/scenarios { checkpoint, close, send_sigterm, wait, write_bytes, write_bytes_until }
+import server/scenarios {
+  checkpoint, close, send_sigterm, start, wait, write_bytes, write_bytes_until,
+}
 
 // A to B is the narrow link, and its only detour is through C. D is two links from A and from B,
 // and E is three.
@@ -9,9 +11,9 @@ const backbone = "A B 1\nA C 2\nC B 2\nC D 1\nD E 1\n"
 
 fn with_relay(scenario: fn()) { with_options([], scenario) }
 
-fn with_options(options: [Str], scenario: fn()) {
+fn with_options(options: [Str], links: Str = backbone, scenario: fn()) {
   usual: List<Str> = ["--listen", "127.0.0.1:8090", "--backbone", "backbone.txt"]
-  scenarios.run(main, settings: usual + options, files: [("backbone.txt", backbone)], scenario)
+  scenarios.run(main, settings: usual + options, files: [("backbone.txt", links)], scenario)
 }
 
 // Sends text on the named connection, which stays open, and returns what arrives soon after.
@@ -455,5 +457,62 @@ test "--window says how soon arrivals are measured, and how soon they're forgott
 
     wait(5s)
     expect send("engineer", "report\n").contains(forgotten)
+  })
+}
+
+// For scenarios that need exact times, which are counted from the relay's start.
+type Timeline { start_ms: Int }
+
+fn with_timeline(links: Str, scenario: fn(Timeline)) {
+  with_options([], links, () => {
+    // A scenario begins a little after the relay does, so this starts it again at a known time.
+    send_sigterm()
+    timeline = Timeline { start_ms: checkpoint().at }
+    start([])
+    scenario(timeline)
+  })
+}
+
+fn Timeline.wait_until(self, time: Duration) {
+  left = time - Duration.from_ms(checkpoint().at - @start_ms)
+  expect left >= 0s
+  wait(left)
+}
+
+// Each of these pairs, which are named as in dial_cities, asks for the other at just this time.
+// Returns what each pair's first caller is told.
+fn Timeline.dial(self, time: Duration, from: Str, to: Str, pairs: [Int]) -> List<Text> {
+  tasks.map(pairs, pair => {
+    (caller, callee) = ("{from}{pair}", "{to}{pair}")
+    attach(caller, from)
+    attach(callee, to)
+    expect send(caller, "call {callee}\n") == "calling {callee}\n"
+    expect receive(callee) == "ring {caller}\n"
+    @wait_until(time)
+    _ = send(callee, "call {caller}\n")
+    receive(caller)
+  })
+}
+
+// The named fields of the report's first line at this time.
+fn Timeline.first_link(self, time: Duration, names: [Str]) -> Text {
+  @wait_until(time)
+  report = send("engineer{time}", "report\n")
+  report.lines()[0].words().filter(field => names.has(field.cut('=').0)).join(" ")
+}
+
+test "a burst after a quiet window raises a reserve, until it's three periods old" with scenarios {
+  with_timeline("A B 4\nA C 4\nB C 1\n", timeline => {
+    fields: List<Str> = ["busy", "reserve", "load"]
+    expect timeline.dial(301s, "A", "B", [1, 2, 3]).all(told => told.ends_with(" direct\n"))
+    expect timeline.first_link(331s, fields) == "busy=3 reserve=1 load=0.29"
+
+    expect timeline.dial(332s, "B", "C", [4]) == ["connected C4 4 direct\n"]
+    expect dial_cities("B", "C", 5) == "refused C5 1\n"
+    expect send("engineer", "refusals\n")
+      .contains(" path=B/A/C redial=false free=1,4 reserve=1,0 price=0.58,0.00 ")
+
+    expect timeline.first_link(341s, fields) == "busy=3 reserve=0 load=0.39"
+    expect dial_cities("B", "C", 6) == "connected C6 5 via A\n"
   })
 }
