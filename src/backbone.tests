@@ -111,3 +111,177 @@ test "a detour is timed for its own cities' link, and not for the links that it 
   // C to B has had no session of its own, so it uses the mean of the three that held circuits.
   expect [0, 1, 2].map(id => network.traffic.estimate(id).mean_length) == [5s, 2s, 4s]
 }
+
+type Percent = Int where 0 <= it <= 100
+type Periods = Int where 0 <= it <= 40
+
+// Offers evenly spaced calls of two seconds between A and B, period by period.
+type Feed { network: Backbone, periods: Int = 0, endings: Deque<(Duration, SessionId)> = Deque() }
+
+// Returns the reserve after the last of these periods.
+fn Feed.offer(edit self, load: Int, periods: Int) -> Size {
+  for _ in 0..periods {
+    for call in 0..5 * load {
+      time = @periods * 10s + 2s * call / load
+      @release_until(time)
+      if @network.connect("A", "B", at(time)) is :carried(session, _) {
+        @endings.push_back((time + 2s, session))
+      }
+    }
+
+    @periods += 1
+    @release_until(@periods * 10s)
+    @network.update_reserves(at(@periods * 10s))
+  }
+
+  @network.circuits.link(0).reserve
+}
+
+fn Feed.release_until(edit self, time: Duration) {
+  while @endings.first() is some((end, session)) and end <= time {
+    @network.release(session, at(end))
+    _ = @endings.pop_front()
+  }
+}
+
+// A surge offers one to two times what the link can carry. A tenth is allowed for the sessions
+// that are cut short by the update, and in the lull another tenth for the quiet part of the window.
+test "whatever came before, a surge has its reserve in 30 seconds, and keeps it through a lull" (
+  size: Percent,
+  excess: Percent,
+  earlier: Percent,
+  earlier_periods: Periods,
+) {
+  circuits = 2 + size / 10
+  load = circuits + circuits * excess / 100
+  var feed = Feed { network: new(topology.parse("A B {circuits}"), at(0s)) }
+  _ = feed.offer(load * earlier / 100, earlier_periods)
+
+  needed = erlang.reserve(0.9 * F64(load), circuits)
+  expect feed.offer(load, 3) >= needed
+  for _ in 3..30 { expect feed.offer(load, 1) >= needed }
+  for _ in 0..3 {
+    expect feed.offer(0, 1) >= erlang.reserve(0.8 * F64(load), circuits)
+  }
+}
+
+// A model of the measurements, which remembers every call and has no running totals. A to D and B
+// to D have no link, and A to B is narrow enough to be full of other cities' detours.
+const plan: List<(Text, Text, Size)> = [("A", "B", 2), ("A", "C", 5), ("B", "C", 3), ("C", "D", 4)]
+
+// `period` is how many updates there had been.
+data Event { period: Int, time: Duration }
+data Session { id: SessionId, link: LinkId?, start: Event, end: Event? = none }
+
+type History {
+  network: Backbone,
+  time: Duration = 0s,
+  updates: List<Duration> = [],
+  arrivals: List<(LinkId, Int)> = [],
+  sessions: List<Session> = [],
+}
+
+fn History.now(self) -> Event { Event { period: @updates.size, time: @time } }
+
+// The latest `periods` that have closed, or as many as have, run from the first to the second.
+fn History.latest(self, periods: Int) -> (Event, Event) {
+  first = max(@updates.size - periods, 0)
+  times = [0s] + @updates
+  (
+    Event { period: first, time: times[first] },
+    Event { period: @updates.size, time: times[@updates.size] },
+  )
+}
+
+fn History.mean_length_of(self, sessions: [Session], periods: Int) -> Duration? {
+  (from, to) = @latest(periods)
+  var starts = 0, ends = 0, total = 0s
+  for session in sessions {
+    end = session.end else @now()
+    starts += Int(from.period <= session.start.period < to.period)
+    ends += Int(from.period <= end.period < to.period)
+    total += max(min(end.time, to.time) - max(session.start.time, from.time), 0s)
+  }
+
+  if starts + ends == 0 and total == 0s { none } else { total / max(max(starts, ends), 1) }
+}
+
+fn History.mean_length(self, link: LinkId?, periods: Int) -> Duration {
+  own = @sessions.filter(session => link is not none and session.link == link)
+  @mean_length_of(own, periods) else @mean_length_of(@sessions, periods) else 0s
+}
+
+fn History.load(self, link: LinkId, periods: Int) -> F64 {
+  if @updates.is_empty() { return 0.0 }
+  (from, to) = @latest(periods)
+  arrivals = @arrivals.count(((id, period)) => id == link and from.period <= period < to.period)
+  F64(arrivals) / (to.time - from.time).float_seconds()
+    * @mean_length(link, periods).float_seconds()
+}
+
+fn History.larger_load(self, link: LinkId) -> F64 { max(@load(link, 30), @load(link, 3)) }
+
+fn History.call(edit self, from: Str, to: Str, attempt: Attempt) {
+  link = plan.find_where(((one, other, _)) => [one[..], other[..]] == [from, to].sorted())
+  if link is some(id) and attempt is :first { @arrivals.push((id, @updates.size)) }
+  match @network.connect(from, to, at(@time), attempt) {
+    :carried(id, _) => @sessions.push(Session { id, link, start: @now() })
+    :refused(id) => for leg in @network.refusals.get(id).legs {
+      circuits = plan[leg.link].2
+      expect leg.price == erlang.prices(@larger_load(leg.link), circuits)[circuits - leg.free]
+      if leg.fate is :marked(until) { expect until == at(@time + @mean_length(link, 30)) }
+    }
+    :blocked => {}
+  }
+}
+
+fn History.end(edit self, position: Int) {
+  @network.release(@sessions[position].id, at(@time))
+  @sessions[position].end = @now()
+}
+
+fn History.update(edit self) {
+  @network.update_reserves(at(@time))
+  @updates.push(@time)
+  for id, (_, _, circuits) in plan {
+    reserve = @network.circuits.link(id).reserve
+    expect @network.traffic.estimate(id).load() == @load(id, 30)
+    expect reserve == erlang.reserve(@larger_load(id), circuits)
+    expect reserve >= erlang.reserve(@load(id, 30), circuits)
+  }
+}
+
+// Surges and lulls come at random, and periods differ in length, as when an update is late.
+// Returns how many detours were refused.
+fn check_measurements(seed: u64) -> Int {
+  links = plan.map(((one, other, circuits)) => "{one} {other} {circuits}").join("\n")
+  var history = History { network: new(topology.parse(links), at(0s)) }
+  var rng = random.new(seed), most_calls = 0
+  for _ in 0..45 {
+    if rng.below(4) == 0 { most_calls = [0, 0, 1, 4, 6][rng.below(5)] }
+    for _ in 0..10 {
+      history.time += rng.below(3) * 1s
+      for _ in 0..rng.below(most_calls + 1) {
+        pair = rng.sample(cities[..4], 2)
+        history.call(pair[0], pair[1], if rng.below(4) == 0 { :redial(none) } else { :first })
+      }
+
+      for position in 0..history.sessions.size {
+        if history.sessions[position].end is none and rng.below(12) == 0 { history.end(position) }
+      }
+    }
+
+    history.time += 1s
+    history.update()
+  }
+
+  history.network.refusals.count
+}
+
+test "reserves and prices follow the larger of the window's load and the last three periods'" (
+  seed: u64,
+) {
+  _ = check_measurements(seed)
+}
+
+test "the drawn surges lead to refusals" { expect check_measurements(each(u64(1), 2, 3)) > 5 }
