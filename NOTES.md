@@ -9,10 +9,6 @@
 - **Should a detour be granted when one link is dear and the other cheap?** Not here. The spec gives
   each link a reserve of its own, so a price over a half on either link refuses it, even if the two
   prices add up to less than one.
-- **How soon should reserves answer a surge?** Here the load is averaged over the whole window. After
-  a quiet window, a load equal to a link's circuits gets no reserve for about 3 minutes by default,
-  and up to twice as many pairs are turned away meanwhile. A shorter `--window` answers sooner and
-  is noisier. The relay could instead take the larger of a short and a long estimate.
 - **Should a long detour cost more?** Not here. A price assumes that the detour lasts as long as the
   link's own sessions, so cities that talk for much longer crowd out more than it says.
 - **Is a caller that reconnects still the same caller?** For redials it is, if its name and city are
@@ -33,17 +29,20 @@
 5. When a session ends, however it ends, its circuits are free again.
 6. What I say reaches only the caller whom I asked for, whole and in order.
 7. The report lists each refusal that it keeps once, and never credits one direct session to two.
+8. After every update, each link's reserve is the one that suits the larger of its two loads, so it's
+   never less than the whole window alone would give.
 
 ## Other rules
 - Of several detours, the one with the most unreserved circuits free on its tighter link is taken or
   refused. A tie goes to the city whose name sorts first.
 - A session stays on its route, even if its direct link comes free.
 - Reserves are zero until the first update, which is 10 seconds after the start by default.
-- A mean length is the time in sessions during the window, over the number that started or the number
-  that ended, whichever is larger. Sessions still under way count. A link with no session in the
-  window uses the whole backbone's mean.
+- A mean length is the time in sessions during the periods that it covers, over the number that
+  started or the number that ended, whichever is larger. Sessions still under way count. A link with
+  no session of its own in those periods uses the whole backbone's mean over the same periods.
+- A refused detour is taken to last its cities' mean length over the whole window.
 - A pair that asks again within 10 seconds of being turned away is redialing. It's routed as usual,
-  but isn't counted as an arrival.
+  but isn't counted as an arrival in either load.
 - A run of tries stands for one session, so only one of its refusals can be credited. That is the
   first whose detour would have fitted, had the earlier refusals been granted. If a redial then
   gets that very detour, the refusal protects nobody from then on.

@@ -210,7 +210,7 @@ fn Backbone.start(edit self, route: Route, own_link: LinkId?, now: MonotonicTime
 // The link has to have a free circuit.
 fn Backbone.leg(self, id: LinkId) -> Leg {
   link = @circuits.link(id)
-  price = erlang.prices(@traffic.estimate(id).load(), link.circuits)[link.busy]
+  price = erlang.prices(@traffic.larger_load(id), link.circuits)[link.busy]
   Leg { link: id, free: link.free(), reserve: link.reserve, price }
 }
 
@@ -222,21 +222,23 @@ pub fn Backbone.release(edit self, session: SessionId, now: MonotonicTime) {
   @circuits.end(session)
 }
 
-// Closes a period of measurement, and sets every link's reserve to suit its load.
+// Whether the link's reserve is the one that suits the larger of its two loads.
+spec fn Backbone.suits_loads(self, id: LinkId, capacity: Size) -> Bool {
+  load = max(@traffic.estimate(id).load(), @traffic.recent(id).load())
+  @circuits.reserve(id) == erlang.reserve(load, capacity)
+}
+
+// Closes a period of measurement, and sets every link's reserve to suit its loads.
 pub fn Backbone.update_reserves(edit self, now: MonotonicTime) {
   claim @circuits.has_sessions_of(old @circuits)
-  claim every id, plan in @topology.links {
-    @circuits.reserve(id) == erlang.reserve(@traffic.estimate(id).load(), plan.circuits)
-  }
+  claim every id, plan in @topology.links { @suits_loads(id, plan.circuits) }
 
   @traffic.close_period(now)
   for id in 0..@topology.links.size {
-    invariant every done, plan in @topology.links[..id] {
-      @circuits.reserve(done) == erlang.reserve(@traffic.estimate(done).load(), plan.circuits)
-    }
+    invariant every done, plan in @topology.links[..id] { @suits_loads(done, plan.circuits) }
 
     link = @circuits.link(id)
-    reserve = erlang.reserve(@traffic.estimate(id).load(), link.circuits)
+    reserve = erlang.reserve(@traffic.larger_load(id), link.circuits)
     if reserve != link.reserve { @circuits.set_reserve(id, reserve) }
   }
 }

@@ -89,6 +89,13 @@ test "in overload, free detours carry far less, and reserves prevent that" {
   expect losses(:reserves, load) <= without_detours + 5
 }
 
+test "the losses are those in README.md's table" {
+  (load, row) =
+    each((22, [18, 0, 1]), (24, [36, 41, 12]), (30, [127, 246, 126]), (36, [220, 398, 223]))
+
+  expect [Policy.no_detours, :every_detour, :reserves].map(policy => losses(policy, load)) == row
+}
+
 test "after a quiet window, a surge loses under a fifth in its second and third minutes" {
   surge = Offer { load: 30, mean_length: 10s, start: 5m, counted_from: 6m, stop: 8m }
   expect losses_under(:reserves, surge) < 200

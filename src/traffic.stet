@@ -5,6 +5,7 @@ import ./circuits { SessionId }
 import ./topology { LinkId }
 
 pub const periods_per_window = 30
+const recent_periods = 3
 
 pub data Estimate { arrivals_per_second: F64 = 0.0, mean_length: Duration = 0s }
 
@@ -33,6 +34,7 @@ type Meter {
   current: Tally = Tally {},
   window: Deque<Tally> = Deque(),
   estimate: Estimate = Estimate {},
+  recent: Estimate = Estimate {},
 
   // Only the proofs need this.
   sessions: ProofOnly<SpecSet<SessionId>> = proof_only(SpecSet<SessionId>()),
@@ -66,14 +68,26 @@ fn Meter.end(edit self, session: SessionId, now: MonotonicTime) {
 
 pub fn too_many_ends() -> never { panic("2^63 sessions ended in one period") }
 
-// `usual_length` stands in when the window has no session to time.
-fn Meter.close_period(edit self, now: MonotonicTime, usual_length: Duration) {
+// The two lengths stand in when the window, or its recent part, has no session to time.
+fn Meter.close_period(
+  edit self,
+  now: MonotonicTime,
+  usual_length: Duration,
+  recent_length: Duration,
+) {
   @advance(now)
   @window.push_back(replace(edit @current, Tally {}))
   if @window.size > periods_per_window { _ = @window.pop_front() }
 
+  @estimate = @estimate_over(periods_per_window, usual_length)
+  @recent = @estimate_over(recent_periods, recent_length)
+}
+
+// Covers the latest `periods`, or as many as have closed.
+fn Meter.estimate_over(self, periods: Size, usual_length: Duration) -> Estimate {
   var total = Tally {}
-  for period in @window {
+  for position in max(@window.size - periods, 0)..@window.size {
+    period = @window[position]
     total.span += period.span
     total.arrivals += period.arrivals
     total.starts += period.starts
@@ -81,8 +95,8 @@ fn Meter.close_period(edit self, now: MonotonicTime, usual_length: Duration) {
     total.session_time += period.session_time
   }
 
-  if total.span == 0s { return }
-  @estimate = Estimate {
+  if total.span == 0s { return Estimate {} }
+  Estimate {
     arrivals_per_second: F64(total.arrivals) / total.span.float_seconds(),
     mean_length: total.mean_length() else usual_length,
   }
@@ -149,11 +163,14 @@ pub fn Traffic.end(edit self, session: SessionId, now: MonotonicTime) {
 }
 
 // A link that is full of other cities' detours has no sessions of its own to time, just when it
-// most needs a reserve. So it borrows the whole backbone's mean length.
+// most needs a reserve. So it borrows the whole backbone's mean length over the same periods.
 pub fn Traffic.close_period(edit self, now: MonotonicTime) {
-  @whole_backbone.close_period(now, 0s)
+  @whole_backbone.close_period(now, 0s, 0s)
   usual_length = @whole_backbone.estimate.mean_length
-  for id in @links.keys() { @links.at_to_edit(id).close_period(now, usual_length) }
+  recent_length = @whole_backbone.recent.mean_length
+  for id in @links.keys() {
+    @links.at_to_edit(id).close_period(now, usual_length, recent_length)
+  }
 }
 
 // How long a session between this link's cities usually lasts.
@@ -161,5 +178,14 @@ pub fn Traffic.usual_length(self, link: LinkId?) -> Duration {
   if link is some(id) { @estimate(id).mean_length } else { @whole_backbone.estimate.mean_length }
 }
 
-// As of the last period that was closed.
+// Over the whole window, as of the last period that was closed.
 pub fn Traffic.estimate(self, link: LinkId) -> Estimate { @links.at(link).estimate }
+
+// The same, over only the latest few periods.
+pub fn Traffic.recent(self, link: LinkId) -> Estimate { @links.at(link).recent }
+
+// What the link's reserve and prices follow. The recent load is quick to show a surge, and the
+// window's outlasts a lull.
+pub fn Traffic.larger_load(self, link: LinkId) -> F64 {
+  max(@estimate(link).load(), @recent(link).load())
+}
