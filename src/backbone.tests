@@ -253,6 +253,7 @@ fn History.update(edit self) {
   for id, (_, _, circuits) in plan {
     reserve = @network.circuits.link(id).reserve
     expect @network.traffic.estimate(id).load() == @load(id, 30)
+    expect @network.traffic.recent(id).load() == @load(id, 3)
     expect reserve == erlang.reserve(@larger_load(id), circuits)
     expect reserve >= erlang.reserve(@load(id, 30), circuits)
   }

@@ -494,8 +494,9 @@ fn Timeline.dial(self, time: Duration, from: Str, to: Str, pairs: [Int]) -> List
   })
 }
 
-// The named fields of the report's first line at this time.
-fn Timeline.first_link(self, time: Duration, names: [Str]) -> Text {
+// Some fields of the report's first line at this time.
+fn Timeline.first_link(self, time: Duration) -> Text {
+  names: List<Str> = ["busy", "reserve", "load", "recent_load"]
   @wait_until(time)
   report = send("engineer{time}", "report\n")
   report.lines()[0].words().filter(field => names.has(field.cut('=').0)).join(" ")
@@ -503,16 +504,58 @@ fn Timeline.first_link(self, time: Duration, names: [Str]) -> Text {
 
 test "a burst after a quiet window raises a reserve, until it's three periods old" with scenarios {
   with_timeline("A B 4\nA C 4\nB C 1\n", timeline => {
-    fields: List<Str> = ["busy", "reserve", "load"]
     expect timeline.dial(301s, "A", "B", [1, 2, 3]).all(told => told.ends_with(" direct\n"))
-    expect timeline.first_link(331s, fields) == "busy=3 reserve=1 load=0.29"
+    expect timeline.first_link(331s) == "busy=3 reserve=1 load=0.29 recent_load=2.90"
 
     expect timeline.dial(332s, "B", "C", [4]) == ["connected C4 4 direct\n"]
     expect dial_cities("B", "C", 5) == "refused C5 1\n"
     expect send("engineer", "refusals\n")
       .contains(" path=B/A/C redial=false free=1,4 reserve=1,0 price=0.58,0.00 ")
 
-    expect timeline.first_link(341s, fields) == "busy=3 reserve=0 load=0.39"
+    expect timeline.first_link(341s) == "busy=3 reserve=0 load=0.39 recent_load=0.00"
     expect dial_cities("B", "C", 6) == "connected C6 5 via A\n"
+  })
+}
+
+test "the recent load covers the periods that have closed, up to three" with scenarios {
+  with_timeline("A B 4\nA C 4\nB C 1\n", timeline => {
+    expect timeline.dial(1s, "A", "B", [1, 2, 3]).all(told => told.ends_with(" direct\n"))
+    expect timeline.first_link(5s) == "busy=3 reserve=0 load=0.00 recent_load=0.00"
+    expect timeline.first_link(21s) == "busy=3 reserve=1 load=2.85 recent_load=2.85"
+    expect timeline.first_link(101s) == "busy=3 reserve=1 load=2.97 recent_load=0.00"
+  })
+}
+
+// A to B has one session of a second, and is much later filled by two detours.
+fn with_link_full_of_detours(scenario: fn(Timeline)) {
+  with_timeline("A B 2\nB C 2\n", timeline => {
+    expect timeline.dial(101s, "A", "B", [1]) == ["connected B1 1 direct\n"]
+    timeline.wait_until(102s)
+    expect send("A1", "hangup\n") == "ended B1\n"
+    expect timeline.dial(301s, "A", "C", [2, 3]).all(told => told.ends_with(" via B\n"))
+    scenario(timeline)
+  })
+}
+
+test "a link with no recent session borrows the backbone's recent mean length" with scenarios {
+  with_link_full_of_detours(timeline => {
+    expect timeline.dial(305s, "A", "B", [4, 5, 6]).all(told => told.starts_with("blocked "))
+    expect timeline.first_link(331s) == "busy=2 reserve=2 load=0.01 recent_load=2.90"
+    for pair in [2, 3] {
+      expect send("A{pair}", "say still here\n") == ""
+      expect receive("C{pair}") == "said still here\n"
+    }
+  })
+}
+
+test "redials add nothing to the recent load" with scenarios {
+  with_link_full_of_detours(timeline => {
+    expect timeline.dial(305s, "A", "B", [4]) == ["blocked B4\n"]
+    for time in [306s, 307s] {
+      timeline.wait_until(time)
+      expect dial("A4", "B4") == "blocked B4\n"
+    }
+
+    expect timeline.first_link(331s) == "busy=2 reserve=0 load=0.01 recent_load=0.97"
   })
 }

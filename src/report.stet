@@ -87,6 +87,7 @@ fn link_line(network: Backbone, id: LinkId) -> Text {
     "arrivals_per_s={estimate.arrivals_per_second.to_fixed(3)}",
     "mean_length_s={estimate.mean_length.float_seconds().to_fixed(3)}",
     "load={estimate.load().to_fixed(2)}",
+    "recent_load={network.traffic.recent(id).load().to_fixed(2)}",
   ]
 
   "link {link_name(network, id)} {fields.join(" ")}\n"
