@@ -31,12 +31,15 @@
 7. The report lists each refusal that it keeps once, and never credits one direct session to two.
 8. After every update, each link's reserve is the one that suits the larger of its two loads, so it's
    never less than the whole window alone would give.
+9. An update, even one that fails, never cuts off or moves a session under way.
 
 ## Other rules
 - Of several detours, the one with the most unreserved circuits free on its tighter link is taken or
   refused. A tie goes to the city whose name sorts first.
 - A session stays on its route, even if its direct link comes free.
 - Reserves are zero until the first update, which is 10 seconds after the start by default.
+- An update that panics is logged and dropped, and later updates still run. The period that it would
+  have closed runs on until the next one.
 - A mean length is the time in sessions during the periods that it covers, over the number that
   started or the number that ended, whichever is larger. Sessions still under way count. A link with
   no session of its own in those periods uses the whole backbone's mean over the same periods.

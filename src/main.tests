@@ -1,5 +1,6 @@
 // These tests run the real main on a simulated network and clock, so a wait takes no time and a
 // race can be repeated.
+import sim
 import tasks
 import server/scenarios {
   checkpoint, close, send_sigterm, start, wait, write_bytes, write_bytes_until,
@@ -8,12 +9,17 @@ import server/scenarios {
 // A to B is the narrow link, and its only detour is through C. D is two links from A and from B,
 // and E is three.
 const backbone = "A B 1\nA C 2\nC B 2\nC D 1\nD E 1\n"
+const usual_options: [Str] = ["--listen", "127.0.0.1:8090", "--backbone", "backbone.txt"]
 
 fn with_relay(scenario: fn()) { with_options([], scenario) }
 
-fn with_options(options: [Str], links: Str = backbone, scenario: fn()) {
-  usual: List<Str> = ["--listen", "127.0.0.1:8090", "--backbone", "backbone.txt"]
-  scenarios.run(main, settings: usual + options, files: [("backbone.txt", links)], scenario)
+fn with_options(options: [Str], scenario: fn()) {
+  scenarios.run(
+    main,
+    settings: usual_options + options,
+    files: [("backbone.txt", backbone)],
+    scenario,
+  )
 }
 
 // Sends text on the named connection, which stays open, and returns what arrives soon after.
@@ -463,10 +469,9 @@ test "--window says how soon arrivals are measured, and how soon they're forgott
 // For scenarios that need exact times, which are counted from the relay's start.
 type Timeline { start_ms: Int }
 
-fn with_timeline(links: Str, scenario: fn(Timeline)) {
-  with_options([], links, () => {
-    // A scenario begins a little after the relay does, so this starts it again at a known time.
-    send_sigterm()
+fn with_timeline(links: Str, program: concurrent fn() -> u8 = main, scenario: fn(Timeline)) {
+  files: List<(Str, [u8])> = [("backbone.txt", links)]
+  scenarios.run(program, autostart: false, settings: usual_options, files: files, () => {
     timeline = Timeline { start_ms: checkpoint().at }
     start([])
     scenario(timeline)
@@ -557,5 +562,43 @@ test "redials add nothing to the recent load" with scenarios {
     }
 
     expect timeline.first_link(331s) == "busy=2 reserve=0 load=0.01 recent_load=0.97"
+  })
+}
+
+// The first reading from this time on panics. An update reads the clock, so this can fail one.
+shared type FaultyClock { panics_at: MonotonicTime }
+
+FaultyClock is Clock {
+  forward now, monotonic_micros
+
+  fn monotonic(self) -> MonotonicTime {
+    now = Clock.monotonic()
+    if now >= @panics_at and sim.panic_count() == 0 { panic("the clock broke") }
+    now
+  }
+}
+
+fn main_whose_second_update_panics() -> u8 {
+  with Clock = FaultyClock { panics_at: Clock.monotonic() + 20s } { main() }
+}
+
+test "an update that panics is logged and dropped, and sessions and later updates go on"
+    with scenarios {
+  sim.allow_panics(1)
+  with_timeline("A B 4\nA C 4\nB C 1\n", main_whose_second_update_panics, timeline => {
+    expect timeline.dial(1s, "A", "B", [1]) == ["connected B1 1 direct\n"]
+    expect timeline.dial(12s, "A", "B", [2, 3, 4]).all(told => told.ends_with(" direct\n"))
+    expect timeline.dial(15s, "A", "B", [5]) == ["connected B5 5 via C\n"]
+    (since, before) = (checkpoint(), send("engineer", "report\n"))
+
+    expect timeline.first_link(21s) == "busy=4 reserve=0 load=0.90 recent_load=0.90"
+    expect since.was_logged("the reserves weren't updated") and since.exit_codes().is_empty()
+    expect send("engineer", "report\n") == before
+    for pair in 1..=5 {
+      expect send("A{pair}", "say still here\n") == ""
+      expect receive("B{pair}") == "said still here\n"
+    }
+
+    expect timeline.first_link(31s) == "busy=4 reserve=1 load=3.27 recent_load=3.27"
   })
 }
