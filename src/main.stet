@@ -8,7 +8,7 @@ import net
 import shared_state
 import tasks
 import server/listener
-import ./exchange { Shared }
+import ./exchange { Exchange, Shared }
 import ./talk
 import ./topology
 import ./traffic
@@ -39,6 +39,9 @@ fn main() {
   claim before exchange.new(given) {
     last topology.parse returned parsed and identical(parsed, given)
   }
+
+  // Every update goes through the one function that outlives its panic.
+  claim never uses Exchange.update_reserves except [keep_reserves_current]
 
   options = cli.read<Options>("relay")
   address = options.listen
