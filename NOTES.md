@@ -1,25 +1,7 @@
 # Notes
 
 ## Open questions about the spec
-- **Does "ask for each other" need both callers?** Here it does. The first `call` only rings, and a
-  route is chosen when the other caller asks back.
-- **May two cities with no link between them be connected?** Yes, through one other city. That is a
-  detour like any other, so it has to leave the reserves free, though the pair has no other route.
-- **May two callers in one city be connected?** Yes, and they use no circuit.
-- **Should a detour be granted when one link is dear and the other cheap?** Not here. The spec gives
-  each link a reserve of its own, so a price over a half on either link refuses it, even if the two
-  prices add up to less than one.
-- **Should a long detour cost more?** Not here. A price assumes that the detour lasts as long as the
-  link's own sessions, so cities that talk for much longer crowd out more than it says.
-- **Is a caller that reconnects still the same caller?** For redials it is, if its name and city are
-  the same. Otherwise a client that reconnects for each try would count as new demand each time.
-- **May a ring keep a caller from being reached?** Here it does, until it's declined. So two callers
-  who ask for each other are both told `busy` if each is being rung by someone else, and a pest can
-  ring again at once. The relay could instead let a caller have several rings.
-- **Should a hangup overtake unread text?** Not here, so no text is lost. But a slow reader keeps the
-  circuits after its partner has left, until it has caught up. And a caller whose output is stuck
-  isn't heard, even to hang up, until it reads or is dropped.
-- **Who may attach, or read the report?** Anyone who can reach the port. The spec has no accounts.
+None.
 
 ## Rules that must always hold
 1. A link never carries more sessions than it has circuits.
@@ -34,6 +16,13 @@
 9. An update, even one that fails, never cuts off or moves a session under way.
 
 ## Other rules
+- Both callers have to ask. The first `call` only rings, and a route is chosen when the other caller
+  asks back.
+- Two cities with no link may use a detour. It has to leave the reserves free like any other, though
+  the pair has no other route. Two callers in one city use no circuit.
+- Each link has its own reserve, whatever the other link's price, and however long the detour's
+  cities usually talk. So a price over a half on either link refuses a detour, even if the two add
+  up to less than one.
 - Of several detours, the one with the most unreserved circuits free on its tighter link is taken or
   refused. A tie goes to the city whose name sorts first.
 - A session stays on its route, even if its direct link comes free.
@@ -49,16 +38,21 @@
 - A run of tries stands for one session, so only one of its refusals can be credited. That is the
   first whose detour would have fitted, had the earlier refusals been granted. If a redial then
   gets that very detour, the refusal protects nobody from then on.
-- A pair is the same two names in the same cities, whichever of them rings, even if they reconnected
-  or called others in between. So a load generator should use new names for each new arrival.
-  Only the latest 100,000 pairs that were turned away are remembered.
+- A caller that reconnects with the same name and city is the same caller. A pair is the same two
+  callers, whichever of them rings, even if they called others in between. So a load generator should
+  use new names for each new arrival. Only the latest 100,000 pairs that were turned away are
+  remembered.
 - The latest 100,000 refusals are kept. The totals cover all of them.
+- Anyone who can reach the port may attach, or read the report.
 - The report names cities and session numbers, and never callers.
 - Names are case-sensitive.
-- A caller that is ringing, being rung or in a session is `busy`, and so is your own name. A ring
-  has no time limit. Calling someone else declines it.
-- When a caller has 16 KB unsent, nobody can ring it, and its partner's input waits. That includes a
-  `hangup` or a disconnection, which takes effect after the text that came before it.
+- A caller has one ring at a time, and is `busy` until it answers or declines. A ring has no time
+  limit, and calling someone else declines it. A caller that is ringing or in a session is `busy`
+  too, and so is your own name.
+- When a caller has 16 KB unsent, nobody can ring it, and its partner's input waits.
+- A hangup never overtakes text, and nor does a disconnection. So a slow reader keeps the circuits
+  until it has caught up, and a caller whose output is stuck isn't heard, even to hang up, until it
+  reads or is dropped.
 - A caller that reads nothing of its output for 60 seconds is dropped. So is a connection that is
   silent for 60 seconds before it attaches. An attached caller may be silent for ever.
 - Stopping the relay ends every session.
