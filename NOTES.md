@@ -1,19 +1,32 @@
 # Notes
 
 ## Open questions about the spec
-None.
+1. How long should a refused detour be taken to last, if its two cities' link was added since the
+   last update? That link's measurements are zero, so for now it's taken to last no time, and the
+   refusal reads `protected=none,none` at once. Borrowing the backbone's mean would let it be
+   credited. Nobody's route depends on this.
+2. Should an operator that hasn't attached be allowed to stay silent? For now it's dropped after 60
+   seconds, like any other connection that hasn't attached.
 
 ## Rules that must always hold
-1. A link never carries more sessions than it has circuits.
-2. A detour is granted only if both of its links keep their reserves free afterward.
+1. A link never carries more sessions than it has circuits, which are the larger of its target and
+   its busy count. No new session puts a link over its target.
+2. A detour is granted only if both of its links keep their reserves free afterward, within their
+   targets.
 3. Changing a reserve never cuts off a session already under way.
-4. A direct caller is never turned away while the link has a free circuit.
-5. When a session ends, however it ends, its circuits are free again.
+4. A direct caller is never turned away while the link has a free circuit. A link at or over its
+   target has none.
+5. When a session ends, however it ends, its circuits are free again, except that a link that is over
+   its target gives the circuit up.
 6. What I say reaches only the caller whom I asked for, whole and in order.
 7. The report lists each refusal that it keeps once, and never credits one direct session to two.
-8. After every update, each link's reserve is the one that suits the larger of its two loads, so it's
-   never less than the whole window alone would give.
+8. After every update or resize, each link's reserve is the one that suits its target and the larger
+   of its two loads, so it's never less than the whole window alone would give.
 9. An update, even one that fails, never cuts off or moves a session under way.
+10. A resize never cuts off or moves a session, and changes no measurement and no other link.
+11. Only a connection that gave the key can add a link or change a target.
+12. The key is never shown or logged.
+13. No city is added, no link is removed, and the backbone file is never written.
 
 ## Other rules
 - Both callers have to ask. The first `call` only rings, and a route is chosen when the other caller
@@ -44,6 +57,14 @@ None.
   remembered.
 - The latest 100,000 refusals are kept. The totals cover all of them.
 - Anyone who can reach the port may attach, or read the report.
+- The key is case-sensitive, and its file is read once, at the start. The white space that may
+  surround it there is spaces, tabs, line ends and form feeds.
+- After `operator`, any one word but the key is `wrong_key`, even if it couldn't be a key, and even
+  from an operator. No word, or several, is `bad_command`. Wrong tries aren't limited.
+- An added link's first period runs from when it was added to the next update, however short that is.
+  A pair that was turned away just before, and is still redialing, isn't an arrival on it.
+- A refusal that a resize turned to `none` stays so if the link grows again, and is still the only
+  one of its run of tries that could be credited.
 - The report names cities and session numbers, and never callers.
 - Names are case-sensitive.
 - A caller has one ring at a time, and is `busy` until it answers or declines. A ring has no time
