@@ -29,6 +29,7 @@ pub type Rejection =
   | no_call
   | not_connected
   | bad_text
+  | wrong_key
 
 type Stage = asking | asked | talking(SessionId)
 

@@ -1,4 +1,4 @@
-// relay --listen HOST:PORT --backbone FILE [--window DURATION]
+// relay --listen HOST:PORT --backbone FILE [--window DURATION] [--operator-key FILE]
 //
 // Carries sessions between callers over a modeled backbone. README.md has the protocol.
 
@@ -9,17 +9,24 @@ import shared_state
 import tasks
 import server/listener
 import ./exchange { Exchange, Shared }
+import ./operators { Key }
 import ./talk
 import ./topology
 import ./traffic
 
 data Options {
-  listen: net.Address,    // where callers connect
-  backbone: cli.File,     // the links, one on each line as CITY CITY CIRCUITS
-  window: Duration = 5m,  // how much of the past the reserves are worked out from
+  listen: net.Address,      // where callers connect
+  backbone: cli.File,       // the links, one on each line as CITY CITY CIRCUITS
+  window: Duration = 5m,    // how much of the past the reserves are worked out from
+  operator_key: cli.File?,  // holds the key that lets a connection change links
 } where window >= 1s, "--window has to be at least 1s"
 
-Options is cli.Cli { backbone as "--backbone" }
+Options is cli.Cli {
+  backbone as "--backbone"
+  operator_key as "--operator-key"
+}
+
+fn read_key(file: cli.File?) -> Key? { operators.parse_key(io.read((try file).path())) }
 
 fn keep_reserves_current(window: Duration) {
   while tasks.sleep(window / traffic.periods_per_window) is :woke {
@@ -45,13 +52,14 @@ fn main() {
 
   options = cli.read<Options>("relay")
   address = options.listen
+  key = read_key(options.operator_key)
   with Shared = exchange.new(topology.parse(io.read_text(options.backbone.path()))) {
     has_listened = listener.serve(
       address.host,
       address.port,
       talk.options,
       port => Console.line("listening on {address.line_with_port(port)}"),
-      connection => talk.handle_connection(edit connection),
+      connection => talk.handle_connection(edit connection, key),
       talk.send_goodbye,
       background: () => keep_reserves_current(options.window),
     )

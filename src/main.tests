@@ -10,6 +10,8 @@ import server/scenarios {
 // and E is three.
 const backbone = "A B 1\nA C 2\nC B 2\nC D 1\nD E 1\n"
 const usual_options: [Str] = ["--listen", "127.0.0.1:8090", "--backbone", "backbone.txt"]
+const key_option: [Str] = ["--operator-key", "key.txt"]
+const the_key = "night-shift-0123456789"
 
 fn with_relay(scenario: fn()) { with_options([], scenario) }
 
@@ -17,7 +19,7 @@ fn with_options(options: [Str], scenario: fn()) {
   scenarios.run(
     main,
     settings: usual_options + options,
-    files: [("backbone.txt", backbone)],
+    files: [("backbone.txt", backbone), ("key.txt", "{the_key}\n")],
     scenario,
   )
 }
@@ -600,5 +602,59 @@ test "an update that panics is logged and dropped, and sessions and later update
     }
 
     expect timeline.first_link(31s) == "busy=4 reserve=1 load=3.27 recent_load=3.27"
+  })
+}
+
+fn become_operator(connection: Str) {
+  expect send(connection, "operator {the_key}\n") == "operator ok\n"
+}
+
+test "the key makes a connection an operator, before or after it attaches" with scenarios {
+  with_options(key_option, () => {
+    become_operator("ann")
+    attach("ann", "A")
+    attach("bob", "B")
+    become_operator("bob")
+    expect dial("ann", "bob") == "connected bob 1 direct\n"
+  })
+}
+
+test "a wrong key closes the connection, and no key is shown or logged" with scenarios {
+  (line, answer) = each(
+    ("operator night-shift-012345678", "error wrong_key\n"),
+    ("operator {the_key}0", "error wrong_key\n"),
+    ("operator ?", "error wrong_key\n"),
+    ("operator", "error bad_command\n"),
+    ("operator {the_key} {the_key}", "error bad_command\n"),
+  )
+
+  with_options(key_option, () => {
+    reply = write_bytes("guesser", "{line}\noperator {the_key}\n", 1s)
+    expect reply.bytes().utf8_lossy() == answer and reply.is_closed()
+
+    become_operator("operator")
+    expect not send("operator", "report\n").contains("night-shift")
+    send_sigterm()
+    expect scenarios.Checkpoint {}.places_reached("night-shift").is_empty()
+    expect not scenarios.Checkpoint {}.output().contains("night-shift")
+  })
+}
+
+test "without the option, every key is wrong" with scenarios {
+  with_relay(() => {
+    reply = write_bytes("operator", "operator {the_key}\n", 1s)
+    expect reply.bytes() == "error wrong_key\n" and reply.is_closed()
+  })
+}
+
+test "a key file that is bad or missing stops the start, and isn't quoted" with scenarios {
+  contents: [u8] = each("short", "", "{the_key} {the_key}", concat([the_key, [0xff]]))
+  name = each("key.txt", "other.txt")
+  files: List<(Str, [u8])> = [("backbone.txt", backbone), (name, contents)]
+  scenarios.run(main, autostart: false, files: files, () => {
+    ended = scenarios.run_command((usual_options + key_option).join(" "))
+    expect ended.exit_code == 1 and ended.stdout == ""
+    expect ended.stderr.contains("key")
+    expect not ended.stderr.contains("short") and not ended.stderr.contains("night-shift")
   })
 }

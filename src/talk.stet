@@ -5,6 +5,7 @@ import tasks
 import server/listener
 import ./exchange { Exchange, Rejection, Shared }
 import ./names { Name }
+import ./operators { Key, Operator }
 import ./report
 import ./topology
 
@@ -26,6 +27,7 @@ type Command =
   | hang_up
   | report
   | refusals(from: Int)
+  | operator(key: Text)
   | quit
 
 fn parse_command(line: [u8]) -> Command? {
@@ -41,6 +43,7 @@ fn parse_command(line: [u8]) -> Command? {
     ["report"] => :report
     ["refusals"] => :refusals(1)
     ["refusals", from] => :refusals(try from.parse_digits(10))
+    ["operator", key] => :operator(key)
     ["quit"] => :quit
     else => none
   }
@@ -54,11 +57,11 @@ fn detach(name: Name) {
   shared_state.change(Shared, (state, tx) => state.detach(edit tx, name))
 }
 
-type Client { attachment: Attachment? = none }
+type Client { attachment: Attachment? = none, operator: Operator? = none }
 
 fn Client.name(self) -> Name fails Rejection { @attachment?.name else fail Rejection.not_attached }
 
-pub fn handle_connection(edit connection: listener.Connection) {
+pub fn handle_connection(edit connection: listener.Connection, key: Key?) {
   claim never uses Exchange.call except [Client.run]
   claim never uses Exchange.say except [Client.run]
   claim never uses Exchange.hang_up except [Client.run]
@@ -75,7 +78,12 @@ pub fn handle_connection(edit connection: listener.Connection) {
     // A bad line closes the connection, since the client may be speaking some other protocol.
     command = parse_command(line) else return client.send(edit connection, "error bad_command\n")
     if command is :cities | :report | :refusals(_) { reserve_memory_for_listing(edit connection) }
-    reply = client.run(command) catch rejection { "error {rejection.name}\n" }
+    reply = client.run(command, key) catch rejection {
+      error = "error {rejection.name}\n"
+      if rejection is :wrong_key { return client.send(edit connection, error) }
+      error
+    }
+
     client.send(edit connection, reply)
     if command is :quit { return }
   }
@@ -121,7 +129,7 @@ fn Client.send(self, edit connection: listener.Connection, reply: Str) {
 }
 
 // Returns the reply, which is empty for a command that answers through the outbox.
-fn Client.run(edit self, command: Command) -> Text fails Rejection {
+fn Client.run(edit self, command: Command, key: Key?) -> Text fails Rejection {
   // A connection acts only in its own name, and passes on just what its client sent.
   claim before Exchange.say(_, _, name, bytes) {
     old @attachment?.name == name and command is :say(text) and text == bytes
@@ -147,6 +155,11 @@ fn Client.run(edit self, command: Command) -> Text fails Rejection {
   } else {
     @attachment?.name == old @attachment?.name
   }
+
+  // It becomes an operator by giving the key, and in no other way.
+  spec gives_key = command is :operator(given) and key is some(known) and known.is_exactly(given)
+  claim (@operator is not none) == (old @operator is not none or gives_key)
+  claim if command is :operator(_) { succeeds == gives_key }
 
   match command {
     :cities => {
@@ -179,6 +192,10 @@ fn Client.run(edit self, command: Command) -> Text fails Rejection {
         Shared,
         state => report.page(state.backbone, from, Clock.monotonic()),
       )
+    }
+    :operator(given) => {
+      @operator = operators.admit(key, given) else fail Rejection.wrong_key
+      return "operator ok\n"
     }
     :quit => return "bye\n"
   }
