@@ -17,7 +17,7 @@ pub type Backbone {
   pub readonly totals: Totals = Totals {},
 }
   // Each link has the circuits that the backbone file gave it, for as long as the relay runs.
-  claim every id: LinkId { @circuits.capacity(id) == @topology.links.get(id)?.circuits }
+  claim every id: LinkId { @circuits.target(id) == @topology.links.get(id)?.circuits }
   claim every method { identical(@topology, old @topology) }
   claim every method except [update_reserves] { @circuits.has_reserves_of(old @circuits) }
 
@@ -210,7 +210,7 @@ fn Backbone.start(edit self, route: Route, own_link: LinkId?, now: MonotonicTime
 // The link has to have a free circuit.
 fn Backbone.leg(self, id: LinkId) -> Leg {
   link = @circuits.link(id)
-  price = erlang.prices(@traffic.larger_load(id), link.circuits)[link.busy]
+  price = erlang.prices(@traffic.larger_load(id), link.target)[link.busy]
   Leg { link: id, free: link.free(), reserve: link.reserve, price }
 }
 
@@ -238,7 +238,7 @@ pub fn Backbone.update_reserves(edit self, now: MonotonicTime) {
     invariant every done, plan in @topology.links[..id] { @suits_loads(done, plan.circuits) }
 
     link = @circuits.link(id)
-    reserve = erlang.reserve(@traffic.larger_load(id), link.circuits)
+    reserve = erlang.reserve(@traffic.larger_load(id), link.target)
     if reserve != link.reserve { @circuits.set_reserve(id, reserve) }
   }
 }

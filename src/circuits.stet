@@ -1,22 +1,22 @@
 // Which session holds a circuit on which link, and who may take one. Only this module can take or
 // free a circuit, so its claims cover the whole relay.
 import shared_state { Table, Visitor }
-import ./topology { Capacity, Detour, LinkId, LinkPlan, Paths }
+import ./topology { Detour, LinkId, LinkPlan, Paths, Target }
 
 pub type SessionId = Int
 
 pub type Link {
-  pub readonly circuits: Capacity,
+  pub readonly target: Target,
   pub readonly reserve: Size = 0,
   pub readonly busy: Size = 0,
 
   // Only the proofs need this. A real Set would be copied whole by every change to the link.
   sessions: ProofOnly<SpecSet<SessionId>> = proof_only(SpecSet<SessionId>()),
 }
-  claim @busy == @sessions.size() and @busy <= @circuits
+  claim @busy == @sessions.size() and @busy <= @circuits()
 
 fn Link.add(edit self, session: SessionId) {
-  proved require @busy < @circuits and not @sessions.has(session)
+  proved require @busy < @target and not @sessions.has(session)
 
   @busy += 1
   @sessions = proof_only(@sessions.with_key(session))
@@ -29,7 +29,10 @@ fn Link.remove(edit self, session: SessionId) {
   @sessions = proof_only(@sessions.without(session))
 }
 
-pub fn Link.free(self) -> Int { @circuits - @busy }
+// A link that is over its target gives up a circuit as each session ends.
+pub fn Link.circuits(self) -> Int { max(@target, @busy) }
+
+pub fn Link.free(self) -> Int { @circuits() - @busy }
 
 // How many circuits detours may still take. It's negative once direct sessions use the reserve.
 pub fn Link.spare(self) -> Int { @free() - @reserve }
@@ -53,21 +56,31 @@ pub type Circuits {
     if @routes.has(session) { session <= @last_session }
   }
 
-  // No link is added or removed, and none gains or loses a circuit.
-  claim every method {
-    every id: LinkId { @capacity(id) == (old self).capacity(id) }
-  }
+  // No session can make room for itself by raising a target, or puts a link over its target.
+  claim every method except [set_target] { @has_targets_of(old self) }
+  claim every method { @grows_within_targets(old self) }
 
-  // In particular, a detour can't make room for itself by lowering a reserve.
+  // Nor can a detour make room for itself by lowering a reserve.
   claim every method except [set_reserve] { @has_reserves_of(old self) }
 
 // This is none if there's no such link.
-pub spec fn Circuits.capacity(self, id: LinkId) -> Capacity? { @links.get(id)?.circuits }
+pub spec fn Circuits.target(self, id: LinkId) -> Target? { @links.get(id)?.target }
 
 pub spec fn Circuits.reserve(self, id: LinkId) -> Size? { @links.get(id)?.reserve }
 
 pub spec fn Circuits.free(self, id: LinkId) -> Int {
-  if @links.get(id) is some(link) { link.circuits - link.busy } else { 0 }
+  if @links.get(id) is some(link) { max(link.target - link.busy, 0) } else { 0 }
+}
+
+pub spec fn Circuits.has_targets_of(self, earlier: Circuits) -> Bool {
+  every id: LinkId { @target(id) == earlier.target(id) }
+}
+
+// Whether each link that has gained a session is within its target.
+pub spec fn Circuits.grows_within_targets(self, earlier: Circuits) -> Bool {
+  every id: LinkId, session: SessionId {
+    if @holds(session, id) and not earlier.holds(session, id) { @has_free(id, 0) }
+  }
 }
 
 pub spec fn Circuits.has_reserves_of(self, earlier: Circuits) -> Bool {
@@ -91,12 +104,12 @@ pub spec fn Circuits.holds(self, session: SessionId, id: LinkId) -> Bool {
 }
 
 pub spec fn Circuits.has_free(self, id: LinkId, count: Int) -> Bool {
-  @links.get(id) is some(link) and link.busy + count <= link.circuits
+  @links.get(id) is some(link) and link.busy + count <= link.target
 }
 
 // Whether the link's whole reserve is free, with `extra` free circuits beyond it.
 pub spec fn Circuits.keeps_reserve(self, id: LinkId, extra: Int) -> Bool {
-  @links.get(id) is some(link) and link.busy + link.reserve + extra <= link.circuits
+  @links.get(id) is some(link) and link.busy + link.reserve + extra <= link.target
 }
 
 pub spec fn Circuits.fits(self, detour: Detour) -> Bool {
@@ -115,16 +128,14 @@ pub spec fn Circuits.changes_only(self, session: SessionId, earlier: Circuits) -
 }
 
 pub fn new(plans: [LinkPlan]) -> Circuits {
-  claim every id: LinkId { result.capacity(id) == plans.get(id)?.circuits }
+  claim every id: LinkId { result.target(id) == plans.get(id)?.circuits }
   claim every session: SessionId { not result.routes.has(session) }
 
   var links = Table<LinkId, Link>()
   for id, plan in plans {
-    invariant every other: LinkId {
-      links.get(other)?.circuits == plans[..id].get(other)?.circuits
-    }
+    invariant every other: LinkId { links.get(other)?.target == plans[..id].get(other)?.circuits }
 
-    links.put(id, Link { circuits: plan.circuits })
+    links.put(id, Link { target: plan.circuits })
   }
 
   Circuits { links }
@@ -227,8 +238,11 @@ pub fn Circuits.end(edit self, session: SessionId) {
   require @routes.has(session)
   claim not @routes.has(session) and every id: LinkId { not @holds(session, id) }
   claim @changes_only(session, old self)
+
+  // Each of its circuits is free again, unless that link was over its target.
   claim every id: LinkId {
-    @free(id) == (old self).free(id) + Int((old self).crosses(session, id))
+    @free(id)
+      == (old self).free(id) + Int((old self).crosses(session, id) and (old self).has_free(id, 0))
   }
 
   match @routes.at(session) {
@@ -257,4 +271,16 @@ pub fn Circuits.set_reserve(edit self, id: LinkId, reserve: Size) {
   claim every other: LinkId { @free(other) == (old self).free(other) }
 
   @links.at_to_edit(id).reserve = reserve
+}
+
+// A target may be below what's busy. The link then shrinks as its sessions end by themselves.
+pub fn Circuits.set_target(edit self, id: LinkId, target: Target) {
+  claim @target(id) == target
+  claim every other: LinkId {
+    other == id or identical(@links.get(other), (old @links).get(other))
+  }
+
+  claim @has_sessions_of(old self)
+
+  @links.at_to_edit(id).target = target
 }

@@ -45,3 +45,19 @@ test "a reserve that grows leaves the detours that are under way" {
   circuits.set_reserve(1, 3)
   expect circuits.link(1).busy == 2 and circuits.link(1).spare() == -2
 }
+
+test "a link over its target takes no session, and shrinks as its sessions end" {
+  var circuits = new(topology.parse(diamond).links)
+  expect place_many(edit circuits, "A", "C", 3) == ["direct", "direct", "direct"]
+  circuits.set_target(1, 1)
+  expect place_many(edit circuits, "A", "B", 4) == ["direct", "via D", "via D", "blocked"]
+
+  for session in 1..=3 {
+    expect circuits.link(1).circuits() == 4 - session
+    expect place(edit circuits, "A", "C") == "blocked"
+    circuits.end(session)
+  }
+
+  expect circuits.link(1).circuits() == 1
+  expect place_many(edit circuits, "A", "C", 2) == ["direct", "blocked"]
+}

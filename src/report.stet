@@ -81,13 +81,14 @@ fn link_line(network: Backbone, id: LinkId) -> Text {
   link = network.circuits.link(id)
   estimate = network.traffic.estimate(id)
   fields = [
-    "circuits={link.circuits}",
+    "circuits={link.circuits()}",
     "busy={link.busy}",
     "reserve={link.reserve}",
     "arrivals_per_s={estimate.arrivals_per_second.to_fixed(3)}",
     "mean_length_s={estimate.mean_length.float_seconds().to_fixed(3)}",
     "load={estimate.load().to_fixed(2)}",
     "recent_load={network.traffic.recent(id).load().to_fixed(2)}",
+    "target={link.target}",
   ]
 
   "link {link_name(network, id)} {fields.join(" ")}\n"

@@ -15,9 +15,9 @@ fn crowded_triangle() -> Backbone {
 
 test "the summary gives the measurements behind each reserve" {
   expect summary(crowded_triangle(), at(10s)) == """
-    link A/B circuits=1 busy=1 reserve=0 arrivals_per_s=0.100 mean_length_s=6.000 load=0.60 recent_load=0.60
-    link A/C circuits=2 busy=1 reserve=1 arrivals_per_s=0.300 mean_length_s=9.000 load=2.70 recent_load=2.70
-    link C/B circuits=3 busy=0 reserve=0 arrivals_per_s=0.000 mean_length_s=8.000 load=0.00 recent_load=0.00
+    link A/B circuits=1 busy=1 reserve=0 arrivals_per_s=0.100 mean_length_s=6.000 load=0.60 recent_load=0.60 target=1
+    link A/C circuits=2 busy=1 reserve=1 arrivals_per_s=0.300 mean_length_s=9.000 load=2.70 recent_load=2.70 target=2
+    link C/B circuits=3 busy=0 reserve=0 arrivals_per_s=0.000 mean_length_s=8.000 load=0.00 recent_load=0.00 target=3
     total direct=3 detoured=0 local=0 blocked=1 refused=0 protected=0
     end
 

@@ -9,6 +9,10 @@ pub const max_circuits = 10_000
 pub type LinkId = Int
 
 pub type Capacity = Int where 1 <= it <= max_circuits
+
+// How many circuits a link should have. An operator may take a link down to none.
+pub type Target = Int where 0 <= it <= max_circuits
+
 pub data LinkPlan { ends: (Name, Name), circuits: Capacity }
 
 // A way between two cities through a third.
