@@ -3,7 +3,7 @@ import shared_state { Visitor }
 import ./circuits { Circuits, Route, SessionId }
 import ./erlang
 import ./refusals { Attempt, Leg, Refusal, RefusalId, Refusals }
-import ./topology { Detour, LinkId, Topology }
+import ./topology { Detour, LinkId, Target, Topology }
 import ./traffic { Traffic }
 
 // What has become of the pairs that asked, since the relay started. Refusals has the rest.
@@ -16,10 +16,14 @@ pub type Backbone {
   pub readonly refusals: Refusals = refusals.new(),
   pub readonly totals: Totals = Totals {},
 }
-  // Each link has the circuits that the backbone file gave it, for as long as the relay runs.
-  claim every id: LinkId { @circuits.target(id) == @topology.links.get(id)?.circuits }
+  // Each link has a target, which only a resize changes. No new session puts a link over it.
+  claim every id: LinkId {
+    (@circuits.target(id) is none) == (@topology.links.get(id) is none)
+  }
+  claim every method except [resize] { @circuits.has_targets_of(old @circuits) }
+  claim every method { @circuits.grows_within_targets(old @circuits) }
   claim every method { identical(@topology, old @topology) }
-  claim every method except [update_reserves] { @circuits.has_reserves_of(old @circuits) }
+  claim every method except [update_reserves, resize] { @circuits.has_reserves_of(old @circuits) }
 
   // The sessions that are being timed are exactly those that hold circuits. Otherwise releasing one
   // could panic, and its circuits would never be freed.
@@ -46,6 +50,10 @@ pub type Outcome = carried(session: SessionId, route: Route) | refused(RefusalId
 
 pub fn new(take topology: Topology, now: MonotonicTime) -> Backbone {
   claim result.topology.links == topology.links
+  claim every id: LinkId {
+    result.circuits.target(id) == topology.links.get(id)?.circuits
+  }
+
   claim every session: SessionId { not result.circuits.routes.has(session) }
 
   Backbone {
@@ -222,23 +230,34 @@ pub fn Backbone.release(edit self, session: SessionId, now: MonotonicTime) {
   @circuits.end(session)
 }
 
-// Whether the link's reserve is the one that suits the larger of its two loads.
-spec fn Backbone.suits_loads(self, id: LinkId, capacity: Size) -> Bool {
+// Whether the link's reserve is the one that suits its target and the larger of its two loads.
+pub spec fn Backbone.suits_loads(self, id: LinkId) -> Bool {
   load = max(@traffic.estimate(id).load(), @traffic.recent(id).load())
-  @circuits.reserve(id) == erlang.reserve(load, capacity)
+  @circuits.target(id) is some(target) and @circuits.reserve(id) == erlang.reserve(load, target)
 }
 
 // Closes a period of measurement, and sets every link's reserve to suit its loads.
 pub fn Backbone.update_reserves(edit self, now: MonotonicTime) {
   claim @circuits.has_sessions_of(old @circuits)
-  claim every id, plan in @topology.links { @suits_loads(id, plan.circuits) }
+  claim every id in 0..@topology.links.size { @suits_loads(id) }
 
   @traffic.close_period(now)
   for id in 0..@topology.links.size {
-    invariant every done, plan in @topology.links[..id] { @suits_loads(done, plan.circuits) }
+    invariant every done in 0..id { @suits_loads(done) }
 
     link = @circuits.link(id)
     reserve = erlang.reserve(@traffic.larger_load(id), link.target)
     if reserve != link.reserve { @circuits.set_reserve(id, reserve) }
   }
+}
+
+pub fn Backbone.resize(edit self, id: LinkId, target: Target, now: MonotonicTime) {
+  claim @circuits.target(id) == target and @suits_loads(id)
+  claim @circuits.has_sessions_of(old @circuits)
+  claim @circuits.changes_only_link(id, old @circuits)
+  claim identical(@traffic, old @traffic)
+
+  @circuits.set_target(id, target)
+  @circuits.set_reserve(id, erlang.reserve(@traffic.larger_load(id), target))
+  @refusals.limit_marks(id, @circuits.link(id).free(), now)
 }

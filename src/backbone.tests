@@ -293,3 +293,16 @@ test "reserves and prices follow the larger of the window's load and the last th
 }
 
 test "the drawn surges lead to refusals" { expect check_measurements(each(u64(1), 2, 3)) > 5 }
+
+test "a resize works the link's reserve out again at once, and an update keeps to its target" {
+  var network = new(topology.parse("A B 4\nA C 4\nB C 1"), at(0s))
+  for _ in 0..3 { _ = network.connect("A", "B", at(1s)) }
+  network.update_reserves(at(20s))
+  expect network.circuits.link(0).reserve == 1
+
+  (target, reserve) = each((10_000, 0), (8, 0), (4, 1), (2, 2), (0, 0))
+  network.resize(0, Target.of(target) else panic("it's in range"), at(22s))
+  expect network.circuits.link(0).reserve == reserve and network.circuits.link(0).busy == 3
+  network.update_reserves(at(30s))
+  expect network.circuits.link(0).reserve == reserve
+}

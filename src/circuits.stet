@@ -127,6 +127,13 @@ pub spec fn Circuits.changes_only(self, session: SessionId, earlier: Circuits) -
   }
 }
 
+// Whether every link but this one has the target, the reserve and the sessions that it had.
+pub spec fn Circuits.changes_only_link(self, id: LinkId, earlier: Circuits) -> Bool {
+  every other: LinkId {
+    other == id or identical(@links.get(other), earlier.links.get(other))
+  }
+}
+
 pub fn new(plans: [LinkPlan]) -> Circuits {
   claim every id: LinkId { result.target(id) == plans.get(id)?.circuits }
   claim every session: SessionId { not result.routes.has(session) }
@@ -266,7 +273,7 @@ pub spec fn Circuits.has_sessions_of(self, earlier: Circuits) -> Bool {
 // A reserve may be larger than what's free. Detours then wait for sessions to end by themselves.
 pub fn Circuits.set_reserve(edit self, id: LinkId, reserve: Size) {
   claim @links.get(id) is some(link) and link.reserve == reserve
-  claim every other: LinkId { other == id or @reserve(other) == (old self).reserve(other) }
+  claim @changes_only_link(id, old self)
   claim @has_sessions_of(old self)
   claim every other: LinkId { @free(other) == (old self).free(other) }
 
@@ -276,10 +283,7 @@ pub fn Circuits.set_reserve(edit self, id: LinkId, reserve: Size) {
 // A target may be below what's busy. The link then shrinks as its sessions end by themselves.
 pub fn Circuits.set_target(edit self, id: LinkId, target: Target) {
   claim @target(id) == target
-  claim every other: LinkId {
-    other == id or identical(@links.get(other), (old @links).get(other))
-  }
-
+  claim @changes_only_link(id, old self)
   claim @has_sessions_of(old self)
 
   @links.at_to_edit(id).target = target

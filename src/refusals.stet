@@ -201,6 +201,31 @@ pub fn Refusals.unmark(edit self, id: RefusalId, link: LinkId) {
   if edit @kept.get_to_edit(id) is some(refusal) { refusal.legs[leg].fate = :unused }
 }
 
+// Call this when a link is resized, with the number of circuits that are left free. The oldest
+// marks beyond that are taken back.
+pub fn Refusals.limit_marks(edit self, link: LinkId, free: Size, now: MonotonicTime) {
+  claim @mark_count(link) <= free
+  claim every other: LinkId {
+    other == link or @mark_count(other) == (old self).mark_count(other)
+  }
+
+  claim @count == old @count
+  claim every session: SessionId { @has_credited(session) == (old self).has_credited(session) }
+
+  @expire_marks(link, now)
+  edit marks = @marks.get_to_edit(link) else return
+  excess = marks.size - free
+  if excess <= 0 { return }
+
+  for mark in marks[..excess] {
+    if edit @kept.get_to_edit(mark.refusal) is some(refusal) {
+      refusal.legs[mark.leg].fate = :unused
+    }
+  }
+
+  marks.remove_range(0, excess)
+}
+
 fn Refusals.expire_marks(edit self, link: LinkId, now: MonotonicTime) {
   if edit @marks.get_to_edit(link) is some(marks) { marks.retain(mark => now < mark.until) }
 }

@@ -51,6 +51,17 @@ test "refusals can't share a circuit, and the oldest is credited first" {
   expect log.fates(3) == [:unused, :unused]
 }
 
+test "a link that shrinks takes back its oldest pending marks, and no other link's" {
+  var log = new()
+  for second in [0, 8, 9] { log.refuse([3, 3], second * 1s) }
+  log.limit_marks(0, 1, at(11s))  // The first has expired, so only the second is one too many.
+  expect log.fates(2) == [:unused, :marked(at(18s))]
+  expect log.fates(3) == [:marked(at(19s)), :marked(at(19s))]
+
+  log.circuit_taken(0, 0, :protected(7), at(12s))
+  expect log.fates(3)[0] == :protected(7) and log.protected == 1
+}
+
 test "a refusal that is no longer kept still counts in the totals" {
   var log = new()
   for _ in 0..100_001 { log.refuse([1, 1], 0s) }
@@ -61,10 +72,9 @@ test "a refusal that is no longer kept still counts in the totals" {
 
 // The model pretends that each refused detour was granted if it would have fitted, as a phantom
 // session. A real session that finds its link full of sessions and phantoms ousts the oldest
-// phantom.
-const model_circuits = 4
-
+// phantom, and so does a link that shrinks until they no longer all fit.
 type ModelLink = Int where 0 <= it < 3
+type Circuits = Int where 0 <= it <= 7
 type Seconds = Int where 0 <= it <= 6
 
 type Event =
@@ -72,26 +82,27 @@ type Event =
   | direct(ModelLink)
   | detour(ModelLink)
   | free(ModelLink)
+  | resize(ModelLink, Circuits)
   | tick
 
 data Phantom { refusal: Int, link: Int, until: Duration }
 
 // Returns how many sessions were credited.
 fn check_credits(events: [Event]) -> Int {
-  var log = new(), busy = [0; 3], time = 0s, refused = 0
+  var log = new(), busy = [0; 3], targets = [4; 3], time = 0s, refused = 0
   var phantoms = List<Phantom>(), expected = Map<(Int, Int), SessionId>()
   for session, event in events {
     phantoms.retain(phantom => phantom.until > time)
     room = List.filled_by(
       3,
-      link => model_circuits - busy[link] - phantoms.count(each_one => each_one.link == link),
+      link => targets[link] - busy[link] - phantoms.count(each_one => each_one.link == link),
     )
     match event {
       :refuse(first, seconds) => {
         links = [Int(first), (first + 1) % 3]
-        if links.any(link => busy[link] == model_circuits) { continue }
+        if links.any(link => busy[link] >= targets[link]) { continue }
         legs =
-          links.map(link => Leg { link, free: model_circuits - busy[link], reserve: 4, price: 0.6 })
+          links.map(link => Leg { link, free: targets[link] - busy[link], reserve: 4, price: 0.6 })
         refusal = Refusal { at: at(time), cities: ["A", "B", "C"], legs: [legs[0], legs[1]] }
         refused += 1
         expect log.record(refusal, seconds * 1s) == refused
@@ -101,10 +112,10 @@ fn check_credits(events: [Event]) -> Int {
         }
       }
       :direct(link) | :detour(link) => {
-        if busy[link] == model_circuits { continue }
+        if busy[link] >= targets[link] { continue }
         busy[link] += 1
         fate: Fate = if event is :direct(_) { :protected(session) } else { :unused }
-        log.circuit_taken(link, model_circuits - busy[link], fate, at(time))
+        log.circuit_taken(link, targets[link] - busy[link], fate, at(time))
         if room[link] == 0
             and phantoms.find_where(phantom => phantom.link == link) is some(oldest) {
           ousted = phantoms.remove(oldest)
@@ -112,6 +123,15 @@ fn check_credits(events: [Event]) -> Int {
         }
       }
       :free(link) => if busy[link] > 0 { busy[link] -= 1 }
+      :resize(link, target) => {
+        targets[link] = target
+        log.limit_marks(link, max(target - busy[link], 0), at(time))
+        while busy[link] + phantoms.count(phantom => phantom.link == link) > target
+            and phantoms.find_where(phantom => phantom.link == link) is some(oldest) {
+          ousted = phantoms.remove(oldest)
+          expect log.get(ousted.refusal).legs.any(leg => leg.link == link and leg.fate is :unused)
+        }
+      }
       :tick => time += 1s
     }
   }
@@ -133,8 +153,13 @@ test "credits agree with a model that grants each refused detour" (events: List<
 
 test "credits agree with that model through a long history" {
   var rng = random.new(each(1..=3)), events = List<Event>()
+  has_resizes = each(false, true)
   for _ in 0..3000 {
     link = ModelLink.of(rng.below(3)) else panic("there are three links")
+    if has_resizes and rng.below(10) == 0 {
+      events.push(:resize(link, Circuits.of(2 + rng.below(6)) else panic("it's at most seven")))
+    }
+
     events.push(match rng.below(10) {
       0..=2 => :refuse(link, Seconds.of(rng.below(7)) else panic("it's at most six"))
       3 | 4 => :direct(link)
