@@ -2,8 +2,9 @@
 import shared_state { Visitor }
 import ./circuits { Circuits, Route, SessionId }
 import ./erlang
+import ./names { Name }
 import ./refusals { Attempt, Leg, Refusal, RefusalId, Refusals }
-import ./topology { Detour, LinkId, Target, Topology }
+import ./topology { Detour, LinkId, LinkPlan, Target, Topology }
 import ./traffic { Traffic }
 
 // What has become of the pairs that asked, since the relay started. Refusals has the rest.
@@ -20,10 +21,12 @@ pub type Backbone {
   claim every id: LinkId {
     (@circuits.target(id) is none) == (@topology.links.get(id) is none)
   }
-  claim every method except [resize] { @circuits.has_targets_of(old @circuits) }
+  claim every method except [resize, add_link] { @circuits.has_targets_of(old @circuits) }
   claim every method { @circuits.grows_within_targets(old @circuits) }
-  claim every method { identical(@topology, old @topology) }
-  claim every method except [update_reserves, resize] { @circuits.has_reserves_of(old @circuits) }
+  claim every method except [add_link] { identical(@topology, old @topology) }
+  claim every method except [update_reserves, resize, add_link] {
+    @circuits.has_reserves_of(old @circuits)
+  }
 
   // The sessions that are being timed are exactly those that hold circuits. Otherwise releasing one
   // could panic, and its circuits would never be freed.
@@ -69,7 +72,7 @@ pub fn Backbone.visit_tables(edit self, edit visitor: Visitor) {
   @refusals.visit_tables(edit visitor)
 }
 
-// Whether the route leads from one city to the other, over links of the backbone file.
+// Whether the route leads from one city to the other, over the backbone's links.
 pub spec fn Backbone.joins(self, route: Route, from: Str, to: Str) -> Bool {
   match route {
     :local => from == to
@@ -260,4 +263,19 @@ pub fn Backbone.resize(edit self, id: LinkId, target: Target, now: MonotonicTime
   @circuits.set_target(id, target)
   @circuits.set_reserve(id, erlang.reserve(@traffic.larger_load(id), target))
   @refusals.limit_marks(id, @circuits.link(id).free(), now)
+}
+
+// The link has no circuits until it's resized.
+pub fn Backbone.add_link(edit self, one: Name, other: Name, now: MonotonicTime) -> LinkId {
+  proved require @topology.has_room_for(one, other)
+  claim result == old @topology.links.size
+  claim @topology.links == old @topology.links + [LinkPlan { ends: (one, other), circuits: 0 }]
+  claim @circuits.has_sessions_of(old @circuits)
+  claim @circuits.changes_only_link(result, old @circuits)
+
+  id = @topology.links.size
+  @topology.edit_value(layout => layout.push(LinkPlan { ends: (one, other), circuits: 0 }))
+  @circuits.add_link(id)
+  @traffic.add_link(id, now)
+  id
 }

@@ -306,3 +306,15 @@ test "a resize works the link's reserve out again at once, and an update keeps t
   network.update_reserves(at(30s))
   expect network.circuits.link(0).reserve == reserve
 }
+
+test "an added link serves direct sessions and detours once it has a target" {
+  var network = new(topology.parse("A B 1\nC D 1"), at(0s))
+  expect network.add_link("C", "B", at(1s)) == 2
+  expect network.connect("A", "C", at(1s)) == :blocked
+
+  network.resize(2, 2, at(1s))
+  expect network.connect("A", "C", at(1s))
+    == :carried(1, :detour(Detour { via: "B", first: 0, second: 2 }))
+  expect network.connect("B", "C", at(1s)) == :carried(2, :direct(2))
+  expect network.connect("B", "D", at(1s)) == :blocked
+}

@@ -57,11 +57,11 @@ pub type Circuits {
   }
 
   // No session can make room for itself by raising a target, or puts a link over its target.
-  claim every method except [set_target] { @has_targets_of(old self) }
+  claim every method except [set_target, add_link] { @has_targets_of(old self) }
   claim every method { @grows_within_targets(old self) }
 
   // Nor can a detour make room for itself by lowering a reserve.
-  claim every method except [set_reserve] { @has_reserves_of(old self) }
+  claim every method except [set_reserve, add_link] { @has_reserves_of(old self) }
 
 // This is none if there's no such link.
 pub spec fn Circuits.target(self, id: LinkId) -> Target? { @links.get(id)?.target }
@@ -287,4 +287,13 @@ pub fn Circuits.set_target(edit self, id: LinkId, target: Target) {
   claim @has_sessions_of(old self)
 
   @links.at_to_edit(id).target = target
+}
+
+// The link has no circuits until it's given a target.
+pub fn Circuits.add_link(edit self, id: LinkId) {
+  proved require @target(id) is none
+  claim @target(id) == 0 and @reserve(id) == 0
+  claim @changes_only_link(id, old self) and @has_sessions_of(old self)
+
+  @links.put(id, Link { target: 0 })
 }

@@ -1,11 +1,11 @@
-// The cities and the links between them, as the backbone file gives them. They never change while
-// the relay runs.
+// The cities and the links between them, as the backbone file gives them. Links may be added while
+// the relay runs, but none is removed, and the cities never change.
 import ./names { Name }
 
 pub const max_links = 5000
 pub const max_circuits = 10_000
 
-// A link's position in the file, counted from 0.
+// A link's position, counted from 0. The file's links come first, and then those that were added.
 pub type LinkId = Int
 
 pub type Capacity = Int where 1 <= it <= max_circuits
@@ -13,7 +13,8 @@ pub type Capacity = Int where 1 <= it <= max_circuits
 // How many circuits a link should have. An operator may take a link down to none.
 pub type Target = Int where 0 <= it <= max_circuits
 
-pub data LinkPlan { ends: (Name, Name), circuits: Capacity }
+// `circuits` is the target that the link starts with.
+pub data LinkPlan { ends: (Name, Name), circuits: Target }
 
 // A way between two cities through a third.
 pub data Detour { via: Text, first: LinkId, second: LinkId } where first != second
@@ -33,12 +34,12 @@ pub type Topology {
   claim every link in @links { link.ends.0 != link.ends.1 }
   claim every city: Text { @neighbors.has(city) == @lists(city) }
 
-// Whether some link of the file ends at this city.
+// Whether some link ends at this city.
 spec fn Topology.lists(self, city: Str) -> Bool {
   any link in @links { link.ends.0 == city or link.ends.1 == city }
 }
 
-// Whether the file has this link between these two cities.
+// Whether this link is between these two cities.
 pub spec fn Topology.joins(self, id: LinkId, one: Str, other: Str) -> Bool {
   @links.get(id) is some(link)
     and ((link.ends.0 == one and link.ends.1 == other)
@@ -113,7 +114,18 @@ fn Topology.add(edit self, link: LinkPlan) fails Mistake {
   if one == other { fail Mistake.same_city }
   if @link_between(one, other) is not none { fail Mistake.repeated }
   if @links.size >= max_links { fail Mistake.too_many_links }
+  @push(link)
+}
 
+pub spec fn Topology.has_room_for(self, one: Str, other: Str) -> Bool {
+  one != other and @link_between(one, other) is none and @links.size < max_links
+}
+
+pub fn Topology.push(edit self, link: LinkPlan) {
+  proved require @has_room_for(link.ends.0, link.ends.1)
+  claim @links == old @links + [link]
+
+  (one, other) = link.ends
   @neighbors.get_or_insert(one, Map()).put(other, @links.size)
   @neighbors.get_or_insert(other, Map()).put(one, @links.size)
   @links.push(link)
@@ -135,7 +147,7 @@ pub fn Topology.link_between(self, one: Str, other: Str) -> LinkId? {
 pub fn Topology.paths(self, from: Str, to: Str) -> Paths {
   require @has_city(from), from != to
 
-  // It finds every way that the file has between the two, and no other.
+  // It finds every way that there is between the two, and no other.
   claim every id: LinkId { (result.direct == id) == @joins(id, from, to) }
   claim every detour in result.detours { @leads(detour, from, to) }
   claim every detour: Detour {

@@ -95,7 +95,7 @@ fn Meter.estimate_over(self, periods: Size, usual_length: Duration) -> Estimate 
     total.session_time += period.session_time
   }
 
-  if total.span == 0s { return Estimate {} }
+  if total.span == 0s { return Estimate { mean_length: usual_length } }
   Estimate {
     arrivals_per_second: F64(total.arrivals) / total.span.float_seconds(),
     mean_length: total.mean_length() else usual_length,
@@ -134,6 +134,13 @@ pub fn new(link_count: Size, now: MonotonicTime) -> Traffic {
 pub fn Traffic.visit_tables(edit self, edit visitor: Visitor) {
   @links.visit(edit visitor)
   @own_links.visit(edit visitor)
+}
+
+// Sessions that are already under way between its cities go on counting for no link.
+pub fn Traffic.add_link(edit self, link: LinkId, now: MonotonicTime) {
+  require not @links.has(link)
+
+  @links.put(link, Meter { counted_until: now })
 }
 
 // Call this whether or not the pair is then carried.

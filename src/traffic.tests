@@ -52,3 +52,27 @@ test "sessions that started before the window count when they end" {
   traffic.close_period(at(31s))
   expect traffic.estimate(0).mean_length == 30s and traffic.usual_length(none) == 30s
 }
+
+test "an added link is measured from then on, without the sessions that were under way" {
+  var traffic = new(1, at(0s))
+  traffic.start(1, none, at(0s))
+  traffic.close_period(at(10s))
+  traffic.add_link(1, at(15s))
+  traffic.arrive(1)
+  traffic.start(2, 1, at(16s))
+  traffic.end(1, at(18s))
+  expect traffic.estimate(1) == Estimate {} and traffic.recent(1) == Estimate {}
+
+  traffic.close_period(at(20s))
+  expect traffic.estimate(1) == Estimate { arrivals_per_second: 0.2, mean_length: 4s }
+}
+
+test "an added link borrows the same mean length as any other, however new it is" {
+  var traffic = new(1, at(0s))
+  traffic.start(1, none, at(0s))
+  for period in 1..=4 { traffic.close_period(at(period * 10s)) }
+  traffic.add_link(1, at(each(45s, 50s)))
+  traffic.close_period(at(50s))
+  expect traffic.estimate(1).mean_length == 50s and traffic.recent(1).mean_length == 30s
+  expect traffic.estimate(1) == traffic.estimate(0) and traffic.recent(1) == traffic.recent(0)
+}
