@@ -6,8 +6,9 @@ import tasks
 import ./backbone { Backbone, Outcome }
 import ./circuits { Route, SessionId }
 import ./names { Name }
+import ./operators { Operator }
 import ./redials { Pair, Redials }
-import ./topology { LinkId, Topology }
+import ./topology { LinkId, Target, Topology }
 import ./traffic
 
 // Once a caller has this many bytes unsent, its peer has to wait and nobody can ring it.
@@ -30,6 +31,9 @@ pub type Rejection =
   | not_connected
   | bad_text
   | wrong_key
+  | not_operator
+  | same_city
+  | too_many_links
 
 type Stage = asking | asked | talking(SessionId)
 
@@ -84,10 +88,17 @@ pub type Exchange {
     }
   }
 
-  claim every method { identical(@backbone.topology, old @backbone.topology) }
+  // Only a resize adds a link or changes a target, and no new session puts a link over its target.
+  claim every method except [resize] {
+    identical(@backbone.topology, old @backbone.topology)
+      and @backbone.circuits.has_targets_of(old @backbone.circuits)
+  }
+  claim every method {
+    @backbone.circuits.grows_within_targets(old @backbone.circuits)
+  }
 
-  // Only an update changes a reserve, and only a call is refused, once at most.
-  claim every method except [update_reserves] {
+  // Only an update or a resize changes a reserve, and only a call is refused, once at most.
+  claim every method except [update_reserves, resize] {
     @backbone.circuits.has_reserves_of(old @backbone.circuits)
   }
   claim every method except [call, connect] {
@@ -213,6 +224,43 @@ pub fn Exchange.update_reserves(edit self) {
   claim Backbone.update_reserves called
 
   @backbone.update_reserves(Clock.monotonic())
+}
+
+// Sets the target of the link between two cities, which is first added if they have none.
+pub fn Exchange.resize(edit self, _: Operator, one: Name, other: Name, target: Target) -> LinkId
+    fails Rejection {
+  spec before = (old @backbone).topology
+  claim succeeds
+    == (before.has_city(one)
+      and before.has_city(other)
+      and one != other
+      and (before.link_between(one, other) is not none or before.links.size < 5000))
+  claim if fails { identical(self, old self) }
+  claim if succeeds {
+    @backbone.topology.joins(result, one, other)
+      and @backbone.circuits.target(result) == target
+      and @backbone.suits_loads(result)
+      and @backbone.circuits.changes_only_link(result, old @backbone.circuits)
+  }
+
+  // It cuts off or moves no session, removes no link and adds no city.
+  claim identical(@callers, old @callers)
+  claim @backbone.circuits.has_sessions_of(old @backbone.circuits)
+  claim before.links.is_prefix_of(@backbone.topology.links)
+  claim every city: Text { @backbone.topology.has_city(city) == before.has_city(city) }
+
+  layout = @backbone.topology
+  if not layout.has_city(one) or not layout.has_city(other) { fail Rejection.no_such_city }
+  if one == other { fail Rejection.same_city }
+
+  now = Clock.monotonic()
+  id = layout.link_between(one, other) else {
+    if layout.links.size >= topology.max_links { fail Rejection.too_many_links }
+    @backbone.add_link(one, other, now)
+  }
+
+  @backbone.resize(id, target, now)
+  id
 }
 
 // Wakes this caller's task when it has something to do.

@@ -471,13 +471,22 @@ test "--window says how soon arrivals are measured, and how soon they're forgott
 // For scenarios that need exact times, which are counted from the relay's start.
 type Timeline { start_ms: Int }
 
+// How long the relay takes to start in a scene. Its updates are timed from then.
+const startup_ms = 2
+
 fn with_timeline(links: Str, program: concurrent fn() -> u8 = main, scenario: fn(Timeline)) {
-  files: List<(Str, [u8])> = [("backbone.txt", links)]
-  scenarios.run(program, autostart: false, settings: usual_options, files: files, () => {
-    timeline = Timeline { start_ms: checkpoint().at }
-    start([])
-    scenario(timeline)
-  })
+  files: List<(Str, [u8])> = [("backbone.txt", links), ("key.txt", "{the_key}\n")]
+  scenarios.run(
+    program,
+    autostart: false,
+    settings: usual_options + key_option,
+    files: files,
+    () => {
+      timeline = Timeline { start_ms: checkpoint().at + startup_ms }
+      start([])
+      scenario(timeline)
+    },
+  )
 }
 
 fn Timeline.wait_until(self, time: Duration) {
@@ -656,5 +665,221 @@ test "a key file that is bad or missing stops the start, and isn't quoted" with 
     expect ended.exit_code == 1 and ended.stdout == ""
     expect ended.stderr.contains("key")
     expect not ended.stderr.contains("short") and not ended.stderr.contains("night-shift")
+  })
+}
+
+const triangle = "A B 4\nA C 4\nB C 1\n"
+const line_of_three = "A B 2\nB C 2\n"
+
+// Each of these two has a connection to itself, since a silent one would be dropped.
+fn resize(arguments: Str) -> Text {
+  reply = send("operator", "operator {the_key}\nresize {arguments}\n")
+  close("operator")
+  reply.strip_prefix("operator ok\n") else panic("the key was refused")
+}
+
+fn full_report() -> Text {
+  report = send("reader", "report\n")
+  close("reader")
+  report
+}
+
+// `subject` is how a line of the report begins, and `fields` are some of those that it has.
+fn expect_shown(subject: Str, fields: Str) {
+  report = full_report()
+  line = report.lines().first_where(line => line.starts_with("{subject} ")) else ""
+  names = fields.words().map(field => field.cut('=').0)
+  expect line.words().filter(field => names.has(field.cut('=').0)).join(" ") == fields
+}
+
+fn hang_up(caller: Str, partner: Str) {
+  expect send(caller, "hangup\n") == "ended {partner}\n" and receive(partner) == "ended {caller}\n"
+}
+
+test "a resize that can't be done gives its first error, and changes nothing" with scenarios {
+  with_timeline(triangle, _ => {
+    before = full_report()
+    become_operator("ann")
+    attach("bob", "A")
+    for connection in ["stranger", "bob"] {
+      expect send(connection, "resize A Q 2\nresize A B 2\n") == "error not_operator\n".repeat(2)
+    }
+
+    expect send("ann", "resize A Q 2\nresize Q A 2\nresize Q Q 2\nresize A A 2\n")
+      == "error no_such_city\n".repeat(3) + "error same_city\n"
+
+    arguments = each("A B 10001", "A B -1", "A B 1.5", "A B", "A B 1 1", "A, B 1")
+    for connection in ["ann", "stranger"] {
+      reply = write_bytes(connection, "resize {arguments}\n", 1s)
+      expect reply.bytes() == "error bad_command\n" and reply.is_closed()
+    }
+
+    expect full_report() == before
+    expect_shown("link A/B", "circuits=4 target=4")
+  })
+}
+
+test "a connection that takes over an operator's name isn't an operator" with scenarios {
+  with_options(key_option, () => {
+    attach("ann", "A")
+    become_operator("ann")
+    expect send("ann", "resize A B 10000\n") == "resized A/B circuits=10000 target=10000\n"
+    close("ann")
+    wait(1s)
+    attach("ann", "A")
+    expect send("ann", "resize A B 0\n") == "error not_operator\n"
+  })
+}
+
+test "a link shrinks to its target as its sessions end" with scenarios {
+  with_timeline(triangle, timeline => {
+    expect timeline.dial(1s, "A", "B", [1, 2, 3]).all(told => told.ends_with(" direct\n"))
+    expect resize("B A 1") == "resized A/B circuits=3 target=1\n"
+    expect dial_cities("A", "B", 4) == "connected B4 4 via C\n"
+
+    hang_up("A1", "B1")
+    expect_shown("link A/B", "circuits=2 busy=2")
+    expect dial_cities("A", "B", 5) == "blocked B5\n"
+
+    close("A2")
+    expect receive("B2") == "ended A2\n"
+    expect_shown("link A/B", "circuits=1 busy=1")
+    expect send("A3", "say still here\n") == "" and receive("B3") == "said still here\n"
+
+    hang_up("A3", "B3")
+    expect_shown("link A/B", "circuits=1 busy=0")
+    expect dial_cities("A", "B", 6) == "connected B6 5 direct\n"
+  })
+}
+
+test "a link that carries detours can be drained and brought back" with scenarios {
+  with_timeline(line_of_three, timeline => {
+    expect timeline.dial(1s, "A", "C", [1, 2]).all(told => told.ends_with(" via B\n"))
+    expect resize("A B 0") == "resized A/B circuits=2 target=0\n"
+    hang_up("A1", "C1")
+    expect_shown("link A/B", "circuits=1 busy=1")
+    expect_shown("link B/C", "circuits=2 busy=1")
+    expect dial_cities("A", "C", 3) == "blocked C3\n"
+
+    expect resize("A B 3") == "resized A/B circuits=3 target=3\n"
+    expect dial_cities("A", "C", 4) == "connected C4 3 via B\n"
+  })
+}
+
+test "a link's reserve follows its target, at once and at each update" with scenarios {
+  with_timeline(triangle, timeline => {
+    expect timeline.dial(1s, "A", "B", [1, 2, 3]).all(told => told.ends_with(" direct\n"))
+    timeline.wait_until(21s)
+    expect_shown("link A/B", "reserve=1 load=2.85")
+
+    timeline.wait_until(22s)
+    for (target, fields) in [
+      (8, "circuits=8 reserve=0"),
+      (0, "circuits=3 reserve=0"),
+      (2, "circuits=3 reserve=2 load=2.85"),
+    ] {
+      _ = resize("A B {target}")
+      expect_shown("link A/B", fields)
+    }
+
+    timeline.wait_until(31s)
+    expect_shown("link A/B", "circuits=3 busy=3 reserve=2 load=2.90 target=2")
+  })
+}
+
+test "a link that shrinks gives up its oldest pending refusals" with scenarios {
+  with_timeline(triangle, timeline => {
+    expect timeline.dial(1s, "A", "B", [1, 2, 3]).all(told => told.ends_with(" direct\n"))
+    expect dial_cities("B", "C", 4) == "connected C4 4 direct\n"
+    timeline.wait_until(21s)
+    _ = tasks.map([1, 2, 3], pair => hang_up("A{pair}", "B{pair}"))
+
+    timeline.wait_until(22s)
+    _ = resize("A B 2")
+    expect timeline.dial(22.7s, "B", "C", [5, 6]).all(told => told.starts_with("refused "))
+    timeline.wait_until(23s)
+    reasons = "path=B/A/C redial=false free=2,4 reserve=2,0 price=0.51,0.00"
+    for id in [1, 2] {
+      expect_shown("refusal {id}", "{reasons} protected=pending,pending")
+    }
+
+    _ = resize("A B 1")
+    expect_shown("refusal 1", "{reasons} protected=none,pending")
+    expect_shown("refusal 2", "{reasons} protected=pending,pending")
+
+    timeline.wait_until(24s)
+    expect dial_cities("A", "B", 7) == "connected B7 5 direct\n"
+    expect_shown("refusal 2", "protected=5,pending")
+    expect_shown("total", "protected=1")
+  })
+}
+
+test "an added link is listed last, and measured from when it was added" with scenarios {
+  with_timeline(line_of_three, timeline => {
+    expect timeline.dial(1s, "A", "C", [1]) == ["connected C1 1 via B\n"]
+    timeline.wait_until(105s)
+    expect resize("C A 0") == "resized C/A circuits=0 target=0\n"
+    expect full_report().lines()[2].starts_with("link C/A ")
+    expect_shown("link C/A", "load=0.00")
+    expect timeline.dial(106s, "A", "C", [2]) == ["connected C2 2 via B\n"]
+    expect timeline.dial(107s, "A", "C", [3]) == ["blocked C3\n"]
+
+    timeline.wait_until(121s)
+    expect_shown(
+      "link C/A",
+      "reserve=0 arrivals_per_s=0.133 mean_length_s=14.000 load=1.87 recent_load=1.87",
+    )
+    expect resize("A C 1") == "resized C/A circuits=1 target=1\n"
+    expect_shown("link C/A", "reserve=1")
+    expect dial_cities("A", "C", 4) == "connected C4 3 direct\n"
+    expect_shown("link A/B", "busy=2")
+  })
+}
+
+test "an added link carries detours at once, and a restart goes back to the file" with scenarios {
+  with_timeline("A B 1\nC D 1\n", _ => {
+    before = full_report()
+    expect dial_cities("A", "C", 1) == "blocked C1\n"
+    expect resize("B C 1") == "resized B/C circuits=1 target=1\n"
+    expect dial_cities("A", "C", 2) == "connected C2 1 via B\n"
+    expect resize("C D 7") == "resized C/D circuits=7 target=7\n"
+
+    send_sigterm()
+    start([])
+    expect full_report() == before
+    expect scenarios.read_file("backbone.txt") == "A B 1\nC D 1\n"
+  })
+}
+
+test "a 5,000th link can be added, and after that links can only be resized" with scenarios {
+  with_timeline(List.filled_by(4999, i => "hub c{i} 1\n").join(""), _ => {
+    expect resize("c0 c1 1") == "resized c0/c1 circuits=1 target=1\n"
+    expect resize("c0 c2 1") == "error too_many_links\n"
+    expect resize("c0 c0 1") == "error same_city\n"
+    expect resize("c0 hub 2") == "resized hub/c0 circuits=2 target=2\n"
+  })
+}
+
+test "operators and pairs that act at once add a link once, and never overfill it" with scenarios {
+  with_timeline("A B 1\nC D 1\n", _ => {
+    for i in 0..4 {
+      attach("A{i}", "A")
+      attach("D{i}", "D")
+      expect send("A{i}", "call D{i}\n") == "calling D{i}\n" and receive("D{i}") == "ring A{i}\n"
+    }
+
+    for i in 4..6 { become_operator("operator{i}") }
+    heard = simulate(only: [], () => tasks.map_index(6, i => match i {
+      4 => send("operator4", "resize A D 1\n")
+      5 => send("operator5", "resize D A 2\n")
+      else => send("D{i}", "call A{i}\n")
+    }))
+
+    name = heard[4].words().list()[1]
+    expect heard[5] == "resized {name} circuits=2 target=2\n"
+    direct = heard.count(text => text.ends_with(" direct\n"))
+    expect direct <= 2 and heard.count(text => text.starts_with("blocked ")) == 4 - direct
+    expect full_report().count("link ") == 3
+    expect_shown("link {name}", "busy={direct}")
   })
 }

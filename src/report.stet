@@ -94,6 +94,12 @@ fn link_line(network: Backbone, id: LinkId) -> Text {
   "link {link_name(network, id)} {fields.join(" ")}\n"
 }
 
+// The answer to a resize.
+pub fn resized(network: Backbone, id: LinkId) -> Text {
+  link = network.circuits.link(id)
+  "resized {link_name(network, id)} circuits={link.circuits()} target={link.target}\n"
+}
+
 fn link_name(network: Backbone, id: LinkId) -> Text {
   (one, other) = network.topology.links[id].ends
   "{one}/{other}"

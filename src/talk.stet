@@ -7,7 +7,7 @@ import ./exchange { Exchange, Rejection, Shared }
 import ./names { Name }
 import ./operators { Key, Operator }
 import ./report
-import ./topology
+import ./topology { Target }
 
 const max_line_size = 4096
 const max_memory = (1 << 20) + report.memory_needed(topology.max_links)
@@ -28,6 +28,7 @@ type Command =
   | report
   | refusals(from: Int)
   | operator(key: Text)
+  | resize(one: Name, other: Name, target: Target)
   | quit
 
 fn parse_command(line: [u8]) -> Command? {
@@ -44,6 +45,8 @@ fn parse_command(line: [u8]) -> Command? {
     ["refusals"] => :refusals(1)
     ["refusals", from] => :refusals(try from.parse_digits(10))
     ["operator", key] => :operator(key)
+    ["resize", one, other, number] =>
+      :resize(try Name.of(one), try Name.of(other), try Target.of(try number.parse_digits(10)))
     ["quit"] => :quit
     else => none
   }
@@ -65,6 +68,8 @@ pub fn handle_connection(edit connection: listener.Connection, key: Key?) {
   claim never uses Exchange.call except [Client.run]
   claim never uses Exchange.say except [Client.run]
   claim never uses Exchange.hang_up except [Client.run]
+  claim never uses Exchange.resize except [Client.run]
+  claim never uses operators.admit except [Client.run]
   claim never uses Exchange.take_output except [Client.send]
 
   var client = Client {}
@@ -161,6 +166,13 @@ fn Client.run(edit self, command: Command, key: Key?) -> Text fails Rejection {
   claim (@operator is not none) == (old @operator is not none or gives_key)
   claim if command is :operator(_) { succeeds == gives_key }
 
+  // Only an operator resizes a link, and just as it asked.
+  claim before Exchange.resize(_, _, one, other, target) {
+    old @operator is not none and command == :resize(one, other, target)
+  }
+
+  claim if old @operator is not none and command is :resize(_, _, _) { Exchange.resize called }
+
   match command {
     :cities => {
       cities = shared_state.read(Shared, state => state.backbone.topology.cities())
@@ -196,6 +208,13 @@ fn Client.run(edit self, command: Command, key: Key?) -> Text fails Rejection {
     :operator(given) => {
       @operator = operators.admit(key, given) else fail Rejection.wrong_key
       return "operator ok\n"
+    }
+    :resize(one, other, target) => {
+      operator = @operator else fail Rejection.not_operator
+      return shared_state.change(Shared, (state, _) => {
+        id = state.resize(operator, one, other, target)
+        report.resized(state.backbone, id)
+      })
     }
     :quit => return "bye\n"
   }
