@@ -265,7 +265,7 @@ pub fn Backbone.resize(edit self, id: LinkId, target: Target, now: MonotonicTime
   @refusals.limit_marks(id, @circuits.link(id).free(), now)
 }
 
-// The link has no circuits until it's resized.
+// The link has no circuits until it's resized. This copies the topology, which other changes share.
 pub fn Backbone.add_link(edit self, one: Name, other: Name, now: MonotonicTime) -> LinkId {
   proved require @topology.has_room_for(one, other)
   claim result == old @topology.links.size

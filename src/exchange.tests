@@ -1,4 +1,5 @@
 import random
+import ./talk
 
 test "ringing can't grow the outbox of a caller that isn't reading" {
   var state = Exchange { backbone: backbone.new(topology.parse("A B 1"), Clock.monotonic()) }
@@ -398,5 +399,44 @@ test "a change takes little memory, however much the relay holds"
   tasks.isolated(limits: tasks.Limits { memory: 32 << 10 }, () => {
     shared_state.change(Shared, (state, _) => meet(edit state, 0, 1))
     shared_state.change(Shared, (state, _) => meet(edit state, 6, 12))
+  })
+}
+
+fn operator() -> Operator {
+  key = operators.parse_key("k".repeat(16)) catch _ { panic("it's a key") }
+  operators.admit(key, "k".repeat(16)) else panic("it's the key")
+}
+
+fn longest_name(who: Int) -> Name { Name.of(who.zero_pad(32)) else panic("digits are a name") }
+
+// Every circuit of link 0, which is as large as a link may be, is marked for a refusal.
+fn fully_marked_exchange() -> Exchange {
+  (a, b, c) = (longest_name(0), longest_name(1), longest_name(2))
+  var network = backbone.new(topology.parse("{a} {b} 1\n{b} {c} 10000"), Clock.monotonic())
+  for _ in 0..30_000 { _ = network.connect(a, b, Clock.monotonic()) }
+  _ = tasks.sleep(10s)
+
+  now = Clock.monotonic()
+  network.update_reserves(now)
+  network.release(1, now)
+  network.resize(0, 10_000, now)
+  for _ in 0..10_000 { _ = network.connect(a, c, now) }
+  expect network.refusals.mark_count(0) == 10_000
+  Exchange { backbone: network }
+}
+
+test "a connection has the memory to drain a link with 10,000 pending refusals"
+    with Shared = shared_state.new(fully_marked_exchange(), Exchange.visit_tables) {
+  tasks.isolated(limits: tasks.Limits { memory: talk.options.limits.memory }, () => {
+    _ = shared_state.change(
+      Shared,
+      (state, _) => state.resize(operator(), longest_name(0), longest_name(1), 0),
+    )
+  })
+
+  shared_state.read(Shared, state => {
+    log = state.backbone.refusals
+    for id in 1..=10_000 { expect log.get(id).legs[0].fate is :unused }
+    expect log.mark_count(1) == 10_000
   })
 }

@@ -10,7 +10,10 @@ import ./report
 import ./topology { Target }
 
 const max_line_size = 4096
-const max_memory = (1 << 20) + report.memory_needed(topology.max_links)
+
+// A resize copies each refusal whose mark it takes back, and there may be one for every circuit.
+const resize_memory = topology.max_circuits * 1024
+const max_memory = (1 << 20) + max(report.memory_needed(topology.max_links), resize_memory)
 
 pub const options: listener.Options = listener.Options {
   shutdown_timeout: 4s,

@@ -9,9 +9,12 @@ import server/listener
 
 fn port() -> net.Port { settings.port("PORT") else panic("PORT isn't set") }
 
+const key = "night-shift-0123456789"
+
 // `files` lowers the relay's limit on open files.
-fn launch(backbone: Str, window: Str, files: Int? = none) -> exec.Child {
+fn launch(backbone: Str, window: Str, files: Int? = none, key_file: Str = key) -> exec.Child {
   io.save("backbone.txt", backbone)
+  io.save("key.txt", key_file)
   program = Env.get("PROGRAM") else panic("PROGRAM isn't set")
   limit = if files is some(count) { "ulimit -n {count}" } else { "true" }
   arguments = [
@@ -24,6 +27,8 @@ fn launch(backbone: Str, window: Str, files: Int? = none) -> exec.Child {
     "backbone.txt",
     "--window",
     "{window}",
+    "--operator-key",
+    "key.txt",
   ]
   start = exec.Start { output: :pipe, error: :inherit }
   :started(relay) =
@@ -65,6 +70,13 @@ fn attach(name: Str, city: Str) -> Client {
   client
 }
 
+fn operator() -> Client {
+  var client = Client()
+  client.send("operator {key}")
+  client.hear("operator ok")
+  client
+}
+
 type Pair { caller: Client, callee: Client, outcome: Text }
 
 fn dial(from: Str, to: Str, number: Int) -> Pair {
@@ -81,6 +93,10 @@ fn dial(from: Str, to: Str, number: Int) -> Pair {
 fn check_bad_starts() {
   if exec.wait_for_end(launch("A A 1\n", "5m")) is not :exited(1) { panic("a bad backbone passed") }
   if exec.wait_for_end(launch("A B 1\n", "0s")) is not :exited(2) { panic("a bad window passed") }
+  if exec.wait_for_end(launch("A B 1\n", "5m", key_file: "short")) is not :exited(1) {
+    panic("a bad key passed")
+  }
+
   with_relay("A B 1\n", "5m", () => {
     if exec.wait_for_end(launch("A B 1\n", "5m")) is not :exited(1) { panic("a taken port passed") }
   })
@@ -100,6 +116,27 @@ fn check_largest_backbone() {
     for i in 0..5000 { engineer.hear("link {hub}/{i.zero_pad(32)} circuits=10000 ") }
     engineer.hear("total direct=0 detoured=1 ")
     engineer.hear("end")
+  })
+}
+
+// No two of the file's links share a city, so it has as many cities as it can. One connection adds
+// the rest of the 5000 links.
+fn check_added_links() {
+  in_file = 4800
+  cities = List.filled_by(2 * in_file, i => i.zero_pad(32))
+  backbone = List.filled_by(in_file, i => "{cities[2 * i]} {cities[2 * i + 1]} 1\n").join("")
+  with_relay(backbone, "1s", () => {
+    var engineer = operator()
+    for i in 0..5000 - in_file {
+      (one, other) = (cities[i], cities[i + 2])
+      engineer.send("resize {one} {other} 10000")
+      engineer.hear("resized {one}/{other} circuits=10000 target=10000")
+    }
+
+    engineer.send("resize {cities[0]} {cities[2 * in_file - 1]} 1\nreport")
+    engineer.hear("error too_many_links")
+    for _ in 0..5000 { engineer.hear("link ") }
+    engineer.hear("total ")
   })
 }
 
@@ -163,6 +200,7 @@ fn check_full() {
 fn main() {
   check_bad_starts()
   check_largest_backbone()
+  check_added_links()
   check_crowd()
   check_flood()
   check_turnover()
