@@ -173,15 +173,19 @@ test "whatever came before, a surge has its reserve in 30 seconds, and keeps it 
 }
 
 // A model of the measurements, which remembers every call and has no running totals. A to D and B
-// to D have no link, and A to B is narrow enough to be full of other cities' detours.
+// to D have no link at first, and A to B is narrow enough to be full of other cities' detours.
 const plan: List<(Text, Text, Size)> = [("A", "B", 2), ("A", "C", 5), ("B", "C", 3), ("C", "D", 4)]
 
 // `period` is how many updates there had been.
 data Event { period: Int, time: Duration }
 data Session { id: SessionId, link: LinkId?, start: Event, end: Event? = none }
 
+data ModelLink { cities: [Text; 2], target: Size, added: Event = Event { period: 0, time: 0s } }
+
 type History {
   network: Backbone,
+  links: List<ModelLink> =
+    plan.map(((one, other, target)) => ModelLink { cities: [one, other], target }),
   time: Duration = 0s,
   updates: List<Duration> = [],
   arrivals: List<(LinkId, Int)> = [],
@@ -213,28 +217,35 @@ fn History.mean_length_of(self, sessions: [Session], periods: Int) -> Duration? 
   if starts + ends == 0 and total == 0s { none } else { total / max(max(starts, ends), 1) }
 }
 
+fn History.is_measured(self, link: LinkId) -> Bool { @links[link].added.period < @updates.size }
+
 fn History.mean_length(self, link: LinkId?, periods: Int) -> Duration {
+  if link is some(id) and not @is_measured(id) { return 0s }
   own = @sessions.filter(session => link is not none and session.link == link)
   @mean_length_of(own, periods) else @mean_length_of(@sessions, periods) else 0s
 }
 
 fn History.load(self, link: LinkId, periods: Int) -> F64 {
-  if @updates.is_empty() { return 0.0 }
+  if not @is_measured(link) { return 0.0 }
   (from, to) = @latest(periods)
   arrivals = @arrivals.count(((id, period)) => id == link and from.period <= period < to.period)
-  F64(arrivals) / (to.time - from.time).float_seconds()
+  F64(arrivals) / (to.time - max(from.time, @links[link].added.time)).float_seconds()
     * @mean_length(link, periods).float_seconds()
 }
 
 fn History.larger_load(self, link: LinkId) -> F64 { max(@load(link, 30), @load(link, 3)) }
 
+fn History.link_between(self, one: Str, other: Str) -> LinkId? {
+  @links.find_where(link => link.cities.has(one) and link.cities.has(other))
+}
+
 fn History.call(edit self, from: Str, to: Str, attempt: Attempt) {
-  link = plan.find_where(((one, other, _)) => [one[..], other[..]] == [from, to].sorted())
+  link = @link_between(from, to)
   if link is some(id) and attempt is :first { @arrivals.push((id, @updates.size)) }
   match @network.connect(from, to, at(@time), attempt) {
     :carried(id, _) => @sessions.push(Session { id, link, start: @now() })
     :refused(id) => for leg in @network.refusals.get(id).legs {
-      circuits = plan[leg.link].2
+      circuits = @links[leg.link].target
       expect leg.price == erlang.prices(@larger_load(leg.link), circuits)[circuits - leg.free]
       if leg.fate is :marked(until) { expect until == at(@time + @mean_length(link, 30)) }
     }
@@ -250,7 +261,23 @@ fn History.end(edit self, position: Int) {
 fn History.update(edit self) {
   @network.update_reserves(at(@time))
   @updates.push(@time)
-  for id, (_, _, circuits) in plan {
+  @check_links()
+}
+
+fn History.resize(edit self, one: Str, other: Str, target: Target) {
+  id = @link_between(one, other) else {
+    @links.push(ModelLink { cities: [one, other], target, added: @now() })
+    @network.add_link(one, other, at(@time))
+  }
+
+  @links[id].target = target
+  @network.resize(id, target, at(@time))
+  @check_links()
+}
+
+fn History.check_links(self) {
+  for id, link in @links {
+    circuits = link.target
     reserve = @network.circuits.link(id).reserve
     expect @network.traffic.estimate(id).load() == @load(id, 30)
     expect @network.traffic.recent(id).load() == @load(id, 3)
@@ -261,7 +288,7 @@ fn History.update(edit self) {
 
 // Surges and lulls come at random, and periods differ in length, as when an update is late.
 // Returns how many detours were refused.
-fn check_measurements(seed: u64) -> Int {
+fn check_measurements(seed: u64, has_resizes: Bool = false) -> Int {
   links = plan.map(((one, other, circuits)) => "{one} {other} {circuits}").join("\n")
   var history = History { network: new(topology.parse(links), at(0s)) }
   var rng = random.new(seed), most_calls = 0
@@ -269,6 +296,11 @@ fn check_measurements(seed: u64) -> Int {
     if rng.below(4) == 0 { most_calls = [0, 0, 1, 4, 6][rng.below(5)] }
     for _ in 0..10 {
       history.time += rng.below(3) * 1s
+      if has_resizes and rng.below(20) == 0 {
+        pair = rng.sample(cities[..4], 2)
+        history.resize(pair[0], pair[1], rng.below(7))
+      }
+
       for _ in 0..rng.below(most_calls + 1) {
         pair = rng.sample(cities[..4], 2)
         history.call(pair[0], pair[1], if rng.below(4) == 0 { :redial(none) } else { :first })
@@ -292,7 +324,13 @@ test "reserves and prices follow the larger of the window's load and the last th
   _ = check_measurements(seed)
 }
 
-test "the drawn surges lead to refusals" { expect check_measurements(each(u64(1), 2, 3)) > 5 }
+test "they follow each link's target too, while links are resized and added" (seed: u64) {
+  _ = check_measurements(seed, has_resizes: true)
+}
+
+test "the drawn surges lead to refusals" {
+  expect check_measurements(each(u64(1), 2, 3), has_resizes: each(false, true)) > 5
+}
 
 test "a resize works the link's reserve out again at once, and an update keeps to its target" {
   var network = new(topology.parse("A B 4\nA C 4\nB C 1"), at(0s))

@@ -24,10 +24,21 @@ const homes: List<Text> = List.filled_by(callers, who => pattern[who % pattern.s
 const plan: List<(Text, Int)> = [("AB", 1), ("AC", 2), ("BC", 1), ("CD", 1)]
 
 type Who = Int where 0 <= it < callers
-type Step = ask(Who, Who) | meet(Who, Who) | say(Who) | hang_up(Who) | reattach(Who) | measure
+type SmallTarget = Int where 0 <= it <= 3
+
+// A resize is of the link between two callers' cities.
+type Step =
+  | ask(Who, Who)
+  | meet(Who, Who)
+  | say(Who)
+  | hang_up(Who)
+  | reattach(Who)
+  | measure
+  | resize(Who, Who, SmallTarget)
 
 // What the callers know from the lines that they're sent, and from nothing else.
 type Observer {
+  targets: Map<Text, Int> = Map.of_pairs(plan),  // The operator knows these.
   asking: Map<Int, Int> = Map(),
   partners: Map<Int, Int> = Map(),
   routes: Map<Int, List<Text>> = Map(),  // Each session's links, under its lower-numbered caller.
@@ -105,9 +116,11 @@ fn attempt(edit state: Exchange, command: fn(edit Exchange, edit Tx) fails Rejec
 
 fn Observer.take_step(edit self, edit state: Exchange, step: Step) {
   var free = List<Text>(), spare = List<Text>(), tx = Tx.for_test()
-  for id, (link, circuits) in plan {
-    if @busy(link) < circuits { free.push(link) }
-    if @busy(link) + state.backbone.circuits.link(id).reserve < circuits { spare.push(link) }
+  was_busy = Map.of(@targets.keys(), link => (link, @busy(link)))
+  for id, link in @targets.keys() {
+    target = @targets[link]
+    if @busy(link) < target { free.push(link) }
+    if @busy(link) + state.backbone.circuits.link(id).reserve < target { spare.push(link) }
   }
 
   var listeners = List<Int>()
@@ -142,12 +155,20 @@ fn Observer.take_step(edit self, edit state: Exchange, step: Step) {
       _ = tasks.sleep(10s)
       state.update_reserves()
     }
+    :resize(who, peer, target) => {
+      (one, other) = (homes[who], homes[peer])
+      was_done =
+        attempt(edit state, (edit draft, _) => { _ = draft.resize(operator(), one, other, target) })
+
+      expect was_done == (one != other)
+      if was_done { @targets[link_name(one, other)] = target }
+    }
   }
 
   var heard_by = List<Int>()
   for who in 0..callers {
     for line in state.take_output(edit tx, name_of(who)).lines() {
-      expect step is not :measure
+      expect step is not :measure and step is not :resize(_, _, _)
       if line.starts_with("said") { heard_by.push(who) }
       @hear(who, line, free, spare)
     }
@@ -155,8 +176,11 @@ fn Observer.take_step(edit self, edit state: Exchange, step: Step) {
 
   expect heard_by == listeners
   expect @partners.all((who, partner) => @partners.get(partner) == who)
-  for id, (link, circuits) in plan {
-    expect state.backbone.circuits.link(id).busy == @busy(link) and @busy(link) <= circuits
+  for id, link in @targets.keys() {
+    shown = state.backbone.circuits.link(id)
+    expect shown.busy == @busy(link) and shown.target == @targets[link]
+    expect @busy(link) <= max(@targets[link], was_busy.get(link) else 0)
+    expect shown.circuits() == max(@targets[link], @busy(link))
   }
 }
 
@@ -174,7 +198,7 @@ fn check_history(steps: [Step]) -> Int {
   for id in observer.refusal_numbers {
     for leg in log.get(id).legs {
       :protected(session) = leg.fate else continue
-      expect observer.direct_sessions.get(session) == plan[leg.link].0
+      expect observer.direct_sessions.get(session) == observer.targets.keys()[leg.link]
       expect credited.add(session)
     }
   }
@@ -188,8 +212,10 @@ test "what callers are told keeps every rule" (steps: List<Step>) { _ = check_hi
 // Generated histories are mostly too short to build up a reserve.
 test "the rules hold through a long, busy history" {
   var rng = random.new(each(1..=4)), steps = List<Step>()
+  has_resizes = each(false, true)
   for _ in 0..1500 {
     (who, peer) = (rng.below(callers), rng.below(callers))
+    if has_resizes and rng.below(20) == 0 { steps.push(:resize(who, peer, rng.below(4))) }
     steps.push(match rng.below(20) {
       0 => :measure
       1 => :reattach(who)
