@@ -8,7 +8,7 @@ import ./circuits { Route, SessionId }
 import ./names { Name }
 import ./operators { Operator }
 import ./redials { Pair, Redials }
-import ./topology { LinkId, Target, Topology }
+import ./topology { LinkId, LinkPlan, Target, Topology }
 import ./traffic
 
 // Once a caller has this many bytes unsent, its peer has to wait and nobody can ring it.
@@ -243,10 +243,16 @@ pub fn Exchange.resize(edit self, _: Operator, one: Name, other: Name, target: T
       and @backbone.circuits.changes_only_link(result, old @backbone.circuits)
   }
 
-  // It cuts off or moves no session, removes no link and adds no city.
+  // A new link is named in the order given, and comes last.
+  claim if succeeds and before.link_between(one, other) is none {
+    @backbone.topology.links == before.links + [LinkPlan { ends: (one, other), circuits: 0 }]
+  } else {
+    identical(@backbone.topology, before) and identical(@backbone.traffic, old @backbone.traffic)
+  }
+
+  // It cuts off or moves no session, and adds no city.
   claim identical(@callers, old @callers)
   claim @backbone.circuits.has_sessions_of(old @backbone.circuits)
-  claim before.links.is_prefix_of(@backbone.topology.links)
   claim every city: Text { @backbone.topology.has_city(city) == before.has_city(city) }
 
   layout = @backbone.topology

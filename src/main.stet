@@ -26,7 +26,12 @@ Options is cli.Cli {
   operator_key as "--operator-key"
 }
 
-fn read_key(file: cli.File?) -> Key? { operators.parse_key(io.read((try file).path())) }
+fn read_key(file: cli.File?) -> Key? {
+  claim before operators.parse_key(given) { last io.read returned contents and contents == given }
+  claim if file is none { succeeds and result is none }
+
+  operators.parse_key(io.read((try file).path()))
+}
 
 fn keep_reserves_current(window: Duration) {
   while tasks.sleep(window / traffic.periods_per_window) is :woke {
@@ -49,6 +54,10 @@ fn main() {
 
   // Every update goes through the one function that outlives its panic.
   claim never uses Exchange.update_reserves except [keep_reserves_current]
+
+  // The only key is the one in the operator's file, and only a connection can give it.
+  claim never uses operators.parse_key except [read_key]
+  claim never uses operators.admit except [talk.handle_connection]
 
   options = cli.read<Options>("relay")
   address = options.listen
