@@ -1,18 +1,16 @@
 # Notes
 
 ## Open questions about the spec
-1. How long should a refused detour be taken to last, if its two cities' link was added since the
-   last update? That link's measurements are zero, so for now it's taken to last no time, and the
-   refusal reads `protected=none,none` at once. Borrowing the backbone's mean would let it be
-   credited. Nobody's route depends on this.
-2. Should an operator that hasn't attached be allowed to stay silent? For now it's dropped after 60
-   seconds, like any other connection that hasn't attached.
+1. May a reroute move a session onto a detour's reserved circuits? Its ticket asks only for "a free
+   circuit on both links", but SPEC.md and rule 2 grant a detour only if both links keep their
+   reserves free, and the ticket doesn't lift that. For now the rule wins: a session whose only
+   detours are reserved stays where it is. So on a busy backbone, a drain may still have to wait.
 
 ## Rules that must always hold
 1. A link never carries more sessions than it has circuits, which are the larger of its target and
-   its busy count. No new session puts a link over its target.
+   its busy count. No new session, and no move, puts a link over its target.
 2. A detour is granted only if both of its links keep their reserves free afterward, within their
-   targets.
+   targets. That goes for a session that is moved too.
 3. Changing a reserve never cuts off a session already under way.
 4. A direct caller is never turned away while the link has a free circuit. A link at or over its
    target has none.
@@ -24,9 +22,13 @@
    of its two loads, so it's never less than the whole window alone would give.
 9. An update, even one that fails, never cuts off or moves a session under way.
 10. A resize never cuts off or moves a session, and changes no measurement and no other link.
-11. Only a connection that gave the key can add a link or change a target.
+11. Only a connection that gave the key can add a link, change a target or move a session.
 12. The key is never shown or logged.
 13. No city is added, no link is removed, and the backbone file is never written.
+14. Only a reroute moves a session. It never cuts one off, and loses none of its text.
+15. A session holds circuits on just its present route, which joins its two cities.
+16. A reroute changes no total, measurement, reserve or target. It records no refusal, and credits
+    none.
 
 ## Other rules
 - Both callers have to ask. The first `call` only rings, and a route is chosen when the other caller
@@ -38,14 +40,20 @@
   up to less than one.
 - Of several detours, the one with the most unreserved circuits free on its tighter link is taken or
   refused. A tie goes to the city whose name sorts first.
-- A session stays on its route, even if its direct link comes free.
+- Unless a reroute moves it, a session stays on its route, even if its direct link comes free.
+- A reroute tries each session against the circuits as the earlier moves left them. It doesn't go
+  back to a session that a later move made room for, though a second reroute would. A session that
+  moves to its own link may take a reserved circuit there, like any direct caller.
+- Pending refusals are counted against a link's free circuits when the whole reroute is over. So a
+  circuit that one move takes and a later one gives back costs no refusal its `pending`.
 - Reserves are zero until the first update, which is 10 seconds after the start by default.
 - An update that panics is logged and dropped, and later updates still run. The period that it would
   have closed runs on until the next one.
 - A mean length is the time in sessions during the periods that it covers, over the number that
   started or the number that ended, whichever is larger. Sessions still under way count. A link with
   no session of its own in those periods uses the whole backbone's mean over the same periods.
-- A refused detour is taken to last its cities' mean length over the whole window.
+- A refused detour is taken to last its cities' mean length over the whole window. If they have no
+  link, or one that was added since the last update, that's the whole backbone's mean.
 - A pair that asks again within 10 seconds of being turned away is redialing. It's routed as usual,
   but isn't counted as an arrival in either load.
 - A run of tries stands for one session, so only one of its refusals can be credited. That is the
@@ -63,8 +71,8 @@
   from an operator. No word, or several, is `bad_command`. Wrong tries aren't limited.
 - An added link's first period runs from when it was added to the next update, however short that is.
   A pair that was turned away just before, and is still redialing, isn't an arrival on it.
-- A refusal that a resize turned to `none` stays so if the link grows again, and is still the only
-  one of its run of tries that could be credited.
+- A refusal that a resize or a reroute turned to `none` stays so if the link has room again, and is
+  still the only one of its run of tries that could be credited.
 - The report names cities and session numbers, and never callers.
 - Names are case-sensitive.
 - A caller has one ring at a time, and is `busy` until it answers or declines. A ring has no time
@@ -75,5 +83,6 @@
   until it has caught up, and a caller whose output is stuck isn't heard, even to hang up, until it
   reads or is dropped.
 - A caller that reads nothing of its output for 60 seconds is dropped. So is a connection that is
-  silent for 60 seconds before it attaches. An attached caller may be silent for ever.
+  silent for 60 seconds before it attaches or gives the key. An attached caller or an operator may
+  be silent for ever.
 - Stopping the relay ends every session.
