@@ -220,8 +220,8 @@ fn History.mean_length_of(self, sessions: [Session], periods: Int) -> Duration? 
 fn History.is_measured(self, link: LinkId) -> Bool { @links[link].added.period < @updates.size }
 
 fn History.mean_length(self, link: LinkId?, periods: Int) -> Duration {
-  if link is some(id) and not @is_measured(id) { return 0s }
-  own = @sessions.filter(session => link is not none and session.link == link)
+  has_own = link is some(id) and @is_measured(id)
+  own = @sessions.filter(session => has_own and session.link == link)
   @mean_length_of(own, periods) else @mean_length_of(@sessions, periods) else 0s
 }
 

@@ -883,3 +883,23 @@ test "operators and pairs that act at once add a link once, and never overfill i
     expect_shown("link {name}", "busy={direct}")
   })
 }
+
+test "until an added link's first update, a refusal lasts the backbone's mean length"
+    with scenarios {
+  with_timeline(line_of_three, timeline => {
+    expect timeline.dial(1s, "A", "B", [1, 2]).all(told => told.ends_with(" direct\n"))
+    timeline.wait_until(21s)
+    hang_up("A1", "B1")
+
+    timeline.wait_until(22s)
+    expect resize("A C 0") == "resized A/C circuits=0 target=0\n"
+    expect timeline.dial(22.9s, "A", "C", [3]) == ["refused C3 1\n"]
+    expect_shown("refusal 1", "protected=pending,pending")
+    expect_shown("link A/C", "mean_length_s=0.000")
+
+    timeline.wait_until(41s)
+    expect_shown("refusal 1", "protected=pending,pending")
+    timeline.wait_until(42s)
+    expect_shown("refusal 1", "protected=none,none")
+  })
+}

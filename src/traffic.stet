@@ -180,9 +180,11 @@ pub fn Traffic.close_period(edit self, now: MonotonicTime) {
   }
 }
 
-// How long a session between this link's cities usually lasts.
+// How long a session between this link's cities usually lasts. Until a period of the link's has
+// closed, that's taken from the whole backbone, as it is for cities with no link.
 pub fn Traffic.usual_length(self, link: LinkId?) -> Duration {
-  if link is some(id) { @estimate(id).mean_length } else { @whole_backbone.estimate.mean_length }
+  if link is some(id) and not @links.at(id).window.is_empty() { return @estimate(id).mean_length }
+  @whole_backbone.estimate.mean_length
 }
 
 // Over the whole window, as of the last period that was closed.

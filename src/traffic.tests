@@ -62,9 +62,11 @@ test "an added link is measured from then on, without the sessions that were und
   traffic.start(2, 1, at(16s))
   traffic.end(1, at(18s))
   expect traffic.estimate(1) == Estimate {} and traffic.recent(1) == Estimate {}
+  expect traffic.usual_length(1) == 10s
 
   traffic.close_period(at(20s))
   expect traffic.estimate(1) == Estimate { arrivals_per_second: 0.2, mean_length: 4s }
+  expect traffic.usual_length(1) == 4s
 }
 
 test "an added link borrows the same mean length as any other, however new it is" {
