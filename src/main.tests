@@ -628,6 +628,21 @@ test "the key makes a connection an operator, before or after it attaches" with 
   })
 }
 
+test "an operator may be silent for ever, and doesn't hold up a shutdown" with scenarios {
+  is_attached = each(false, true)
+  with_options(key_option, () => {
+    become_operator("ann")
+    if is_attached { attach("ann", "A") }
+    wait(24h)
+    expect send("ann", "resize A B 2\n") == "resized A/B circuits=2 target=2\n"
+
+    since = checkpoint()
+    send_sigterm()
+    expect since.exit_codes() == [0]
+    expect checkpoint().at - since.at < 1000
+  })
+}
+
 test "a wrong key closes the connection, and no key is shown or logged" with scenarios {
   (line, answer) = each(
     ("operator night-shift-012345678", "error wrong_key\n"),
@@ -671,13 +686,16 @@ test "a key file that is bad or missing stops the start, and isn't quoted" with 
 const triangle = "A B 4\nA C 4\nB C 1\n"
 const line_of_three = "A B 2\nB C 2\n"
 
-// Each of these two has a connection to itself, since a silent one would be dropped.
-fn resize(arguments: Str) -> Text {
-  reply = send("operator", "operator {the_key}\nresize {arguments}\n")
+// Sends one command as an operator, on a connection of its own.
+fn operate(command: Str) -> Text {
+  reply = send("operator", "operator {the_key}\n{command}\n")
   close("operator")
   reply.strip_prefix("operator ok\n") else panic("the key was refused")
 }
 
+fn resize(arguments: Str) -> Text { operate("resize {arguments}") }
+
+// This has a new connection each time, since a silent one would be dropped.
 fn full_report() -> Text {
   report = send("reader", "report\n")
   close("reader")

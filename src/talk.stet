@@ -104,10 +104,11 @@ fn reserve_memory_for_listing(edit connection: listener.Connection) {
 
 // Returns none if the wait ended without a line, as it does when there's something to send.
 fn Client.next_line(self, edit connection: listener.Connection) -> List<u8>? {
+  // A caller may only be waiting for a ring, and an operator for a link to drain. TCP keepalive
+  // drops a dead one.
+  if @attachment is not none or @operator is not none { connection.idle_timeout = forever }
   name = @attachment?.name else return connection.read_line(max_line_size)
 
-  // A caller may only be waiting for a ring. TCP keepalive drops a dead one.
-  connection.idle_timeout = forever
   signal = exchange.signal_for(name)
   if not must_wait(name) {
     return connection.read_line_or(max_line_size, signal, () => has_output(name))
