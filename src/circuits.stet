@@ -1,7 +1,8 @@
 // Which session holds a circuit on which link, and who may take one. Only this module can take or
 // free a circuit, so its claims cover the whole relay.
 import shared_state { Table, Visitor }
-import ./topology { Detour, LinkId, LinkPlan, Paths, Target }
+import ./names { Name }
+import ./topology { Detour, LinkId, LinkPlan, Paths, Target, Topology }
 
 pub type SessionId = Int
 
@@ -87,7 +88,7 @@ pub spec fn Circuits.has_reserves_of(self, earlier: Circuits) -> Bool {
   every id: LinkId { @reserve(id) == earlier.reserve(id) }
 }
 
-spec fn includes(route: Route, id: LinkId) -> Bool {
+fn includes(route: Route, id: LinkId) -> Bool {
   match route {
     :local => false
     :direct(link) => id == link
@@ -228,6 +229,14 @@ pub fn Circuits.start(edit self, route: Route) -> SessionId {
 
   @last_session += 1
   session = @last_session
+  @place(session, route)
+  session
+}
+
+// The only way that a session comes to hold a circuit, whether it's new or being moved.
+fn Circuits.place(edit self, session: SessionId, route: Route) {
+  proved require @may_take(route) and not @routes.has(session) and session <= @last_session
+
   @routes.put(session, route)
   match route {
     :local => {}
@@ -237,8 +246,6 @@ pub fn Circuits.start(edit self, route: Route) -> SessionId {
       @links.at_to_edit(detour.second).add(session)
     }
   }
-
-  session
 }
 
 pub fn Circuits.end(edit self, session: SessionId) {
@@ -262,6 +269,34 @@ pub fn Circuits.end(edit self, session: SessionId) {
   }
 
   @routes.remove(session)
+}
+
+// Tries each of the link's sessions once, lowest number first, until the link is within its target.
+// A session is routed as a new one would be, so a detour has to leave the reserves free. Returns
+// how many were moved.
+pub fn Circuits.reroute(edit self, id: LinkId, topology: Topology) -> Int {
+  var moved = 0
+  for session in @routes.keys_where((_, route) => includes(route, id)).sorted() {
+    if @link(id).busy <= @link(id).target { break }
+
+    (from, to) = cities_of(@route(session), topology)
+    :carry(route) = @decide(topology.paths(from, to)) else continue
+    @end(session)
+    @place(session, route)
+    moved += 1
+  }
+
+  moved
+}
+
+// The two cities that a route joins.
+fn cities_of(route: Route, topology: Topology) -> (Name, Name) {
+  match route {
+    :local => panic("a local session is on no link")
+    :direct(id) => topology.links[id].ends
+    :detour(detour) =>
+      (topology.far_end(detour.first, detour.via), topology.far_end(detour.second, detour.via))
+  }
 }
 
 // Whether the same sessions are under way, over the same circuits.

@@ -61,3 +61,59 @@ test "a link over its target takes no session, and shrinks as its sessions end" 
   expect circuits.link(1).circuits() == 1
   expect place_many(edit circuits, "A", "C", 2) == ["direct", "blocked"]
 }
+
+// Five sessions between A and B hold their link, whose target is now 0.
+fn draining() -> Circuits {
+  var circuits = new(topology.parse(diamond).links)
+  circuits.set_target(0, 5)
+  expect place_many(edit circuits, "A", "B", 5).all(outcome => outcome == "direct")
+  circuits.set_target(0, 0)
+  circuits
+}
+
+// The city that each session goes through, in order, with `-` for one that goes through none.
+fn vias(circuits: Circuits) -> Text {
+  routes = circuits.routes.keys().sorted().map(session => circuits.route(session))
+  routes.map(route => if route is :detour(detour) { detour.via } else { "-" }).join("")
+}
+
+test "a reroute moves the lowest numbers first, in the usual order, and only down to the target" {
+  (target, expected) = each((0, "CCDCD"), (2, "CCD--"), (5, "-----"), (6, "-----"))
+  var circuits = draining()
+  circuits.set_target(0, Target.of(target) else panic("it's in range"))
+  expect circuits.reroute(0, topology.parse(diamond)) == max(5 - target, 0)
+  expect vias(circuits) == expected and circuits.link(0).busy == min(target, 5)
+}
+
+test "a reroute leaves a detour's reserves free, though a session then has to stay" {
+  var circuits = draining()
+  circuits.set_reserve(each(1, 2), 2)
+  circuits.set_reserve(each(3, 4), 2)
+  expect circuits.reroute(0, topology.parse(diamond)) == 1
+  expect vias(circuits) == "C----"
+}
+
+test "a detour that is moved to its own link may use the reserve, and frees both of its circuits" {
+  var circuits = new(topology.parse(diamond).links)
+  expect place_many(edit circuits, "B", "A", 2) == ["direct", "via C"]
+  circuits.end(1)
+  circuits.set_reserve(0, 1)
+
+  drained = each(1, 2)
+  circuits.set_target(drained, 0)
+  expect circuits.reroute(drained, topology.parse(diamond)) == 1
+  expect circuits.route(2) == :direct(0)
+  expect [0, 1, 2].map(id => circuits.link(id).busy) == [1, 0, 0]
+}
+
+test "a reroute doesn't go back to a session that a later move made room for" {
+  layout = topology.parse("A B 2\nB C 1\nA C 2")
+  var circuits = new(layout.links)
+  _ = circuits.start(:direct(0))
+  _ = circuits.start(:detour(Detour { via: "B", first: 0, second: 1 }))
+  circuits.set_target(0, 0)
+
+  // The second session takes one of two circuits on its own link, and frees B to C for the first.
+  expect circuits.reroute(0, layout) == 1 and vias(circuits) == "--"
+  expect circuits.reroute(0, layout) == 1 and vias(circuits) == "C-"
+}

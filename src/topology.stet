@@ -143,6 +143,12 @@ pub fn Topology.link_between(self, one: Str, other: Str) -> LinkId? {
   (try @neighbors.get(one)).get(other)
 }
 
+// `city` is one end of the link, and this is the other.
+pub fn Topology.far_end(self, id: LinkId, city: Str) -> Name {
+  (one, other) = @links[id].ends
+  if one == city { other } else { one }
+}
+
 // Lists the detours in the order of their cities' names, so it doesn't matter which end calls.
 pub fn Topology.paths(self, from: Str, to: Str) -> Paths {
   require @has_city(from), from != to
