@@ -265,6 +265,19 @@ pub fn Backbone.resize(edit self, id: LinkId, target: Target, now: MonotonicTime
   @refusals.limit_marks(id, @circuits.link(id).free(), now)
 }
 
+// Moves sessions off a link that is over its target, and returns how many were moved.
+pub fn Backbone.reroute(edit self, id: LinkId, now: MonotonicTime) -> Int {
+  moved = @circuits.reroute(id, @topology)
+
+  // This waits for the last move, which may give back a circuit that an earlier one took.
+  for link in 0..@topology.links.size {
+    free = @circuits.link(link).free()
+    if @refusals.mark_count(link) > free { @refusals.limit_marks(link, free, now) }
+  }
+
+  moved
+}
+
 // The link has no circuits until it's resized. This copies the topology, which other changes share.
 pub fn Backbone.add_link(edit self, one: Name, other: Name, now: MonotonicTime) -> LinkId {
   proved require @topology.has_room_for(one, other)

@@ -34,6 +34,7 @@ pub type Rejection =
   | not_operator
   | same_city
   | too_many_links
+  | no_such_link
 
 type Stage = asking | asked | talking(SessionId)
 
@@ -120,8 +121,8 @@ pub type Exchange {
     every name: Text { keeps_caller(name, @callers, old @callers) }
   }
 
-  // Only a hangup or a disconnection ends a session, and nothing moves one to another route.
-  claim every method except [hang_up, detach, end_any_call] {
+  // Only a hangup or a disconnection ends a session, and only a reroute moves one.
+  claim every method except [hang_up, detach, end_any_call, reroute] {
     every name: Text, session: SessionId {
       if (old self).talks_in(name, session) {
         @talks_in(name, session) and @route_of(session) == (old self).route_of(session)
@@ -256,17 +257,31 @@ pub fn Exchange.resize(edit self, _: Operator, one: Name, other: Name, target: T
   claim every city: Text { @backbone.topology.has_city(city) == before.has_city(city) }
 
   layout = @backbone.topology
-  if not layout.has_city(one) or not layout.has_city(other) { fail Rejection.no_such_city }
-  if one == other { fail Rejection.same_city }
-
   now = Clock.monotonic()
-  id = layout.link_between(one, other) else {
+  id = find_link(layout, one, other) else {
     if layout.links.size >= topology.max_links { fail Rejection.too_many_links }
     @backbone.add_link(one, other, now)
   }
 
   @backbone.resize(id, target, now)
   id
+}
+
+// Moves sessions off the link between two cities. Returns the link, and how many were moved.
+pub fn Exchange.reroute(edit self, _: Operator, one: Name, other: Name) -> (LinkId, Int)
+    fails Rejection {
+  // It cuts off no session, loses no text and sends nobody a line.
+  claim identical(@callers, old @callers)
+
+  id = find_link(@backbone.topology, one, other) else fail Rejection.no_such_link
+  (id, @backbone.reroute(id, Clock.monotonic()))
+}
+
+// This is none if the two cities could have a link, but don't.
+fn find_link(layout: Topology, one: Str, other: Str) -> LinkId? fails Rejection {
+  if not layout.has_city(one) or not layout.has_city(other) { fail Rejection.no_such_city }
+  if one == other { fail Rejection.same_city }
+  layout.link_between(one, other)
 }
 
 // Wakes this caller's task when it has something to do.

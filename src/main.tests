@@ -921,3 +921,140 @@ test "until an added link's first update, a refusal lasts the backbone's mean le
     expect_shown("refusal 1", "protected=none,none")
   })
 }
+
+const diamond = "A B 4\nA C 2\nB C 2\nA D 1\nB D 1\n"
+
+fn reroute(arguments: Str) -> Text { operate("reroute {arguments}") }
+
+// Each link's busy count, in the report's order.
+fn busy_counts() -> Text {
+  full_report().words().filter_map(w => w.strip_prefix("busy=")).join(" ")
+}
+
+fn with_full_diamond(scenario: fn()) {
+  with_timeline(diamond, timeline => {
+    for pair in 1..=4 {
+      expect dial_cities("A", "B", pair) == "connected B{pair} {pair} direct\n"
+    }
+
+    scenario()
+    timeline.wait_until(9.9s)  // There has been no update.
+  })
+}
+
+test "a reroute moves the sessions that it can, and their callers notice nothing" with scenarios {
+  with_full_diamond(() => {
+    expect reroute("A B") == "rerouted A/B moved=0 circuits=4 target=4\n"
+    _ = resize("A B 0")
+    expect reroute("B A") == "rerouted A/B moved=3 circuits=1 target=0\n"
+    expect busy_counts() == "1 2 2 1 1"
+    expect_shown("total", "direct=4 detoured=0 blocked=0 refused=0")
+
+    _ = tasks.map([1, 2, 3, 4], pair => {
+      expect send("A{pair}", "say ping {pair}\n") == ""
+      expect send("B{pair}", "say pong {pair}\n") == "said ping {pair}\n"
+      expect receive("A{pair}") == "said pong {pair}\n"
+    })
+
+    hang_up("A3", "B3")
+    expect busy_counts() == "1 2 2 0 0"
+    expect reroute("A B") == "rerouted A/B moved=1 circuits=0 target=0\n"
+  })
+}
+
+test "a reroute stops at the target, and takes no session number" with scenarios {
+  with_full_diamond(() => {
+    _ = resize("A B 3")
+    expect reroute("A B") == "rerouted A/B moved=1 circuits=3 target=3\n"
+    expect busy_counts() == "3 1 1 0 0"
+    hang_up("A1", "B1")
+    expect busy_counts() == "3 0 0 0 0"
+    expect dial_cities("A", "B", 5) == "connected B5 5 via C\n"
+  })
+}
+
+test "a detour moves to another, then to an added link, and frees that when it ends"
+    with scenarios {
+  with_timeline("A B 1\nB C 1\nA D 1\nC D 1\n", _ => {
+    expect dial_cities("A", "C", 1) == "connected C1 1 via B\n"
+    _ = resize("B C 0")
+    expect reroute("B C") == "rerouted B/C moved=1 circuits=0 target=0\n"
+    expect busy_counts() == "0 0 1 1"
+
+    _ = resize("A C 1")
+    _ = resize("A D 0")
+    expect reroute("A D") == "rerouted A/D moved=1 circuits=0 target=0\n"
+    expect busy_counts() == "0 0 0 0 1"
+
+    close("A1")
+    expect receive("C1") == "ended A1\n"
+    expect busy_counts() == "0 0 0 0 0"
+  })
+}
+
+test "a session that can't be moved stays, and the next is tried" with scenarios {
+  with_timeline("A B 2\nB C 1\nA D 1\nC D 1\n", _ => {
+    expect dial_cities("A", "B", 1) == "connected B1 1 direct\n"
+    expect dial_cities("A", "C", 2) == "connected C2 2 via B\n"
+    _ = resize("A B 0")
+    expect reroute("A B") == "rerouted A/B moved=1 circuits=1 target=0\n"
+    expect busy_counts() == "1 0 1 1"
+  })
+}
+
+test "a reroute that can't be done gives its first error, and changes nothing" with scenarios {
+  with_timeline(diamond, _ => {
+    expect dial_cities("A", "B", 1) == "connected B1 1 direct\n"
+    _ = resize("A B 0")
+    before = full_report()
+    become_operator("ann")
+    for connection in ["stranger", "A1"] {
+      expect send(connection, "reroute A Q\nreroute A B\n") == "error not_operator\n".repeat(2)
+    }
+
+    expect send("ann", "reroute A Q\nreroute Q A\nreroute Q Q\nreroute A A\nreroute C D\n")
+      == "error no_such_city\n".repeat(3) + "error same_city\nerror no_such_link\n"
+
+    arguments = each("A B 1", "A", "A, B")
+    for connection in ["ann", "stranger"] {
+      reply = write_bytes(connection, "reroute {arguments}\n", 1s)
+      expect reply.bytes() == "error bad_command\n" and reply.is_closed()
+    }
+
+    expect full_report() == before and before.count("link ") == 5
+  })
+}
+
+test "a move credits no refusal, and changes no total or measurement" with scenarios {
+  with_timeline(triangle, timeline => {
+    told = timeline.dial(1s, "A", "B", [1, 2, 3, 4, 5])
+    expect told.count(line => line.ends_with(" direct\n")) == 4
+    expect told.any(line => line.ends_with(" 5 via C\n"))
+    first = 1 + (told.find_where(line => line.ends_with(" 1 direct\n")) else panic("it's direct"))
+    timeline.wait_until(21s)
+    hang_up("A{first}", "B{first}")
+    expect timeline.dial(22.3s, "B", "C", [6]) == ["refused C6 1\n"]
+    expect_shown("refusal 1", "path=B/A/C protected=pending,pending")
+
+    timeline.wait_until(23s)
+    _ = resize("B C 0")
+    expect reroute("B C") == "rerouted B/C moved=1 circuits=0 target=0\n"
+    expect busy_counts() == "4 0 0"
+    expect_shown("refusal 1", "protected=none,pending")
+    expect_shown("total", "direct=4 detoured=1 refused=1 protected=0")
+
+    timeline.wait_until(31s)
+    expect_shown("link A/B", "arrivals_per_s=0.167 load=4.53")
+  })
+}
+
+test "an operator can reroute long after a silent stranger has been dropped" with scenarios {
+  with_timeline(diamond, timeline => {
+    timeline.wait_until(1s)
+    expect receive("stranger") == ""
+    become_operator("ann")
+    timeline.wait_until(300s)
+    expect write_bytes("stranger", "", 200ms).is_closed()
+    expect send("ann", "reroute A B\n") == "rerouted A/B moved=0 circuits=4 target=4\n"
+  })
+}

@@ -201,8 +201,8 @@ pub fn Refusals.unmark(edit self, id: RefusalId, link: LinkId) {
   if edit @kept.get_to_edit(id) is some(refusal) { refusal.legs[leg].fate = :unused }
 }
 
-// Call this when a link is resized, with the number of circuits that are left free. The oldest
-// marks beyond that are taken back.
+// Call this after a resize or a reroute, with the number of circuits that the link has left free.
+// The oldest marks beyond that are taken back.
 pub fn Refusals.limit_marks(edit self, link: LinkId, free: Size, now: MonotonicTime) {
   claim @mark_count(link) <= free
   claim every other: LinkId {

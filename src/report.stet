@@ -96,8 +96,17 @@ fn link_line(network: Backbone, id: LinkId) -> Text {
 
 // The answer to a resize.
 pub fn resized(network: Backbone, id: LinkId) -> Text {
+  "resized {link_name(network, id)} {size_fields(network, id)}\n"
+}
+
+// The answer to a reroute.
+pub fn rerouted(network: Backbone, id: LinkId, moved: Int) -> Text {
+  "rerouted {link_name(network, id)} moved={moved} {size_fields(network, id)}\n"
+}
+
+fn size_fields(network: Backbone, id: LinkId) -> Text {
   link = network.circuits.link(id)
-  "resized {link_name(network, id)} circuits={link.circuits()} target={link.target}\n"
+  "circuits={link.circuits()} target={link.target}"
 }
 
 fn link_name(network: Backbone, id: LinkId) -> Text {

@@ -32,6 +32,7 @@ type Command =
   | refusals(from: Int)
   | operator(key: Text)
   | resize(one: Name, other: Name, target: Target)
+  | reroute(one: Name, other: Name)
   | quit
 
 fn parse_command(line: [u8]) -> Command? {
@@ -50,6 +51,7 @@ fn parse_command(line: [u8]) -> Command? {
     ["operator", key] => :operator(key)
     ["resize", one, other, number] =>
       :resize(try Name.of(one), try Name.of(other), try Target.of(try number.parse_digits(10)))
+    ["reroute", one, other] => :reroute(try Name.of(one), try Name.of(other))
     ["quit"] => :quit
     else => none
   }
@@ -218,6 +220,13 @@ fn Client.run(edit self, command: Command, key: Key?) -> Text fails Rejection {
       return shared_state.change(Shared, (state, _) => {
         id = state.resize(operator, one, other, target)
         report.resized(state.backbone, id)
+      })
+    }
+    :reroute(one, other) => {
+      operator = @operator else fail Rejection.not_operator
+      return shared_state.change(Shared, (state, _) => {
+        (id, moved) = state.reroute(operator, one, other)
+        report.rerouted(state.backbone, id, moved)
       })
     }
     :quit => return "bye\n"
