@@ -275,6 +275,12 @@ fn History.resize(edit self, one: Str, other: Str, target: Target) {
   @check_links()
 }
 
+// The model has nothing to remember of this.
+fn History.reroute(edit self, id: LinkId) {
+  _ = @network.reroute(id, at(@time))
+  @check_links()
+}
+
 fn History.check_links(self) {
   for id, link in @links {
     circuits = link.target
@@ -288,7 +294,7 @@ fn History.check_links(self) {
 
 // Surges and lulls come at random, and periods differ in length, as when an update is late.
 // Returns how many detours were refused.
-fn check_measurements(seed: u64, has_resizes: Bool = false) -> Int {
+fn check_measurements(seed: u64, has_resizes: Bool = false, has_reroutes: Bool = false) -> Int {
   links = plan.map(((one, other, circuits)) => "{one} {other} {circuits}").join("\n")
   var history = History { network: new(topology.parse(links), at(0s)) }
   var rng = random.new(seed), most_calls = 0
@@ -299,6 +305,9 @@ fn check_measurements(seed: u64, has_resizes: Bool = false) -> Int {
       if has_resizes and rng.below(20) == 0 {
         pair = rng.sample(cities[..4], 2)
         history.resize(pair[0], pair[1], rng.below(7))
+        if has_reroutes {
+          for id in 0..history.links.size { history.reroute(id) }
+        }
       }
 
       for _ in 0..rng.below(most_calls + 1) {
@@ -328,6 +337,10 @@ test "they follow each link's target too, while links are resized and added" (se
   _ = check_measurements(seed, has_resizes: true)
 }
 
+test "a session that is moved is measured as if it had stayed" (seed: u64) {
+  _ = check_measurements(seed, has_resizes: true, has_reroutes: true)
+}
+
 test "the drawn surges lead to refusals" {
   expect check_measurements(each(u64(1), 2, 3), has_resizes: each(false, true)) > 5
 }
@@ -355,4 +368,23 @@ test "an added link serves direct sessions and detours once it has a target" {
     == :carried(1, :detour(Detour { via: "B", first: 0, second: 2 }))
   expect network.connect("B", "C", at(1s)) == :carried(2, :direct(2))
   expect network.connect("B", "D", at(1s)) == :blocked
+}
+
+test "a circuit that one move takes and a later one gives back stays marked" {
+  var network = new(topology.parse("A B 2\nB C 2\nA C 1\nC D 1"), at(0s))
+  expect network.connect("A", "B", at(0s)) == :carried(1, :direct(0))
+  expect network.connect("A", "C", at(0s)) == :carried(2, :direct(2))
+  expect network.connect("A", "C", at(0s)) is :carried(3, :detour(_))
+  for _ in 0..3 { _ = network.connect("C", "D", at(0s)) }
+  network.update_reserves(at(10s))
+  network.release(4, at(10s))
+  expect network.connect("B", "D", at(10s)) == :refused(1)
+
+  // Session 1 takes B to C's last circuit, and then session 3 leaves that link for its own.
+  network.resize(2, 100, at(10s))
+  network.resize(0, 0, at(10s))
+  expect network.reroute(0, at(10s)) == 2
+  expect network.circuits.route(1) is :detour(_) and network.circuits.route(3) == :direct(2)
+  expect network.refusals.get(1).legs[0].link == 1
+  expect network.refusals.get(1).legs[0].fate == :marked(at(20s))
 }

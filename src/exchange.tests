@@ -26,7 +26,7 @@ const plan: List<(Text, Int)> = [("AB", 1), ("AC", 2), ("BC", 1), ("CD", 1)]
 type Who = Int where 0 <= it < callers
 type SmallTarget = Int where 0 <= it <= 3
 
-// A resize is of the link between two callers' cities.
+// A resize or a reroute is of the link between two callers' cities.
 type Step =
   | ask(Who, Who)
   | meet(Who, Who)
@@ -35,6 +35,7 @@ type Step =
   | reattach(Who)
   | measure
   | resize(Who, Who, SmallTarget)
+  | reroute(Who, Who)
 
 // What the callers know from the lines that they're sent, and from nothing else.
 type Observer {
@@ -42,8 +43,10 @@ type Observer {
   asking: Map<Int, Int> = Map(),
   partners: Map<Int, Int> = Map(),
   routes: Map<Int, List<Text>> = Map(),  // Each session's links, under its lower-numbered caller.
+  sessions: Map<Int, Int> = Map(),       // The number of each caller's latest session.
   direct_sessions: Map<Int, Text> = Map(),
   refusal_numbers: List<Int> = [],
+  moves: Int = 0,
 }
 
 fn Observer.busy(self, link: Str) -> Int { @routes.count((_, links) => links.has(link)) }
@@ -75,7 +78,11 @@ fn Observer.hear(edit self, who: Int, line: Str, free: [Text], spare: [Text]) {
     return
   }
 
-  if words[0] == "connected" { @partners[who] = peer }
+  if words[0] == "connected" {
+    @partners[who] = peer
+    @sessions[who] = number(words[2])
+  }
+
   if who > peer { return }
 
   (from, to) = (homes[who], homes[peer])
@@ -103,6 +110,76 @@ fn Observer.hear(edit self, who: Int, line: Str, free: [Text], spare: [Text]) {
       expect not detours.any(links => links.all(link => free.has(link)))
     }
     else => panic("an unknown line: {line}")
+  }
+}
+
+// Nobody is told of a move, so this works out where each session goes. Returns how many moved.
+fn Observer.reroute(edit self, drained: Str, reserves: Map<Text, Int>) -> Int {
+  var moved = 0
+  for who in @routes.keys().sorted_by(caller => @sessions[caller]) {
+    if not @routes[who].has(drained) or @busy(drained) <= @targets[drained] { continue }
+
+    (from, to) = (homes[who], homes[@partners[who]])
+    var best = List<Text>(), most_spare = 0
+    for via in ["A", "B", "C", "D"] {
+      links: List<Text> = [link_name(from, via), link_name(via, to)]
+      if not links.all(link => @targets.has(link)) { continue }
+      spare = links.map(link => @targets[link] - @busy(link) - reserves[link])
+      if min(spare[0], spare[1]) > most_spare {
+        best = links
+        most_spare = min(spare[0], spare[1])
+      }
+    }
+
+    own = link_name(from, to)
+    if @targets.get(own) is some(target) and @busy(own) < target { best = [own] }
+    if best.is_empty() { continue }
+    @routes[who] = best
+    moved += 1
+  }
+
+  moved
+}
+
+// The refusals that are pending on a link, oldest first.
+fn pending_on(network: Backbone, link: LinkId) -> List<Int> {
+  List.filled_by(network.refusals.count, i => i + 1).filter(id => {
+    network.refusals.get(id).legs
+      .any(leg => leg.link == link and leg.fate is :marked(until) and Clock.monotonic() < until)
+  })
+}
+
+fn Observer.check_reroute(edit self, edit state: Exchange, one: Name, other: Name) {
+  before = copy state.backbone
+  links = @targets.keys()
+  drained = links.find(link_name(one, other)) else {
+    expect state.reroute(operator(), one, other) fails :same_city | :no_such_link
+    return
+  }
+
+  var reserves = Map<Text, Int>()
+  for id, link in links { reserves[link] = before.circuits.link(id).reserve }
+  moved = @reroute(links[drained], reserves)
+  expect state.reroute(operator(), one, other) == (drained, moved)
+  @moves += moved
+
+  after = state.backbone
+  for who, route in @routes {
+    taken: List<LinkId> = match after.circuits.route(@sessions[who]) {
+      :local => []
+      :direct(id) => [id]
+      :detour(detour) => [detour.first, detour.second]
+    }
+
+    expect taken.map(id => links[id]).sorted() == route.sorted()
+  }
+
+  expect after.totals == before.totals and after.refusals.count == before.refusals.count
+  expect after.refusals.protected == before.refusals.protected
+  for id, link in links {
+    expect after.circuits.link(id).reserve == reserves[link]
+    expect pending_on(after, id)
+      == pending_on(before, id).last_items(max(@targets[link] - @busy(link), 0))
   }
 }
 
@@ -163,12 +240,13 @@ fn Observer.take_step(edit self, edit state: Exchange, step: Step) {
       expect was_done == (one != other)
       if was_done { @targets[link_name(one, other)] = target }
     }
+    :reroute(who, peer) => @check_reroute(edit state, homes[who], homes[peer])
   }
 
   var heard_by = List<Int>()
   for who in 0..callers {
     for line in state.take_output(edit tx, name_of(who)).lines() {
-      expect step is not :measure and step is not :resize(_, _, _)
+      expect not (step is :measure | :resize(_, _, _) | :reroute(_, _))
       if line.starts_with("said") { heard_by.push(who) }
       @hear(who, line, free, spare)
     }
@@ -184,8 +262,8 @@ fn Observer.take_step(edit self, edit state: Exchange, step: Step) {
   }
 }
 
-// Returns how many direct sessions the refusals protected.
-fn check_history(steps: [Step]) -> Int {
+// Returns how many direct sessions the refusals protected, and how many sessions were moved.
+fn check_history(steps: [Step]) -> (Int, Int) {
   links = plan.map(((link, circuits)) => "{link[..1]} {link[1..]} {circuits}").join("\n")
   var state = Exchange { backbone: backbone.new(topology.parse(links), Clock.monotonic()) }
   var observer = Observer {}
@@ -204,7 +282,7 @@ fn check_history(steps: [Step]) -> Int {
   }
 
   expect log.protected == credited.size
-  credited.size
+  (credited.size, observer.moves)
 }
 
 test "what callers are told keeps every rule" (steps: List<Step>) { _ = check_history(steps) }
@@ -212,10 +290,14 @@ test "what callers are told keeps every rule" (steps: List<Step>) { _ = check_hi
 // Generated histories are mostly too short to build up a reserve.
 test "the rules hold through a long, busy history" {
   var rng = random.new(each(1..=4)), steps = List<Step>()
-  has_resizes = each(false, true)
+  (has_resizes, has_reroutes) = each((false, false), (true, false), (true, true))
   for _ in 0..1500 {
     (who, peer) = (rng.below(callers), rng.below(callers))
     if has_resizes and rng.below(20) == 0 { steps.push(:resize(who, peer, rng.below(4))) }
+    if has_reroutes and rng.below(10) == 0 {
+      steps.extend([:resize(who, peer, rng.below(2)), :reroute(who, peer), :resize(who, peer, 3)])
+    }
+
     steps.push(match rng.below(20) {
       0 => :measure
       1 => :reattach(who)
@@ -226,7 +308,8 @@ test "the rules hold through a long, busy history" {
     })
   }
 
-  expect check_history(steps) > 0
+  (protected, moves) = check_history(steps)
+  expect protected > 0 and (moves > 10) == has_reroutes
 }
 
 // A model of pairs that keep trying, which remembers every try that was ever made. A run of tries

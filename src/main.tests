@@ -1058,3 +1058,73 @@ test "an operator can reroute long after a silent stranger has been dropped" wit
     expect send("ann", "reroute A B\n") == "rerouted A/B moved=0 circuits=4 target=4\n"
   })
 }
+
+test "a session stays on a drained link while its only detour is reserved" with scenarios {
+  with_options(key_option, () => {
+    crowd_a_to_c()
+    _ = resize("A B 0")
+    expect_shown("link A/C", "circuits=2 busy=1 reserve=2")
+    expect reroute("A B") == "rerouted A/B moved=0 circuits=1 target=0\n"
+    expect_shown("total", "refused=0")
+
+    _ = resize("A C 8")
+    expect reroute("A B") == "rerouted A/B moved=1 circuits=0 target=0\n"
+  })
+}
+
+test "a session that is moved while its reader is behind loses nothing" with scenarios {
+  with_options(key_option, () => {
+    expect dial_cities("A", "B", 1) == "connected B1 1 direct\n"
+    expected = speech("said", 200) + "ended A1\n"
+    (ending, heard) = tasks.all(
+      () => write_bytes("A1", speech("say", 200) + "hangup\n", 30s).bytes().utf8_lossy(),
+      () => {
+        wait(5s)
+        _ = resize("A B 0")
+        expect reroute("A B") == "rerouted A/B moved=1 circuits=0 target=0\n"
+        write_bytes_until("B1", "", 500ms, reply => reply.bytes().size >= expected.size).bytes()
+      },
+    )
+
+    expect heard.utf8_lossy() == expected and ending == "ended B1\n"
+    expect busy_counts() == "0 0 0 0 0"
+  })
+}
+
+test "reroutes, calls, text and hangups at once lose no circuit and overfill no link"
+    with scenarios {
+  with_timeline("A B 3\nA C 3\nB C 3\n", _ => {
+    for pair in 1..=3 { expect dial_cities("A", "B", pair).ends_with(" direct\n") }
+    attach("A4", "A")
+    attach("C4", "C")
+    expect send("A4", "call C4\n") == "calling C4\n" and receive("C4") == "ring A4\n"
+    _ = resize("A B 0")
+    for name in ["ann", "bob"] { become_operator(name) }
+
+    lines: List<(Text, Text)> = [
+      ("ann", "reroute A B\n"),
+      ("bob", "reroute B A\n"),
+      ("A1", "hangup\n"),
+      ("A2", "say one\nsay two\n"),
+      ("C4", "call A4\n"),
+    ]
+    heard = simulate(only: [], () => tasks.map(lines, ((name, line)) => send(name, line)))
+
+    // The new pair is blocked only if all three sessions were moved before the first one ended.
+    moved = heard[..2].sum(reply => {
+      reply.words().list()[2].trim_prefix("moved=").to_int() else panic("no count in {reply}")
+    })
+
+    is_new_carried = heard[4] == "connected A4 4 direct\n"
+    expect is_new_carried or (heard[4] == "blocked A4\n" and moved == 3)
+    expect receive("B1") == "ended A1\n" and receive("B2") == "said one\nsaid two\n"
+    expect receive("A3") == "" and receive("B3") == ""
+
+    // Session 3 is left behind only if the new pair and the other two had filled A to C.
+    last = reroute("A B")
+    expect last == "rerouted A/B moved=0 circuits=0 target=0\n"
+      or (last == "rerouted A/B moved=1 circuits=0 target=0\n" and is_new_carried and moved == 2)
+    expect 2 <= moved <= 3
+    expect busy_counts() == "0 {2 + Int(is_new_carried)} 2"
+  })
+}
