@@ -275,12 +275,14 @@ pub fn Circuits.end(edit self, session: SessionId) {
 // A session is routed as a new one would be, so a detour has to leave the reserves free. Returns
 // how many were moved.
 pub fn Circuits.reroute(edit self, id: LinkId, topology: Topology) -> Int {
-  var moved = 0
+  // Many sessions may join the same two cities, and finding their paths is most of the work.
+  var moved = 0, known_paths = Map<(Name, Name), Paths>()
   for session in @routes.keys_where((_, route) => includes(route, id)).sorted() {
     if @link(id).busy <= @link(id).target { break }
 
     (from, to) = cities_of(@route(session), topology)
-    :carry(route) = @decide(topology.paths(from, to)) else continue
+    paths = known_paths.get_or_insert_by((from, to), () => topology.paths(from, to))
+    :carry(route) = @decide(paths) else continue
     @end(session)
     @place(session, route)
     moved += 1

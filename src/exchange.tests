@@ -549,3 +549,46 @@ test "a connection has the memory to drain a link with 10,000 pending refusals"
     expect log.mark_count(1) == 10_000
   })
 }
+
+// Link 0 carries as many sessions as a link may. They have one detour, over links 1 and 2, and
+// every circuit of those is marked for a different refusal.
+fn exchange_with_marked_detour() -> Exchange {
+  [a, b, via, near_a, near_b] = [0, 1, 2, 3, 4].map(longest_name) else panic("there are five")
+  links = "{a} {b} 10000\n{a} {via} 10000\n{via} {b} 10000\n{near_a} {a} 1\n{near_b} {b} 1"
+  var network = backbone.new(topology.parse(links), Clock.monotonic())
+  for (from, to) in [(near_a, a), (near_b, b)] {
+    for _ in 0..30_000 { _ = network.connect(from, to, Clock.monotonic()) }
+  }
+
+  for _ in 0..10_000 { _ = network.connect(a, b, Clock.monotonic()) }
+  _ = tasks.sleep(10s)
+
+  now = Clock.monotonic()
+  network.update_reserves(now)
+  network.resize(0, 0, now)
+  for (session, link, from) in [(1, 3, near_a), (2, 4, near_b)] {
+    network.release(session, now)
+    network.resize(link, 10_000, now)
+    for _ in 0..10_000 { _ = network.connect(from, via, now) }
+  }
+
+  expect network.refusals.mark_count(1) == 10_000 and network.refusals.mark_count(2) == 10_000
+  Exchange { backbone: network }
+}
+
+test "a connection has the memory to move 10,000 sessions past 20,000 pending refusals"
+    with Shared = shared_state.new(exchange_with_marked_detour(), Exchange.visit_tables) {
+  tasks.isolated(limits: tasks.Limits { memory: talk.options.limits.memory }, () => {
+    outcome = shared_state.change(
+      Shared,
+      (state, _) => state.reroute(operator(), longest_name(0), longest_name(1)),
+    )
+    expect outcome == (0, 10_000)
+  })
+
+  shared_state.read(Shared, state => {
+    log = state.backbone.refusals
+    for id in 1..=20_000 { expect log.get(id).legs[1].fate is :unused }
+    expect log.mark_count(3) == 10_000 and log.mark_count(4) == 10_000
+  })
+}

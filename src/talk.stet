@@ -11,9 +11,10 @@ import ./topology { Target }
 
 const max_line_size = 4096
 
-// A resize copies each refusal whose mark it takes back, and there may be one for every circuit.
-const resize_memory = topology.max_circuits * 1024
-const max_memory = (1 << 20) + max(report.memory_needed(topology.max_links), resize_memory)
+// An operator's change copies each refusal whose mark it takes back. For every circuit of its link,
+// a resize may copy one, and a reroute may copy two and a route.
+const change_memory = topology.max_circuits * 3 * 1024
+const max_memory = (1 << 20) + max(report.memory_needed(topology.max_links), change_memory)
 
 pub const options: listener.Options = listener.Options {
   shutdown_timeout: 4s,

@@ -140,6 +140,21 @@ fn check_added_links() {
   })
 }
 
+// The 5,000 links give A and B as many detours as two cities can have.
+fn check_reroute() {
+  detours = List.filled_by(2499, i => "A {i.zero_pad(32)} 1\n{i.zero_pad(32)} B 1\n").join("")
+  with_relay("A B 10000\nA C 1\n{detours}", "1h", () => {
+    var pairs = tasks.map_index(200, i => dial("A", "B", i)), engineer = operator()
+    engineer.send("resize A B 0\nreroute A B")
+    engineer.hear("resized A/B circuits=200 target=0")
+    engineer.hear("rerouted A/B moved=200 circuits=0 target=0")
+    for edit pair in pairs {
+      pair.caller.send("say still here")
+      pair.callee.hear("said still here")
+    }
+  })
+}
+
 fn check_crowd() {
   with_relay("A B 100\nA C 50\nC B 60\n", "1h", () => {
     pairs = tasks.map_index(200, i => dial("A", "B", i))
@@ -201,6 +216,7 @@ fn main() {
   check_bad_starts()
   check_largest_backbone()
   check_added_links()
+  check_reroute()
   check_crowd()
   check_flood()
   check_turnover()
