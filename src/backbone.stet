@@ -17,7 +17,8 @@ pub type Backbone {
   pub readonly refusals: Refusals = refusals.new(),
   pub readonly totals: Totals = Totals {},
 }
-  // Each link has a target, which only a resize changes. No new session puts a link over it.
+  // Each link has a target, which only a resize changes. No new or moved session puts a link over
+  // it.
   claim every id: LinkId {
     (@circuits.target(id) is none) == (@topology.links.get(id) is none)
   }
@@ -74,11 +75,7 @@ pub fn Backbone.visit_tables(edit self, edit visitor: Visitor) {
 
 // Whether the route leads from one city to the other, over the backbone's links.
 pub spec fn Backbone.joins(self, route: Route, from: Str, to: Str) -> Bool {
-  match route {
-    :local => from == to
-    :direct(id) => @topology.joins(id, from, to)
-    :detour(detour) => @topology.leads(detour, from, to)
-  }
+  circuits.joins(@topology, route, from, to)
 }
 
 // Whether the two cities have a link between them with a free circuit.
@@ -267,10 +264,23 @@ pub fn Backbone.resize(edit self, id: LinkId, target: Target, now: MonotonicTime
 
 // Moves sessions off a link that is over its target, and returns how many were moved.
 pub fn Backbone.reroute(edit self, id: LinkId, now: MonotonicTime) -> Int {
+  claim @circuits.has_moved_off(id, old @circuits, @topology)
+  claim @circuits.busy(id) == (old @circuits).busy(id) - result
+  claim result >= 0 and (result == 0 or not @circuits.has_free(id, 1))
+  claim if (old @circuits).could_relieve(id, @topology) { result > 0 }
+  claim @circuits.spares_reserves(old @circuits)
+  claim identical(@traffic, old @traffic) and @totals == old @totals
+  claim @refusals.count == old @refusals.count and @refusals.protected == old @refusals.protected
+
   moved = @circuits.reroute(id, @topology)
 
   // This waits for the last move, which may give back a circuit that an earlier one took.
   for link in 0..@topology.links.size {
+    invariant every done in 0..link { @refusals.mark_count(done) <= @circuits.free(done) }
+    invariant every other: LinkId {
+      @refusals.mark_count(other) <= (old @refusals).mark_count(other)
+    }
+
     free = @circuits.link(link).free()
     if @refusals.mark_count(link) > free { @refusals.limit_marks(link, free, now) }
   }

@@ -40,6 +40,15 @@ pub fn Link.spare(self) -> Int { @free() - @reserve }
 
 pub type Route = local | direct(LinkId) | detour(Detour)
 
+// Whether the route leads from one city to the other, over the topology's links.
+pub spec fn joins(topology: Topology, route: Route, from: Str, to: Str) -> Bool {
+  match route {
+    :local => from == to
+    :direct(id) => topology.joins(id, from, to)
+    :detour(detour) => topology.leads(detour, from, to)
+  }
+}
+
 pub type Decision =
   | carry(Route)
   | refuse(Detour)  // This was the best detour that had free circuits, but some were reserved.
@@ -68,6 +77,8 @@ pub type Circuits {
 pub spec fn Circuits.target(self, id: LinkId) -> Target? { @links.get(id)?.target }
 
 pub spec fn Circuits.reserve(self, id: LinkId) -> Size? { @links.get(id)?.reserve }
+
+pub spec fn Circuits.busy(self, id: LinkId) -> Int { @links.get(id)?.busy else 0 }
 
 pub spec fn Circuits.free(self, id: LinkId) -> Int {
   if @links.get(id) is some(link) { max(link.target - link.busy, 0) } else { 0 }
@@ -236,6 +247,11 @@ pub fn Circuits.start(edit self, route: Route) -> SessionId {
 // The only way that a session comes to hold a circuit, whether it's new or being moved.
 fn Circuits.place(edit self, session: SessionId, route: Route) {
   proved require @may_take(route) and not @routes.has(session) and session <= @last_session
+  claim @routes.get(session) == route and @changes_only(session, old self)
+  claim every id: LinkId { @busy(id) == (old self).busy(id) + Int(includes(route, id)) }
+  claim if route is :detour(detour) {
+    @keeps_reserve(detour.first, 0) and @keeps_reserve(detour.second, 0)
+  }
 
   @routes.put(session, route)
   match route {
@@ -252,6 +268,10 @@ pub fn Circuits.end(edit self, session: SessionId) {
   require @routes.has(session)
   claim not @routes.has(session) and every id: LinkId { not @holds(session, id) }
   claim @changes_only(session, old self)
+
+  claim every id: LinkId {
+    @busy(id) == (old self).busy(id) - Int((old self).crosses(session, id))
+  }
 
   // Each of its circuits is free again, unless that link was over its target.
   claim every id: LinkId {
@@ -271,28 +291,144 @@ pub fn Circuits.end(edit self, session: SessionId) {
   @routes.remove(session)
 }
 
+// Whether the same sessions are under way, and each is either on the route that it had, or has left
+// this link for another route between the same two cities.
+pub spec fn Circuits.has_moved_off(
+  self,
+  id: LinkId,
+  earlier: Circuits,
+  topology: Topology,
+) -> Bool {
+  every session: SessionId {
+    @routes.get(session) == earlier.routes.get(session)
+      or (earlier.routes.get(session) is some(was)
+        and @routes.get(session) is some(route)
+        and includes(was, id)
+        and not includes(route, id)
+        and route != :local
+        and has_same_cities(route, was, topology))
+  }
+}
+
+// Whether the session is on this link, and a new one between its cities could be carried.
+spec fn Circuits.could_leave(self, session: SessionId, id: LinkId, topology: Topology) -> Bool {
+  @routes.get(session) is some(was)
+    and includes(was, id)
+    and any from: Text, to: Text, route: Route {
+      joins(topology, was, from, to)
+        and joins(topology, route, from, to)
+        and route != :local
+        and @may_take(route)
+    }
+}
+
+pub spec fn Circuits.could_relieve(self, id: LinkId, topology: Topology) -> Bool {
+  not @has_free(id, 0) and any session: SessionId { @could_leave(session, id, topology) }
+}
+
+// Whether each link that has gained a session has its reserve free, unless it gained a direct one.
+pub spec fn Circuits.spares_reserves(self, earlier: Circuits) -> Bool {
+  every id: LinkId, session: SessionId {
+    if @holds(session, id) and not earlier.holds(session, id) {
+      @keeps_reserve(id, 0) or any other: SessionId {
+        @routes.get(other) == :direct(id) and not earlier.holds(other, id)
+      }
+    }
+  }
+}
+
+spec fn has_same_cities(route: Route, was: Route, topology: Topology) -> Bool {
+  every from: Text, to: Text {
+    if joins(topology, was, from, to) {
+      joins(topology, route, from, to) or joins(topology, route, to, from)
+    }
+  }
+}
+
 // Tries each of the link's sessions once, lowest number first, until the link is within its target.
 // A session is routed as a new one would be, so a detour has to leave the reserves free. Returns
 // how many were moved.
 pub fn Circuits.reroute(edit self, id: LinkId, topology: Topology) -> Int {
+  // No session ends or starts. One that moves was on the link, has left it and keeps its cities.
+  claim @has_moved_off(id, old self, topology)
+
+  // It counts the moves, stops as soon as the link is within its target, and makes one if it can.
+  claim @busy(id) == (old self).busy(id) - result
+  claim result >= 0 and (result == 0 or not @has_free(id, 1))
+  claim if (old self).could_relieve(id, topology) { result > 0 }
+
+  // No detour that it makes takes a reserved circuit.
+  claim @spares_reserves(old self)
+
   // Many sessions may join the same two cities, and finding their paths is most of the work.
   var moved = 0, known_paths = Map<(Name, Name), Paths>()
-  for session in @routes.keys_where((_, route) => includes(route, id)).sorted() {
+  sessions = @routes.keys().sorted()
+  prove every session: SessionId { sessions.has(session) == @routes.has(session) }
+  for at, session in sessions {
+    invariant @has_moved_off(id, old self, topology) and @grows_within_targets(old self)
+    invariant @spares_reserves(old self)
+    invariant @busy(id) == (old self).busy(id) - moved
+    invariant moved >= 0 and (moved == 0 or not @has_free(id, 1))
+    invariant every ends, paths in known_paths { topology.offers(paths, ends.0, ends.1) }
+    invariant if moved == 0 {
+      identical(self, old self)
+        and every tried in sessions[..at] { not @could_leave(tried, id, topology) }
+    }
+
     if @link(id).busy <= @link(id).target { break }
+    if not includes(@route(session), id) { continue }
 
     (from, to) = cities_of(@route(session), topology)
     paths = known_paths.get_or_insert_by((from, to), () => topology.paths(from, to))
+    prove topology.offers(paths, from, to)
+    prove every detour: Detour {
+      if topology.leads(detour, to, from) {
+        paths.detours.has(Detour { via: detour.via, first: detour.second, second: detour.first })
+      }
+    }
+
     :carry(route) = @decide(paths) else continue
-    @end(session)
-    @place(session, route)
+    prove joins(topology, route, from, to)
+    prove has_same_cities(route, @route(session), topology)
+    prove not includes(route, id)
+    spec earlier = self
+    @move(session, route)
+    prove @grows_within_targets(old self) by {
+      prove every link: LinkId {
+        if earlier.has_free(link, 0) { @has_free(link, 0) }
+      }
+    }
+
     moved += 1
   }
 
   moved
 }
 
+fn Circuits.move(edit self, session: SessionId, route: Route) {
+  proved require @routes.has(session) and @may_take(route)
+  claim if route is :detour(detour) {
+    @keeps_reserve(detour.first, 0) and @keeps_reserve(detour.second, 0)
+  }
+
+  claim @routes.get(session) == route and @changes_only(session, old self)
+  claim every id: LinkId {
+    @busy(id)
+      == (old self).busy(id) - Int((old self).crosses(session, id)) + Int(includes(route, id))
+  }
+
+  @end(session)
+  @place(session, route)
+}
+
 // The two cities that a route joins.
 fn cities_of(route: Route, topology: Topology) -> (Name, Name) {
+  claim every from: Text, to: Text {
+    if joins(topology, route, from, to) {
+      (result.0 == from and result.1 == to) or (result.0 == to and result.1 == from)
+    }
+  }
+
   match route {
     :local => panic("a local session is on no link")
     :direct(id) => topology.links[id].ends

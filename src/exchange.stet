@@ -89,7 +89,7 @@ pub type Exchange {
     }
   }
 
-  // Only a resize adds a link or changes a target, and no new session puts a link over its target.
+  // Only a resize adds a link or changes a target, and no session puts a link over its target.
   claim every method except [resize] {
     identical(@backbone.topology, old @backbone.topology)
       and @backbone.circuits.has_targets_of(old @backbone.circuits)
@@ -270,8 +270,28 @@ pub fn Exchange.resize(edit self, _: Operator, one: Name, other: Name, target: T
 // Moves sessions off the link between two cities. Returns the link, and how many were moved.
 pub fn Exchange.reroute(edit self, _: Operator, one: Name, other: Name) -> (LinkId, Int)
     fails Rejection {
+  spec before = old @backbone
+  claim succeeds == (before.topology.link_between(one, other) is not none)
+  claim if fails { identical(self, old self) }
+
+  // It moves sessions only off that link, and only until the link is within its target.
+  claim if succeeds {
+    (id, moved) = result
+    before.topology.joins(id, one, other)
+      and @backbone.circuits.has_moved_off(id, before.circuits, before.topology)
+      and @backbone.circuits.busy(id) == before.circuits.busy(id) - moved
+      and (moved == 0 or not @backbone.circuits.has_free(id, 1))
+      and (moved > 0 or not before.circuits.could_relieve(id, before.topology))
+  }
+
+  claim @backbone.circuits.spares_reserves(before.circuits)
+
   // It cuts off no session, loses no text and sends nobody a line.
   claim identical(@callers, old @callers)
+
+  // Nothing is measured, counted or credited.
+  claim identical(@backbone.traffic, before.traffic) and @backbone.totals == before.totals
+  claim @backbone.refusals.protected == before.refusals.protected
 
   id = find_link(@backbone.topology, one, other) else fail Rejection.no_such_link
   (id, @backbone.reroute(id, Clock.monotonic()))
@@ -279,6 +299,14 @@ pub fn Exchange.reroute(edit self, _: Operator, one: Name, other: Name) -> (Link
 
 // This is none if the two cities could have a link, but don't.
 fn find_link(layout: Topology, one: Str, other: Str) -> LinkId? fails Rejection {
+  claim fails == (not layout.has_city(one) or not layout.has_city(other) or one == other)
+  claim if succeeds { result == layout.link_between(one, other) }
+  claim if fails { layout.link_between(one, other) is none }
+
+  prove if layout.link_between(one, other) is some(id) {
+    layout.joins(id, one, other) and layout.link_between(other, one) == id and one != other
+  }
+
   if not layout.has_city(one) or not layout.has_city(other) { fail Rejection.no_such_city }
   if one == other { fail Rejection.same_city }
   layout.link_between(one, other)

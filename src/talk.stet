@@ -75,6 +75,7 @@ pub fn handle_connection(edit connection: listener.Connection, key: Key?) {
   claim never uses Exchange.say except [Client.run]
   claim never uses Exchange.hang_up except [Client.run]
   claim never uses Exchange.resize except [Client.run]
+  claim never uses Exchange.reroute except [Client.run]
   claim never uses operators.admit except [Client.run]
   claim never uses Exchange.take_output except [Client.send]
 
@@ -179,6 +180,13 @@ fn Client.run(edit self, command: Command, key: Key?) -> Text fails Rejection {
   }
 
   claim if old @operator is not none and command is :resize(_, _, _) { Exchange.resize called }
+
+  // The same goes for moving sessions.
+  claim before Exchange.reroute(_, _, one, other) {
+    old @operator is not none and command == :reroute(one, other)
+  }
+
+  claim if old @operator is not none and command is :reroute(_, _) { Exchange.reroute called }
 
   match command {
     :cities => {

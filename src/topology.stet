@@ -51,6 +51,15 @@ pub spec fn Topology.leads(self, detour: Detour, from: Str, to: Str) -> Bool {
   @joins(detour.first, from, detour.via) and @joins(detour.second, detour.via, to)
 }
 
+// Whether these are just the ways that there are between the two cities.
+pub spec fn Topology.offers(self, paths: Paths, from: Str, to: Str) -> Bool {
+  (every id: LinkId { (paths.direct == id) == @joins(id, from, to) })
+    and (every detour in paths.detours { @leads(detour, from, to) })
+    and (every detour: Detour {
+      if @leads(detour, from, to) { paths.detours.has(detour) }
+    })
+}
+
 pub table Mistake | message: Literal {
   not_a_link      | "expected CITY CITY CIRCUITS"
   bad_name        | "a city's name is 1 to 32 letters, digits, _ or -"
