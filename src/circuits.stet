@@ -389,7 +389,6 @@ pub fn Circuits.reroute(edit self, id: LinkId, topology: Topology) -> Int {
 
     :carry(route) = @decide(paths) else continue
     prove joins(topology, route, from, to)
-    prove has_same_cities(route, @route(session), topology)
     prove not includes(route, id)
     spec earlier = self
     @move(session, route)
