@@ -40,6 +40,10 @@ pub fn Link.spare(self) -> Int { @free() - @reserve }
 
 pub type Route = local | direct(LinkId) | detour(Detour)
 
+fn Route.is_over(self, id: LinkId) -> Bool {
+  self == :direct(id) or (self is :detour(detour) and (detour.first == id or detour.second == id))
+}
+
 // Whether the route leads from one city to the other, over the topology's links.
 pub spec fn joins(topology: Topology, route: Route, from: Str, to: Str) -> Bool {
   match route {
@@ -99,7 +103,7 @@ pub spec fn Circuits.has_reserves_of(self, earlier: Circuits) -> Bool {
   every id: LinkId { @reserve(id) == earlier.reserve(id) }
 }
 
-fn includes(route: Route, id: LinkId) -> Bool {
+spec fn includes(route: Route, id: LinkId) -> Bool {
   match route {
     :local => false
     :direct(link) => id == link
@@ -376,7 +380,7 @@ pub fn Circuits.reroute(edit self, id: LinkId, topology: Topology) -> Int {
     }
 
     if @link(id).busy <= @link(id).target { break }
-    if not includes(@route(session), id) { continue }
+    if not @route(session).is_over(id) { continue }
 
     (from, to) = cities_of(@route(session), topology)
     paths = known_paths.get_or_insert_by((from, to), () => topology.paths(from, to))
