@@ -1,7 +1,9 @@
 // These tests run the real main on a simulated network and clock, so a wait takes no time and a
 // race can be repeated.
+import net
 import sim
 import tasks
+import server/listener
 import server/scenarios {
   checkpoint, close, send_sigterm, start, wait, write_bytes, write_bytes_until,
 }
@@ -1126,5 +1128,52 @@ test "reroutes, calls, text and hangups at once lose no circuit and overfill no 
       or (last == "rerouted A/B moved=1 circuits=0 target=0\n" and is_new_carried and moved == 2)
     expect 2 <= moved <= 3
     expect busy_counts() == "0 {2 + Int(is_new_carried)} 2"
+  })
+}
+
+// A caller that reads and writes only when it's told to, and may do both at once.
+type Phone { socket: net.Conn, connection: listener.Connection }
+
+fn Phone.new(name: Str, city: Str) -> Phone {
+  socket = net.connect("127.0.0.1", scenarios.port)
+  connection = listener.wrap_outgoing(socket.id(), 10m)
+  var phone = Phone { socket, connection }
+  phone.send("attach {name} {city}\n")
+  expect phone.hear() == "attached {name} {city}"
+  phone
+}
+
+fn Phone.send(self, text: Str) { expect Net.write(@socket, text) is :sent }
+
+fn Phone.hear(edit self) -> Text { @connection.read_line(5000).utf8_lossy() }
+
+// Connects ann in A to bob in B.
+fn ann_and_bob() -> (Phone, Phone) {
+  var ann = Phone("ann", "A"), bob = Phone("bob", "B")
+  ann.send("call bob\n")
+  expect ann.hear() == "calling bob" and bob.hear() == "ring ann"
+  bob.send("call ann\n")
+  expect ann.hear() == "connected bob 1 direct" and bob.hear() == "connected ann 1 direct"
+  (ann, bob)
+}
+
+// Each line's text is its number, in this many digits.
+fn numbered(lines: Size, digits: Size) -> Text {
+  List.filled_by(lines, i => "say {i.zero_pad(digits)}\n").join("")
+}
+
+test "a caller that closes while its partner answers loses none of its text" with scenarios {
+  last_words = each("hangup\nquit\n", "")
+  with_relay(() => {
+    var (ann, bob) = ann_and_bob()
+    ann.send(numbered(200, 60) + last_words)
+    Net.close(ann.socket)
+    for i in 0..200 {
+      expect bob.hear() == "said {i.zero_pad(60)}"
+      bob.send("say ok\n")
+    }
+
+    expect bob.hear() == "ended ann"
+    expect_shown("link A/B", "busy=0")
   })
 }

@@ -37,9 +37,13 @@ fn launch(backbone: Str, window: Str, files: Int? = none, key_file: Str = key) -
 }
 
 fn with_relay<E>(backbone: Str, window: Str, files: Int? = none, check: fn() fails E) {
+  with_process(backbone, window, files, _ => check())
+}
+
+fn with_process<E>(backbone: Str, window: Str, files: Int? = none, check: fn(exec.Child) fails E) {
   relay = launch(backbone, window, files)
   if Exec.stream(relay, :output)?.next() is none { panic("the relay didn't listen") }
-  check()
+  check(relay)
   if exec.stop(relay, :term, 10s) is not :exited(0) { panic("the relay didn't stop cleanly") }
 }
 
@@ -179,6 +183,34 @@ fn check_flood() {
   })
 }
 
+// The relay is paused while the caller talks and closes, so that all of its text has reached the
+// relay's machine, and none has been read. With output unread, its close is a reset.
+fn check_close(last_words: Str, has_unread: Bool) {
+  with_process("A B 1\n", "5m", relay => {
+    var pair = dial("A", "B", 0)
+    if has_unread {
+      pair.callee.send("say unread")
+      while Net.peek(pair.caller.socket) is :quiet { _ = tasks.sleep(1ms) }
+    }
+
+    if Exec.signal(relay, :stop, false) is not :done { panic("the relay wasn't paused") }
+    pair.caller.socket.add(List.filled_by(200, i => "say {i.zero_pad(60)}\n").join("") + last_words)
+    while Net.unacked_bytes(pair.caller.socket) > 0 { _ = tasks.sleep(1ms) }
+    Net.close(pair.caller.socket)
+    if Exec.signal(relay, :cont, false) is not :done { panic("the relay wasn't resumed") }
+
+    for i in 0..200 {
+      pair.callee.hear("said {i.zero_pad(60)}")
+      pair.callee.send("say ok")
+    }
+
+    pair.callee.hear("ended a0")
+    var engineer = Client()
+    engineer.send("report")
+    engineer.hear("link A/B circuits=1 busy=0 ")
+  })
+}
+
 // One circuit carries 10,000 sessions in turn, so each has to have freed it.
 fn check_turnover() {
   with_relay("A B 1\n", "5m", () => {
@@ -219,6 +251,11 @@ fn main() {
   check_reroute()
   check_crowd()
   check_flood()
+  for has_unread in [false, true] {
+    check_close("hangup\nquit\n", has_unread)
+    check_close("", has_unread)
+  }
+
   check_turnover()
   check_full()
 }
