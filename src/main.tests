@@ -1177,47 +1177,3 @@ test "a caller that closes while its partner answers loses none of its text" wit
     expect_shown("link A/B", "busy=0")
   })
 }
-
-type Answers = Int where 0 <= it <= 3
-type Percent = Int where 0 <= it <= 100
-type Leaving = closes | hangs_up | quits | talks_nonsense | stops_sending
-
-// The text runs from nothing to more than the network and an outbox hold. So ann may leave before
-// or after she's held back, and with her partner's text or her own replies unread.
-test "however a caller leaves, what it said arrives before it's said to have ended" (
-  length: Percent,
-  answers: Answers,
-  leaving: Leaving,
-  has_unread: Bool,
-  is_heard_late: Bool,
-) with scenarios {
-  lines = 2 * length
-  last_words = match leaving {
-    :hangs_up => "hangup\n"
-    :quits => "quit\n"
-    :talks_nonsense => "nonsense\n"
-    :closes | :stops_sending => ""
-  }
-
-  with_relay(() => {
-    var (ann, bob) = ann_and_bob()
-    if has_unread { ann.send("cities\n") }
-    _ = tasks.all(
-      () => {
-        if is_heard_late { wait(10s) }
-        for i in 0..lines {
-          expect bob.hear() == "said {i.zero_pad(1000)}"
-          bob.send("say ok\n".repeat(answers))
-        }
-
-        expect bob.hear() == "ended ann"
-      },
-      () => {
-        ann.send(numbered(lines, 1000) + last_words)
-        if leaving is :stops_sending { Net.shutdown(ann.socket) } else { Net.close(ann.socket) }
-      },
-    )
-
-    expect_shown("link A/B", "busy=0")
-  })
-}

@@ -183,6 +183,15 @@ fn check_flood() {
   })
 }
 
+// Each line's text is its number, in this many digits.
+fn numbered(lines: Size, digits: Size) -> Text {
+  List.filled_by(lines, i => "say {i.zero_pad(digits)}\n").join("")
+}
+
+fn wait_until_received(socket: net.Conn) {
+  while Net.unacked_bytes(socket) > 0 and tasks.sleep(1ms) is :woke {}
+}
+
 // The relay is paused while the caller talks and closes, so that all of its text has reached the
 // relay's machine, and none has been read. With output unread, its close is a reset.
 fn check_close(last_words: Str, has_unread: Bool) {
@@ -190,12 +199,12 @@ fn check_close(last_words: Str, has_unread: Bool) {
     var pair = dial("A", "B", 0)
     if has_unread {
       pair.callee.send("say unread")
-      while Net.peek(pair.caller.socket) is :quiet { _ = tasks.sleep(1ms) }
+      while Net.peek(pair.caller.socket) is :quiet and tasks.sleep(1ms) is :woke {}
     }
 
     if Exec.signal(relay, :stop, false) is not :done { panic("the relay wasn't paused") }
-    pair.caller.socket.add(List.filled_by(200, i => "say {i.zero_pad(60)}\n").join("") + last_words)
-    while Net.unacked_bytes(pair.caller.socket) > 0 { _ = tasks.sleep(1ms) }
+    pair.caller.socket.add(numbered(200, 60) + last_words)
+    wait_until_received(pair.caller.socket)
     Net.close(pair.caller.socket)
     if Exec.signal(relay, :cont, false) is not :done { panic("the relay wasn't resumed") }
 
@@ -208,6 +217,56 @@ fn check_close(last_words: Str, has_unread: Bool) {
     var engineer = Client()
     engineer.send("report")
     engineer.hear("link A/B circuits=1 busy=0 ")
+  })
+}
+
+type Leaving = closes | hangs_up | quits | talks_nonsense | stops_sending
+
+// However a caller leaves, what it said arrives before it's said to have ended. This can't be a
+// scene, since a reset there discards input that has reached the relay, which Linux keeps.
+fn check_leaving(take pair: Pair, lines: Size, answers: Size, leaving: Leaving, has_unread: Bool) {
+  last_words = match leaving {
+    :hangs_up => "hangup\n"
+    :quits => "quit\n"
+    :talks_nonsense => "nonsense\n"
+    :closes | :stops_sending => ""
+  }
+
+  var callee = take pair.callee
+  socket = pair.caller.socket.id()
+  if has_unread { socket.add("cities\n") }
+  _ = tasks.all(
+    () => {
+      _ = tasks.sleep(50ms)
+      for i in 0..lines {
+        callee.hear("said {i.zero_pad(1000)}")
+        for _ in 0..answers { callee.send("say ok") }
+      }
+
+      callee.hear("ended ")
+    },
+    () => {
+      socket.add(numbered(lines, 1000) + last_words)
+      wait_until_received(socket)
+      if leaving is :stops_sending { Net.shutdown(socket) } else { Net.close(socket) }
+    },
+  )
+}
+
+// The longest text is more than the sockets hold, so its caller is held back before it leaves.
+fn check_every_leaving() {
+  with_relay("A B 1\n", "5m", () => {
+    var number = 0
+    for (lines, answers) in [(0, 0), (3, 0), (3, 3), (100, 1), (5000, 0), (5000, 2)] {
+      for leaving in Leaving.all {
+        for has_unread in [false, true] {
+          number += 1
+          pair = dial("A", "B", number)
+          if not pair.outcome.ends_with(" direct") { panic("the circuit wasn't freed") }
+          check_leaving(pair, lines, answers, leaving, has_unread)
+        }
+      }
+    }
   })
 }
 
@@ -256,6 +315,7 @@ fn main() {
     check_close("", has_unread)
   }
 
+  check_every_leaving()
   check_turnover()
   check_full()
 }
