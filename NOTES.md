@@ -16,7 +16,8 @@
    target has none.
 5. When a session ends, however it ends, its circuits are free again, except that a link that is over
    its target gives the circuit up.
-6. What I say reaches only the caller whom I asked for, whole and in order.
+6. What I say reaches only the caller whom I asked for, whole and in order, before my hangup or my
+   close does.
 7. The report lists each refusal that it keeps once, and never credits one direct session to two.
 8. After every update or resize, each link's reserve is the one that suits its target and the larger
    of its two loads, so it's never less than the whole window alone would give.
@@ -82,6 +83,8 @@
 - A hangup never overtakes text, and nor does a disconnection. So a slow reader keeps the circuits
   until it has caught up, and a caller whose output is stuck isn't heard, even to hang up, until it
   reads or is dropped.
+- When a caller has closed, all of its commands that reached the relay are still carried out, and its
+  output is discarded. It keeps its name until then.
 - A caller that reads nothing of its output for 60 seconds is dropped. So is a connection that is
   silent for 60 seconds before it attaches or gives the key. An attached caller or an operator may
   be silent for ever.

@@ -118,10 +118,11 @@ fn Client.next_line(self, edit connection: listener.Connection) -> List<u8>? {
     return connection.read_line_or(max_line_size, signal, () => has_output(name))
   }
 
-  // Leaving the input unread makes TCP slow the sender, so nothing is dropped. A shutdown doesn't
-  // end this wait, which is why it's short.
+  // Leaving the input unread makes TCP slow the sender, so nothing is dropped. The socket isn't
+  // watched, since a caller that has gone may have left text in it. A shutdown doesn't end this
+  // wait, which is why it's short.
   if listener.is_draining() { fail listener.EndReason.draining }
-  _ = connection.wait_for(signal, 1s, () => has_output(name) or not must_wait(name))
+  _ = signal.wait_until(1s, () => has_output(name) or not must_wait(name))
   none
 }
 
@@ -134,11 +135,15 @@ fn has_output(name: Str) -> Bool { shared_state.read(Shared, state => state.has_
 fn Client.send(self, edit connection: listener.Connection, reply: Str) {
   claim before Exchange.take_output(_, _, name) { @attachment?.name == name }
 
-  if @attachment?.name is some(name) and has_output(name) {
-    connection.send(shared_state.change(Shared, (state, tx) => state.take_output(edit tx, name)))
-  }
+  name = @attachment?.name else return connection.send(reply)
+  if reply.is_empty() and not has_output(name) { return }
+  connection.flush()
+  output = shared_state.change(Shared, (state, tx) => state.take_output(edit tx, name)) + reply
 
-  if not reply.is_empty() { connection.send(reply) }
+  // A caller that has closed gets no output, but its input is still read to the end. After a failed
+  // `connection.send`, it couldn't be.
+  (outcome, _) = net.write_counted(connection.socket, output, options.write_timeout)
+  if outcome is not :sent | :closed { fail listener.EndReason.aborted }
 }
 
 // Returns the reply, which is empty for a command that answers through the outbox.
