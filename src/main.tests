@@ -1177,3 +1177,69 @@ test "a caller that closes while its partner answers loses none of its text" wit
     expect_shown("link A/B", "busy=0")
   })
 }
+
+fn Phone.hear_numbered(edit self, lines: Size, digits: Size) {
+  for i in 0..lines { expect @hear() == "said {i.zero_pad(digits)}" }
+}
+
+// Ann reads while she talks. Bob reads a line only once he has written his answers to the last.
+fn converse(lines: Size, digits: Size, answers: Size, answer_digits: Size) {
+  with_relay(() => {
+    (ann, bob) = ann_and_bob()
+    socket = ann.socket.id()
+    var phones = [take ann, take bob]
+    _ = tasks.all(
+      () => tasks.each(edit phones, (position, phone) => {
+        if position == 0 { return phone.hear_numbered(lines * answers, answer_digits) }
+        for i in 0..lines {
+          expect phone.hear() == "said {i.zero_pad(digits)}"
+          for j in 0..answers {
+            phone.send("say {(i * answers + j).zero_pad(answer_digits)}\n")
+          }
+        }
+      }),
+      () => { expect Net.write(socket, numbered(lines, digits)) is :sent },
+    )
+
+    expect_shown("link A/B", "busy=1")
+  })
+}
+
+test "a caller that says more than it hears isn't cut off" with scenarios {
+  converse(lines: 500, digits: 1000, answers: 2, answer_digits: 1000)
+}
+
+test "a slow reader's text and hangup don't wait for the text that floods it" with scenarios {
+  with_relay(() => {
+    var (ann, bob) = ann_and_bob()
+    (anns, bobs) = (ann.socket.id(), bob.socket.id())
+    _ = tasks.race(
+      () => {
+        wait(1s)
+        since = checkpoint()
+        _ = tasks.all(
+          () => {
+            for _ in 0..5000 { expect ann.hear() == "said hi" }
+            expect ann.hear() == "ended bob"
+          },
+          () => {
+            expect Net.write(bobs, "say hi\n".repeat(5000) + "hangup\n") is :sent
+          },
+        )
+
+        expect checkpoint().at - since.at < 1000
+        expect_shown("link A/B", "busy=0")
+      },
+      () => while Net.write(anns, numbered(10, 1000)) is :sent {},
+      () => read_slowly(bobs, 10_000, 100ms),
+    )
+  })
+}
+
+// Reads this many bytes after each pause, until it's canceled or cut off.
+fn read_slowly(socket: net.Conn, bytes: Size, pause: Duration) {
+  var input = List<u8>()
+  while tasks.sleep(pause) is :woke and Net.read(socket, edit input, bytes) is :ok(_) {
+    input.clear()
+  }
+}

@@ -270,6 +270,32 @@ fn check_every_leaving() {
   })
 }
 
+// The caller reads while it talks. The callee reads a line only once it has answered the last.
+fn check_answers(lines: Size, digits: Size, answers: Size) {
+  with_relay("A B 1\n", "5m", () => {
+    pair = dial("A", "B", 0)
+    socket = pair.caller.socket.id()
+    var clients = [take pair.caller, take pair.callee]
+    _ = tasks.all(
+      () => tasks.each(edit clients, (position, client) => {
+        for i in 0..lines {
+          text = i.zero_pad(digits)
+          if position == 0 {
+            for _ in 0..answers { client.hear("said {text}") }
+          } else {
+            client.hear("said {text}")
+            client.socket.add("say {text}\n".repeat(answers))
+          }
+        }
+      }),
+      () => socket.add(numbered(lines, digits)),
+    )
+
+    clients[0].send("say still here")
+    clients[1].hear("said still here")
+  })
+}
+
 // One circuit carries 10,000 sessions in turn, so each has to have freed it.
 fn check_turnover() {
   with_relay("A B 1\n", "5m", () => {
@@ -316,6 +342,8 @@ fn main() {
   }
 
   check_every_leaving()
+  check_answers(lines: 10_000, digits: 1000, answers: 2)
+  check_answers(lines: 200_000, digits: 60, answers: 3)
   check_turnover()
   check_full()
 }
