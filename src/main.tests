@@ -1209,6 +1209,65 @@ test "a caller that says more than it hears isn't cut off" with scenarios {
   converse(lines: 500, digits: 1000, answers: 2, answer_digits: 1000)
 }
 
+type Percent = Int where 0 <= it <= 100
+type Answers = Int where 0 <= it <= 4
+
+// Each way, the text runs up to several times what the network and an outbox hold.
+test "while both callers keep reading, all of their text passes, however much each says" (
+  lines: Percent,
+  length: Percent,
+  answers: Answers,
+  answer_length: Percent,
+) with scenarios {
+  converse(lines, 4092 - 40 * length, answers, 4092 - 40 * answer_length)
+}
+
+type Aside = none_at_all | cities | report | bad_text | call
+type Leaving = hangs_up | quits | talks_nonsense | stops_sending
+
+// Ann says up to 400 KB, and bob reads none of it for now. An aside earns him a reply too.
+test "what a caller says, and its leaving, never wait for what it has yet to read" (
+  unread: Percent,
+  lines: Percent,
+  aside: Aside,
+  leaving: Leaving,
+) with scenarios {
+  first_words = match aside {
+    :none_at_all => ""
+    :cities => "cities\n"
+    :report => "report\n"
+    :bad_text => "say \r.\n"
+    :call => "call ann\n"
+  }
+
+  last_words = match leaving {
+    :hangs_up => "hangup\n"
+    :quits => "quit\n"
+    :talks_nonsense => "nonsense\n"
+    :stops_sending => ""
+  }
+
+  with_relay(() => {
+    var (ann, bob) = ann_and_bob()
+    socket = ann.socket.id()
+    tasks.cancel_when(
+      () => {
+        wait(1s)
+        since = checkpoint()
+        bob.send(first_words.repeat(3) + numbered(lines, 60) + last_words)
+        if leaving is :stops_sending { Net.shutdown(bob.socket) }
+        ann.hear_numbered(lines, 60)
+        expect ann.hear() == "ended bob"
+        expect checkpoint().at - since.at < 1000
+      },
+      () => {
+        _ = Net.write(socket, numbered(unread, 4000))
+        _ = tasks.sleep(forever)
+      },
+    )
+  })
+}
+
 test "a slow reader's text and hangup don't wait for the text that floods it" with scenarios {
   with_relay(() => {
     var (ann, bob) = ann_and_bob()
