@@ -30,6 +30,7 @@
 15. A session holds circuits on just its present route, which joins its two cities.
 16. A reroute changes no total, measurement, reserve or target. It records no refusal, and credits
     none.
+17. While my partner and I both keep up our reading, neither is cut off, however much we say.
 
 ## Other rules
 - Both callers have to ask. The first `call` only rings, and a route is chosen when the other caller
@@ -79,10 +80,11 @@
 - A caller has one ring at a time, and is `busy` until it answers or declines. A ring has no time
   limit, and calling someone else declines it. A caller that is ringing or in a session is `busy`
   too, and so is your own name.
-- When a caller has 16 KB unsent, nobody can ring it, and its partner's input waits.
+- When a caller has 16 KB waiting to be sent, nobody can ring it, and its partner's input waits. Its
+  own text, hangup and close don't wait for what it has yet to read. Only if replies bring that to
+  32 KB does its input wait, from the next line that needs an answer.
 - A hangup never overtakes text, and nor does a disconnection. So a slow reader keeps the circuits
-  until it has caught up, and a caller whose output is stuck isn't heard, even to hang up, until it
-  reads or is dropped.
+  until it has caught up.
 - When a caller has closed, all of its commands that reached the relay are still carried out, and its
   output is discarded. It keeps its name until then.
 - A caller that reads nothing of its output for 60 seconds is dropped. So is a connection that is

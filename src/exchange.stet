@@ -14,6 +14,9 @@ import ./traffic
 // Once a caller has this many bytes unsent, its peer has to wait and nobody can ring it.
 const backlog_size = 16 << 10
 
+// At this many, its own commands wait too. Its peer's text alone can't fill an outbox so far.
+const full_outbox_size = 2 * backlog_size
+
 const caller_changed = tasks.Notify.new()
 
 pub shared port Shared = SharedState<Exchange>
@@ -40,7 +43,7 @@ type Stage = asking | asked | talking(SessionId)
 
 data Call { peer: Name, stage: Stage }
 
-// The outbox has the lines that the caller's own task has yet to send.
+// The outbox has the lines that the caller's connection has yet to send.
 data Caller { city: Name, call: Call? = none, outbox: Text = "" }
 
 fn Caller.is_behind(self) -> Bool { @outbox.size >= backlog_size }
@@ -312,7 +315,7 @@ fn find_link(layout: Topology, one: Str, other: Str) -> LinkId? fails Rejection 
   layout.link_between(one, other)
 }
 
-// Wakes this caller's task when it has something to do.
+// Wakes this caller's tasks when they have something to do.
 pub fn signal_for(name: Str) -> tasks.Notify { caller_changed.derive_from_text(name) }
 
 pub fn Exchange.attach(edit self, name: Name, city: Name) fails Rejection {
@@ -481,9 +484,21 @@ pub fn Exchange.say(edit self, edit tx: Tx, name: Name, bytes: [u8]) fails Rejec
   tell(edit @callers, edit tx, partner, "said {text}")
 }
 
-// Whether this caller's input has to wait until its partner catches up.
-pub fn Exchange.must_wait(self, name: Str) -> Bool {
+pub fn Exchange.has_partner_behind(self, name: Str) -> Bool {
   @partner(name) is some(partner) and @callers.at(partner).is_behind()
+}
+
+pub fn Exchange.has_full_outbox(self, name: Str) -> Bool {
+  @callers.at(name).outbox.size >= full_outbox_size
+}
+
+// Adds whole lines to the caller's own outbox.
+pub fn Exchange.reply(edit self, edit tx: Tx, name: Str, lines: Str) {
+  claim @outbox_of(name) == (old self).outbox_of(name) + lines
+  claim changes_only(name, @callers, old @callers)
+
+  @callers.at_to_edit(name).outbox.add(lines)
+  tx.wake_all(signal_for(name))
 }
 
 // Ends a session, withdraws a call or declines a ring.
@@ -528,6 +543,7 @@ pub fn Exchange.take_output(edit self, edit tx: Tx, name: Str) -> Text {
   claim changes_only(name, @callers, old @callers)
   claim @callers.get(name)?.city == (old @callers).get(name)?.city
 
+  if @has_full_outbox(name) { tx.wake_all(signal_for(name)) }
   if @callers.at(name).is_behind() and @partner(name) is some(partner) {
     tx.wake_all(signal_for(partner))
   }

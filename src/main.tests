@@ -1268,6 +1268,51 @@ test "what a caller says, and its leaving, never wait for what it has yet to rea
   })
 }
 
+test "a caller that leaves while it's behind gets whole lines, its replies and the last word"
+    with scenarios {
+  (last_words, farewell) = each(
+    ("quit\n", "bye\n"),
+    ("nonsense\n", "error bad_command\n"),
+    ("x".repeat(5000), "error line_too_long\n"),
+    ("", ""),
+  )
+
+  with_relay(() => {
+    var (ann, bob) = ann_and_bob()
+    ann.send(numbered(100, 1000))
+    wait(1s)
+    bob.send("cities\n{last_words}")
+    if last_words == "" { Net.shutdown(bob.socket) }
+    expect ann.hear() == "ended bob"
+
+    wait(30s)
+    var heard = List<u8>()
+    while bob.socket.next() is some(bytes) { heard.extend(bytes) }
+    lines = heard.utf8_lossy().count("said ")
+    expect lines > 80  // That's what the network and an outbox hold.
+    expect heard == numbered(lines, 1000).replace("say", "said") + "cities A B C D E\n{farewell}"
+  })
+}
+
+test "a caller that asks without reading is held back, and then gets every reply" with scenarios {
+  (line, reply) = each(("cities\n", "cities A B C D E"), ("say \r.\n", "error bad_text"))
+  with_relay(() => {
+    var (ann, bob) = ann_and_bob()
+    socket = ann.socket.id()
+    _ = tasks.all(
+      () => {
+        wait(10s)
+        expect Net.peek(bob.socket) is :quiet
+        for _ in 0..12_000 { expect ann.hear() == reply }
+        expect bob.hear() == "said done"
+      },
+      () => {
+        expect Net.write(socket, line.repeat(12_000) + "say done\n") is :sent
+      },
+    )
+  })
+}
+
 test "a slow reader's text and hangup don't wait for the text that floods it" with scenarios {
   with_relay(() => {
     var (ann, bob) = ann_and_bob()

@@ -77,28 +77,102 @@ pub fn handle_connection(edit connection: listener.Connection, key: Key?) {
   claim never uses Exchange.resize except [Client.run]
   claim never uses Exchange.reroute except [Client.run]
   claim never uses operators.admit except [Client.run]
-  claim never uses Exchange.take_output except [Client.send]
+  claim never uses Exchange.reply except [Client.reply]
+  claim never uses Exchange.take_output except [Client.serve_caller]
 
   var client = Client {}
   loop {
-    connection.mark_idle()  // A shutdown doesn't wait for a connection that is between requests.
-    line = client.next_line(edit connection) else {
-      client.send(edit connection, "")
-      continue
+    if client.attachment?.name is some(name) {
+      return client.serve_caller(edit connection, name, key)
     }
 
-    // A bad line closes the connection, since the client may be speaking some other protocol.
-    command = parse_command(line) else return client.send(edit connection, "error bad_command\n")
-    if command is :cities | :report | :refusals(_) { reserve_memory_for_listing(edit connection) }
-    reply = client.run(command, key) catch rejection {
-      error = "error {rejection.name}\n"
-      if rejection is :wrong_key { return client.send(edit connection, error) }
-      error
+    if client.serve_line(edit connection, key) is some(farewell) {
+      return connection.send(farewell)
     }
-
-    client.send(edit connection, reply)
-    if command is :quit { return }
   }
+}
+
+// A caller's output is written by a second task, so that neither direction waits for the other.
+fn Client.serve_caller(edit self, edit connection: listener.Connection, name: Name, key: Key?) {
+  proved require @attachment?.name == name
+  claim before Exchange.take_output(_, _, owner) { owner == name }
+
+  connection.flush()
+  socket = connection.socket
+  (ending, unsent) =
+    tasks.race(() => @serve_input(edit connection, key), () => write_output(socket, name))
+  var rest = unsent else fail listener.EndReason.aborted
+  rest.extend(take_output(name))
+  @attachment = none  // The partner needn't wait while this caller reads the rest.
+
+  if ending is :farewell(line) { rest.extend(line) }
+  connection.send(rest)
+  connection.flush()
+  connection.mark_idle()
+  if ending is :failure(reason) { fail reason }
+}
+
+type Ending = farewell(Text) | failure(listener.EndReason)
+
+fn Client.serve_input(edit self, edit connection: listener.Connection, key: Key?) -> Ending {
+  loop {
+    farewell = @serve_line(edit connection, key) catch reason { return :failure(reason) }
+    if farewell is some(line) { return :farewell(line) }
+  }
+}
+
+// Sends the caller's outbox until it's canceled, and returns what it had taken but not sent.
+// Returns none if the caller has to be dropped.
+fn write_output(socket: net.ConnId, name: Name) -> List<u8>? {
+  while exchange.signal_for(name).wait_until(forever, () => has_output(name)) {
+    output = take_output(name)
+    (outcome, sent) = net.write_counted(socket, output, options.write_timeout)
+    match outcome {
+      // A caller that has gone gets no output, but its input is still read to the end.
+      :sent | :closed | :malformed => {}
+      :canceled => return copy output.bytes[sent..]
+      :timed_out => {
+        Log.line("a caller was dropped, as it accepted no output for {options.write_timeout}")
+        return none
+      }
+    }
+  }
+
+  some([])
+}
+
+fn has_output(name: Str) -> Bool { shared_state.read(Shared, state => state.has_output(name)) }
+
+fn take_output(name: Str) -> Text {
+  shared_state.change(Shared, (state, tx) => state.take_output(edit tx, name))
+}
+
+// Reads a line and acts on it. If the connection should then close, returns the last line to send.
+fn Client.serve_line(edit self, edit connection: listener.Connection, key: Key?) -> Text? {
+  connection.mark_idle()  // A shutdown doesn't wait for a connection that is between requests.
+
+  // A caller may only be waiting for a ring, and an operator for a link to drain. TCP keepalive
+  // drops a dead one.
+  if @attachment is not none or @operator is not none { connection.idle_timeout = forever }
+  @wait_while(Exchange.has_partner_behind)
+  line = connection.read_line(max_line_size)
+
+  // A bad line closes the connection, since the client may be speaking some other protocol.
+  command = parse_command(line) else return "error bad_command\n"
+
+  // Text adds nothing to the caller's own outbox, unless it's rejected.
+  if command is not :say(_) { @wait_while(Exchange.has_full_outbox) }
+  if command is :cities | :report | :refusals(_) { reserve_memory_for_listing(edit connection) }
+  reply = @run(command, key) catch rejection {
+    error = "error {rejection.name}\n"
+    if rejection is :wrong_key { return error }
+    @wait_while(Exchange.has_full_outbox)
+    error
+  }
+
+  if command is :quit { return reply }
+  if not reply.is_empty() { @reply(edit connection, reply) }
+  none
 }
 
 fn reserve_memory_for_listing(edit connection: listener.Connection) {
@@ -106,44 +180,28 @@ fn reserve_memory_for_listing(edit connection: listener.Connection) {
   connection.reserve_memory(report.memory_needed(links))
 }
 
-// Returns none if the wait ended without a line, as it does when there's something to send.
-fn Client.next_line(self, edit connection: listener.Connection) -> List<u8>? {
-  // A caller may only be waiting for a ring, and an operator for a link to drain. TCP keepalive
-  // drops a dead one.
-  if @attachment is not none or @operator is not none { connection.idle_timeout = forever }
-  name = @attachment?.name else return connection.read_line(max_line_size)
-
+// Leaving a caller's input unread makes TCP slow it, so nothing is dropped. The socket isn't
+// watched, since a caller that has gone may have left text in it.
+fn Client.wait_while(self, must_wait: pure fn(Exchange, Str) -> Bool) {
+  name = @attachment?.name else return
   signal = exchange.signal_for(name)
-  if not must_wait(name) {
-    return connection.read_line_or(max_line_size, signal, () => has_output(name))
-  }
 
-  // Leaving the input unread makes TCP slow the sender, so nothing is dropped. The socket isn't
-  // watched, since a caller that has gone may have left text in it. A shutdown doesn't end this
-  // wait, which is why it's short.
-  if listener.is_draining() { fail listener.EndReason.draining }
-  _ = signal.wait_until(1s, () => has_output(name) or not must_wait(name))
-  none
+  // A shutdown doesn't end this wait, which is why it's short.
+  while not signal.wait_until(
+    1s,
+    () => not shared_state.read(Shared, state => must_wait(state, name)),
+  ) {
+    if listener.is_draining() { fail listener.EndReason.draining }
+    if tasks.is_canceled() { fail listener.EndReason.aborted }
+  }
 }
 
-fn must_wait(name: Str) -> Bool { shared_state.read(Shared, state => state.must_wait(name)) }
+// A caller's reply joins its outbox, so that it learns of things in the order they happened.
+fn Client.reply(self, edit connection: listener.Connection, text: Str) {
+  claim before Exchange.reply(_, _, name, _) { @attachment?.name == name }
 
-fn has_output(name: Str) -> Bool { shared_state.read(Shared, state => state.has_output(name)) }
-
-// Sends the caller's outbox ahead of `reply`, so that it learns of things in the order they
-// happened.
-fn Client.send(self, edit connection: listener.Connection, reply: Str) {
-  claim before Exchange.take_output(_, _, name) { @attachment?.name == name }
-
-  name = @attachment?.name else return connection.send(reply)
-  if reply.is_empty() and not has_output(name) { return }
-  connection.flush()
-  output = shared_state.change(Shared, (state, tx) => state.take_output(edit tx, name)) + reply
-
-  // A caller that has closed gets no output, but its input is still read to the end. After a failed
-  // `connection.send`, it couldn't be.
-  (outcome, _) = net.write_counted(connection.socket, output, options.write_timeout)
-  if outcome is not :sent | :closed { fail listener.EndReason.aborted }
+  name = @attachment?.name else return connection.send(text)
+  shared_state.change(Shared, (state, tx) => state.reply(edit tx, name, text))
 }
 
 // Returns the reply, which is empty for a command that answers through the outbox.
