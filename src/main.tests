@@ -1222,6 +1222,29 @@ test "while both callers keep reading, all of their text passes, however much ea
   converse(lines, 4092 - 40 * length, answers, 4092 - 40 * answer_length)
 }
 
+// Ann's last words are carried out while bob still has her text to read, so his later answers
+// are rejected. He reads a line only once he has written his answers to the last.
+fn answer_after_the_end(lines: Size, answers: Size, last_words: Str) {
+  with_relay(() => {
+    var (ann, bob) = ann_and_bob()
+    ann.send(numbered(lines, 60) + last_words)
+    expect ann.hear() == if last_words == "quit\n" { "bye" } else { "ended bob" }
+    for i in 0..lines {
+      expect bob.hear() == "said {i.zero_pad(60)}"
+      bob.send("say ok\n".repeat(answers))
+    }
+
+    bob.send("cities\n")
+    expect bob.hear() == "ended ann"
+    for _ in 0..lines * answers { expect bob.hear() == "error not_connected" }
+    expect bob.hear() == "cities A B C D E"
+  })
+}
+
+test "a caller that is still answering when its partner hangs up hears the rest" with scenarios {
+  answer_after_the_end(lines: 500, answers: 50, "hangup\n")
+}
+
 type Aside = none_at_all | cities | report | bad_text | call
 type Leaving = hangs_up | quits | talks_nonsense | stops_sending
 
