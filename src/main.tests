@@ -1222,31 +1222,57 @@ test "while both callers keep reading, all of their text passes, however much ea
   converse(lines, 4092 - 40 * length, answers, 4092 - 40 * answer_length)
 }
 
-// Ann's last words are carried out while bob still has her text to read, so his later answers
+type Leaving = hangs_up | quits | talks_nonsense | stops_sending
+
+fn Phone.leave(self, leaving: Leaving) {
+  match leaving {
+    :hangs_up => @send("hangup\n")
+    :quits => @send("quit\n")
+    :talks_nonsense => @send("nonsense\n")
+    :stops_sending => Net.shutdown(@socket)
+  }
+}
+
+// Ann leaves while bob still has her text to read, so his later answers
 // are rejected. He reads a line only once he has written his answers to the last.
-fn answer_after_the_end(lines: Size, answers: Size, last_words: Str) {
+fn answer_after_the_end(lines: Size, answers: Size, leaving: Leaving, bobs_leaving: Leaving) {
   with_relay(() => {
     var (ann, bob) = ann_and_bob()
-    ann.send(numbered(lines, 60) + last_words)
-    expect ann.hear() == if last_words == "quit\n" { "bye" } else { "ended bob" }
+    ann.send(numbered(lines, 60))
+    ann.leave(leaving)
+    wait(1s)
     for i in 0..lines {
       expect bob.hear() == "said {i.zero_pad(60)}"
-      bob.send("say ok\n".repeat(answers))
+      bob.send(numbered(answers, 60))
     }
 
-    bob.send("cities\n")
+    bob.leave(bobs_leaving)
     expect bob.hear() == "ended ann"
     for _ in 0..lines * answers { expect bob.hear() == "error not_connected" }
-    expect bob.hear() == "cities A B C D E"
+    match bobs_leaving {
+      :hangs_up => expect bob.hear() == "error no_call"
+      :quits => expect bob.hear() == "bye"
+      :talks_nonsense => expect bob.hear() == "error bad_command"
+      :stops_sending => expect bob.hear() fails :closed
+    }
   })
 }
 
 test "a caller that is still answering when its partner hangs up hears the rest" with scenarios {
-  answer_after_the_end(lines: 500, answers: 50, "hangup\n")
+  answer_after_the_end(lines: 500, answers: 50, :hangs_up, :quits)
+}
+
+// The errors run up to more than the network and an outbox hold.
+test "however a session ends, answers that come too late cost no text, and each gets its error" (
+  lines: Percent,
+  answers: Percent,
+  leaving: Leaving,
+  bobs_leaving: Leaving,
+) with scenarios {
+  answer_after_the_end(2 * lines, answers, leaving, bobs_leaving)
 }
 
 type Aside = none_at_all | cities | report | bad_text | call
-type Leaving = hangs_up | quits | talks_nonsense | stops_sending
 
 // Ann says up to 400 KB, and bob reads none of it for now. An aside earns him a reply too.
 test "what a caller says, and its leaving, never wait for what it has yet to read" (
@@ -1263,13 +1289,6 @@ test "what a caller says, and its leaving, never wait for what it has yet to rea
     :call => "call ann\n"
   }
 
-  last_words = match leaving {
-    :hangs_up => "hangup\n"
-    :quits => "quit\n"
-    :talks_nonsense => "nonsense\n"
-    :stops_sending => ""
-  }
-
   with_relay(() => {
     var (ann, bob) = ann_and_bob()
     socket = ann.socket.id()
@@ -1277,8 +1296,8 @@ test "what a caller says, and its leaving, never wait for what it has yet to rea
       () => {
         wait(1s)
         since = checkpoint()
-        bob.send(first_words.repeat(3) + numbered(lines, 60) + last_words)
-        if leaving is :stops_sending { Net.shutdown(bob.socket) }
+        bob.send(first_words.repeat(3) + numbered(lines, 60))
+        bob.leave(leaving)
         ann.hear_numbered(lines, 60)
         expect ann.hear() == "ended bob"
         expect checkpoint().at - since.at < 1000
