@@ -82,7 +82,8 @@
   too, and so is your own name.
 - When a caller has 16 KB waiting to be sent, nobody can ring it, and its partner's input waits. Its
   own text, hangup and close don't wait for what it has yet to read. Only if replies bring that to
-  32 KB does its input wait, from the next line that needs an answer.
+  32 KB does its input wait, from the next line that needs an answer. A `say` outside any call never
+  waits, so a caller that is still answering when its session ends can read on to `ended`.
 - A hangup never overtakes text, and nor does a disconnection. So a slow reader keeps the circuits
   until it has caught up.
 - When a caller has closed, all of its commands that reached the relay are still carried out, and its

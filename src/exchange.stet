@@ -39,12 +39,15 @@ pub type Rejection =
   | too_many_links
   | no_such_link
 
+pub fn error_line(rejection: Rejection) -> Text { "error {rejection.name}\n" }
+
 type Stage = asking | asked | talking(SessionId)
 
 data Call { peer: Name, stage: Stage }
 
 // The outbox has the lines that the caller's connection has yet to send.
-data Caller { city: Name, call: Call? = none, outbox: Text = "" }
+// `errors_owed` is how many lines of `not_connected` follow those, and have no room yet.
+data Caller { city: Name, call: Call? = none, outbox: Text = "", errors_owed: Size = 0 }
 
 fn Caller.is_behind(self) -> Bool { @outbox.size >= backlog_size }
 
@@ -499,6 +502,33 @@ pub fn Exchange.reply(edit self, edit tx: Tx, name: Str, lines: Str) {
 
   @callers.at_to_edit(name).outbox.add(lines)
   tx.wake_all(signal_for(name))
+}
+
+// A caller that has text to read before `ended` may answer all of it, and be unable to read on
+// until its answers are taken. So their errors are counted when they don't fit. With no call and a
+// full outbox, it can't be sent anything that would overtake them. Returns whether this one was
+// counted.
+pub fn Exchange.owe_error(edit self, name: Str) -> Bool {
+  claim changes_only(name, @callers, old @callers)
+    and @outbox_of(name) == (old self).outbox_of(name)
+
+  if @callers.at(name).call is not none or not @has_full_outbox(name) { return false }
+  @callers.at_to_edit(name).errors_owed += 1
+  true
+}
+
+pub fn Exchange.owes_errors(self, name: Str) -> Bool { @callers.at(name).errors_owed > 0 }
+
+// Call this in the change that empties an outbox, so that it stays full for as long as any are
+// owed.
+pub fn Exchange.add_owed_errors(edit self, name: Str) {
+  claim changes_only(name, @callers, old @callers)
+
+  edit caller = @callers.at_to_edit(name)
+  while caller.errors_owed > 0 and caller.outbox.size < full_outbox_size {
+    caller.outbox.add(error_line(:not_connected))
+    caller.errors_owed -= 1
+  }
 }
 
 // Ends a session, withdraws a call or declines a ring.

@@ -78,6 +78,7 @@ pub fn handle_connection(edit connection: listener.Connection, key: Key?) {
   claim never uses Exchange.reroute except [Client.run]
   claim never uses operators.admit except [Client.run]
   claim never uses Exchange.reply except [Client.reply]
+  claim never uses Exchange.owe_error except [Client.owe_error]
   claim never uses Exchange.take_output except [Client.serve_caller]
 
   var client = Client {}
@@ -114,10 +115,16 @@ fn Client.serve_caller(edit self, edit connection: listener.Connection, name: Na
 
 type Ending = farewell(Text) | failure(listener.EndReason)
 
+// Once this returns, the caller's outbox has all that it's owed.
 fn Client.serve_input(edit self, edit connection: listener.Connection, key: Key?) -> Ending {
+  ending = Ending.farewell(@serve_lines(edit connection, key)) catch reason { :failure(reason) }
+  @wait_while(Exchange.owes_errors) catch reason { return :failure(reason) }
+  ending
+}
+
+fn Client.serve_lines(edit self, edit connection: listener.Connection, key: Key?) -> Text {
   loop {
-    farewell = @serve_line(edit connection, key) catch reason { return :failure(reason) }
-    if farewell is some(line) { return :farewell(line) }
+    if @serve_line(edit connection, key) is some(farewell) { return farewell }
   }
 }
 
@@ -144,7 +151,11 @@ fn write_output(socket: net.ConnId, name: Name) -> List<u8>? {
 fn has_output(name: Str) -> Bool { shared_state.read(Shared, state => state.has_output(name)) }
 
 fn take_output(name: Str) -> Text {
-  shared_state.change(Shared, (state, tx) => state.take_output(edit tx, name))
+  shared_state.change(Shared, (state, tx) => {
+    output = state.take_output(edit tx, name)
+    state.add_owed_errors(name)
+    output
+  })
 }
 
 // Reads a line and acts on it. If the connection should then close, returns the last line to send.
@@ -164,8 +175,9 @@ fn Client.serve_line(edit self, edit connection: listener.Connection, key: Key?)
   if command is not :say(_) { @wait_while(Exchange.has_full_outbox) }
   if command is :cities | :report | :refusals(_) { reserve_memory_for_listing(edit connection) }
   reply = @run(command, key) catch rejection {
-    error = "error {rejection.name}\n"
+    error = exchange.error_line(rejection)
     if rejection is :wrong_key { return error }
+    if rejection is :not_connected and @owe_error() { return none }
     @wait_while(Exchange.has_full_outbox)
     error
   }
@@ -202,6 +214,13 @@ fn Client.reply(self, edit connection: listener.Connection, text: Str) {
 
   name = @attachment?.name else return connection.send(text)
   shared_state.change(Shared, (state, tx) => state.reply(edit tx, name, text))
+}
+
+fn Client.owe_error(self) -> Bool {
+  claim before Exchange.owe_error(_, name) { @attachment?.name == name }
+
+  name = @attachment?.name else return false
+  shared_state.change(Shared, (state, _) => state.owe_error(name))
 }
 
 // Returns the reply, which is empty for a command that answers through the outbox.
