@@ -88,7 +88,8 @@
   until it has caught up.
 - When a caller has closed, all of its commands that reached the relay are still carried out, and its
   output is discarded. It keeps its name until then.
-- A caller that reads nothing of its output for 60 seconds is dropped. So is a connection that is
-  silent for 60 seconds before it attaches or gives the key. An attached caller or an operator may
+- A caller is dropped once its connection has accepted none of its waiting output for 60 seconds,
+  even if it's talking. That is the limit of rules 6 and 17. A connection that is silent for 60
+  seconds before it attaches or gives the key is dropped too. An attached caller or an operator may
   be silent for ever.
 - Stopping the relay ends every session.

@@ -1389,3 +1389,47 @@ fn read_slowly(socket: net.Conn, bytes: Size, pause: Duration) {
     input.clear()
   }
 }
+
+test "a caller is dropped once it has accepted none of its output for a minute" with scenarios {
+  is_talking = each(false, true)
+  with_relay(() => {
+    var (ann, bob) = ann_and_bob()
+    (anns, bobs) = (ann.socket.id(), bob.socket.id())
+    since = checkpoint()
+    _ = tasks.race(
+      () => {
+        var line = ann.hear()
+        while is_talking and line == "said hi" { line = ann.hear() }
+        expect line == "ended bob" and 60_000 <= checkpoint().at - since.at < 62_000
+        expect since.was_logged("a caller was dropped")
+        expect_shown("link A/B", "busy=0")
+      },
+      () => {
+        _ = tasks.idle_write_timeout(10m, () => Net.write(anns, numbered(10_000, 1000)))
+        _ = tasks.sleep(forever)
+      },
+      () => while tasks.sleep(7s) is :woke {
+        if is_talking { _ = Net.write(bobs, "say hi\n") }
+      },
+    )
+  })
+}
+
+test "a caller that accepts some of its output in each minute isn't dropped" with scenarios {
+  (lines_at_once, pause) = each((1, 1s), (10, 59s))
+  with_relay(() => {
+    var (ann, bob) = ann_and_bob()
+    socket = ann.socket.id()
+    _ = tasks.all(
+      () => for i in 0..560 {
+        if i % lines_at_once == 0 { wait(pause) }
+        expect bob.hear() == "said {i.zero_pad(1000)}"
+      },
+      () => {
+        expect tasks.idle_write_timeout(1h, () => Net.write(socket, numbered(560, 1000))) is :sent
+      },
+    )
+
+    expect_shown("link A/B", "busy=1")
+  })
+}
