@@ -476,12 +476,17 @@ type Timeline { start_ms: Int }
 // How long the relay takes to start in a scene. Its updates are timed from then.
 const startup_ms = 2
 
-fn with_timeline(links: Str, program: concurrent fn() -> u8 = main, scenario: fn(Timeline)) {
+fn with_timeline(
+  links: Str,
+  program: concurrent fn() -> u8 = main,
+  options: [Str] = [],
+  scenario: fn(Timeline),
+) {
   files: List<(Str, [u8])> = [("backbone.txt", links), ("key.txt", "{the_key}\n")]
   scenarios.run(
     program,
     autostart: false,
-    settings: usual_options + key_option,
+    settings: usual_options + key_option + options,
     files: files,
     () => {
       timeline = Timeline { start_ms: checkpoint().at + startup_ms }
@@ -1431,5 +1436,46 @@ test "a caller that accepts some of its output in each minute isn't dropped" wit
     )
 
     expect_shown("link A/B", "busy=1")
+  })
+}
+
+// X to Y is filled by 100 sessions that never end. At `time`, one pair is blocked on A to B, which
+// is otherwise empty.
+fn with_one_blocked_pair(time: Duration, scenario: fn(Timeline)) {
+  with_timeline("X Y 100\nA B 10\nB C 10\n", options: ["--window", "30s"], timeline => {
+    // `timeline.dial` takes over half a second to ring.
+    _callers = tasks.map_index(100, pair => {
+      attach("Y{pair}", "Y")
+      caller = Phone("X{pair}", "X")
+      caller.send("call Y{pair}\n")
+      timeline.wait_until(0.5s)
+      expect send("Y{pair}", "call X{pair}\n").ends_with(" direct\n")
+      caller
+    })
+
+    timeline.wait_until(time - 1s)
+    _ = resize("A B 0")
+    expect timeline.dial(time, "A", "B", [100]) == ["blocked B100\n"]
+    _ = resize("A B 10")
+    timeline.wait_until(time + 1s)
+    scenario(timeline)
+  })
+}
+
+test "one blocked pair doesn't close an empty link to detours" with scenarios {
+  with_one_blocked_pair(32.5s, timeline => {
+    expect_shown("link A/B", "busy=0 reserve=3 mean_length_s=30.000 load=1.00 recent_load=10.00")
+    expect_shown("link X/Y", "mean_length_s=3000.000")
+    expect dial_cities("A", "C", 101) == "connected C101 101 via B\n"
+
+    timeline.wait_until(37.5s)
+    expect_shown("link A/B", "reserve=0 load=1.00 recent_load=0.00")
+  })
+}
+
+test "a borrowed mean length is limited by the window's length, even before one has passed"
+    with scenarios {
+  with_one_blocked_pair(10.5s, _ => {
+    expect_shown("link A/B", "reserve=3 mean_length_s=10.500 load=0.95 recent_load=10.00")
   })
 }
