@@ -237,11 +237,12 @@ pub spec fn Backbone.suits_loads(self, id: LinkId) -> Bool {
 }
 
 // Closes a period of measurement, and sets every link's reserve to suit its loads.
-pub fn Backbone.update_reserves(edit self, now: MonotonicTime) {
+pub fn Backbone.update_reserves(edit self, now: MonotonicTime, window: Duration) {
   claim @circuits.has_sessions_of(old @circuits)
   claim every id in 0..@topology.links.size { @suits_loads(id) }
+  claim @traffic.borrows_at_most(window)
 
-  @traffic.close_period(now)
+  @traffic.close_period(now, window)
   for id in 0..@topology.links.size {
     invariant every done in 0..id { @suits_loads(done) }
 

@@ -37,7 +37,7 @@ fn losses_under(policy: Policy, offer: Offer) -> Int {
   var endings = Heap<(Duration, SessionId)>(), time = offer.start, next_update = 10s
   var offered = 0, lost = 0
   while next_update <= offer.start {
-    network.update_reserves(at(next_update))
+    network.update_reserves(at(next_update), 5m)
     next_update += 10s
   }
 
@@ -52,7 +52,7 @@ fn losses_under(policy: Policy, offer: Offer) -> Int {
 
     // Reserves that are never worked out stay at zero.
     if policy is :reserves and time >= next_update {
-      network.update_reserves(at(time))
+      network.update_reserves(at(time), 5m)
       next_update += 10s
     }
 
@@ -113,7 +113,7 @@ test "a detour is timed for its own cities' link, and not for the links that it 
   network.release(2, at(8s))
   expect network.connect("A", "C", at(8s)) is :carried(3, :direct(_))
   expect network.connect("C", "C", at(8s)) is :carried(4, :local)
-  network.update_reserves(at(10s))
+  network.update_reserves(at(10s), 5m)
 
   // C to B has had no session of its own, so it uses the mean of the three that held circuits.
   expect [0, 1, 2].map(id => network.traffic.estimate(id).mean_length) == [5s, 2s, 4s]
@@ -138,7 +138,7 @@ fn Feed.offer(edit self, load: Int, periods: Int) -> Size {
 
     @periods += 1
     @release_until(@periods * 10s)
-    @network.update_reserves(at(@periods * 10s))
+    @network.update_reserves(at(@periods * 10s), 5m)
   }
 
   @network.circuits.link(0).reserve
@@ -184,6 +184,7 @@ data ModelLink { cities: [Text; 2], target: Size, added: Event = Event { period:
 
 type History {
   network: Backbone,
+  window: Duration,
   links: List<ModelLink> =
     plan.map(((one, other, target)) => ModelLink { cities: [one, other], target }),
   time: Duration = 0s,
@@ -222,7 +223,8 @@ fn History.is_measured(self, link: LinkId) -> Bool { @links[link].added.period <
 fn History.mean_length(self, link: LinkId?, periods: Int) -> Duration {
   has_own = link is some(id) and @is_measured(id)
   own = @sessions.filter(session => has_own and session.link == link)
-  @mean_length_of(own, periods) else @mean_length_of(@sessions, periods) else 0s
+  whole = @mean_length_of(@sessions, periods) else 0s
+  @mean_length_of(own, periods) else (if has_own { min(whole, @window) } else { whole })
 }
 
 fn History.load(self, link: LinkId, periods: Int) -> F64 {
@@ -259,7 +261,7 @@ fn History.end(edit self, position: Int) {
 }
 
 fn History.update(edit self) {
-  @network.update_reserves(at(@time))
+  @network.update_reserves(at(@time), @window)
   @updates.push(@time)
   @check_links()
 }
@@ -296,7 +298,10 @@ fn History.check_links(self) {
 // Returns how many detours were refused.
 fn check_measurements(seed: u64, has_resizes: Bool = false, has_reroutes: Bool = false) -> Int {
   links = plan.map(((one, other, circuits)) => "{one} {other} {circuits}").join("\n")
-  var history = History { network: new(topology.parse(links), at(0s)) }
+
+  // A window that is short beside the sessions limits more of the mean lengths that links borrow.
+  window = [5m, 30s, 5s][Int(seed % 3)]
+  var history = History { network: new(topology.parse(links), at(0s)), window }
   var rng = random.new(seed), most_calls = 0
   for _ in 0..45 {
     if rng.below(4) == 0 { most_calls = [0, 0, 1, 4, 6][rng.below(5)] }
@@ -348,13 +353,13 @@ test "the drawn surges lead to refusals" {
 test "a resize works the link's reserve out again at once, and an update keeps to its target" {
   var network = new(topology.parse("A B 4\nA C 4\nB C 1"), at(0s))
   for _ in 0..3 { _ = network.connect("A", "B", at(1s)) }
-  network.update_reserves(at(20s))
+  network.update_reserves(at(20s), 5m)
   expect network.circuits.link(0).reserve == 1
 
   (target, reserve) = each((10_000, 0), (8, 0), (4, 1), (2, 2), (0, 0))
   network.resize(0, Target.of(target) else panic("it's in range"), at(22s))
   expect network.circuits.link(0).reserve == reserve and network.circuits.link(0).busy == 3
-  network.update_reserves(at(30s))
+  network.update_reserves(at(30s), 5m)
   expect network.circuits.link(0).reserve == reserve
 }
 
@@ -376,7 +381,7 @@ test "a circuit that one move takes and a later one gives back stays marked" {
   expect network.connect("A", "C", at(0s)) == :carried(2, :direct(2))
   expect network.connect("A", "C", at(0s)) is :carried(3, :detour(_))
   for _ in 0..3 { _ = network.connect("C", "D", at(0s)) }
-  network.update_reserves(at(10s))
+  network.update_reserves(at(10s), 5m)
   network.release(4, at(10s))
   expect network.connect("B", "D", at(10s)) == :refused(1)
 

@@ -225,12 +225,13 @@ pub fn new(take topology: Topology) -> SharedState<Exchange> {
   shared_state.new(start, Exchange.visit_tables)
 }
 
-pub fn Exchange.update_reserves(edit self) {
+pub fn Exchange.update_reserves(edit self, window: Duration) {
   claim identical(@callers, old @callers)
   claim @backbone.circuits.has_sessions_of(old @backbone.circuits)
   claim Backbone.update_reserves called
+  claim @backbone.traffic.borrows_at_most(window)
 
-  @backbone.update_reserves(Clock.monotonic())
+  @backbone.update_reserves(Clock.monotonic(), window)
 }
 
 // Sets the target of the link between two cities, which is first added if they have none.

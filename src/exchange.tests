@@ -230,7 +230,7 @@ fn Observer.take_step(edit self, edit state: Exchange, step: Step) {
     }
     :measure => {
       _ = tasks.sleep(10s)
-      state.update_reserves()
+      state.update_reserves(5m)
     }
     :resize(who, peer, target) => {
       (one, other) = (homes[who], homes[peer])
@@ -425,7 +425,7 @@ fn Dialing.wait(edit self, time: Duration) {
 // The window has to reach back to the start.
 fn Dialing.measure(edit self) {
   @wait(1s)
-  @state.update_reserves()
+  @state.update_reserves(5m)
   for id, (link, _) in triangle {
     measured = @state.backbone.traffic.estimate(id).arrivals_per_second * @time.float_seconds()
     expect measured.round() == F64(@arrivals.get(link) else 0)
@@ -495,7 +495,7 @@ fn large_exchange() -> Exchange {
   }
 
   _ = tasks.sleep(10s)
-  state.update_reserves()
+  state.update_reserves(5m)
   for i in 0..2000 { state.hang_up(edit tx, name_of(6 * i)) }
   for i in 0..2000 by 2 { meet(edit state, 6 * i, 6 * i + 6) }
   expect state.backbone.refusals.count == 1000
@@ -526,7 +526,7 @@ fn fully_marked_exchange() -> Exchange {
   _ = tasks.sleep(10s)
 
   now = Clock.monotonic()
-  network.update_reserves(now)
+  network.update_reserves(now, 5m)
   network.release(1, now)
   network.resize(0, 10_000, now)
   for _ in 0..10_000 { _ = network.connect(a, c, now) }
@@ -564,7 +564,7 @@ fn exchange_with_marked_detour() -> Exchange {
   _ = tasks.sleep(10s)
 
   now = Clock.monotonic()
-  network.update_reserves(now)
+  network.update_reserves(now, 5m)
   network.resize(0, 0, now)
   for (session, link, from) in [(1, 3, near_a), (2, 4, near_b)] {
     network.release(session, now)

@@ -34,10 +34,12 @@ fn read_key(file: cli.File?) -> Key? {
 }
 
 fn keep_reserves_current(window: Duration) {
+  claim before Exchange.update_reserves(_, length) { length == window }
+
   while tasks.sleep(window / traffic.periods_per_window) is :woke {
     // A panic here would otherwise end the process, and every session with it.
     tasks.isolated(
-      () => shared_state.change(Shared, (state, _) => state.update_reserves())
+      () => shared_state.change(Shared, (state, _) => state.update_reserves(window))
     ) catch why {
       Log.line("the reserves weren't updated: {why}")
     }

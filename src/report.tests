@@ -8,7 +8,7 @@ fn crowded_triangle() -> Backbone {
   _ = network.connect("A", "C", at(2s))
   _ = network.connect("A", "B", at(4s))
   expect network.connect("A", "C", at(5s)) == :blocked
-  network.update_reserves(at(10s))
+  network.update_reserves(at(10s), 5m)
   network.release(1, at(10s))
   network
 }

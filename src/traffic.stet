@@ -169,9 +169,28 @@ pub fn Traffic.end(edit self, session: SessionId, now: MonotonicTime) {
   if link is some(id) { @links.at_to_edit(id).end(session, now) }
 }
 
+// Whether no link's mean length is over `limit`, for either load, unless it's of its own sessions.
+pub spec fn Traffic.borrows_at_most(self, limit: Duration) -> Bool {
+  every id: LinkId {
+    if @links.get(id) is some(meter) {
+      (meter.has_session_in(periods_per_window) or meter.estimate.mean_length <= limit)
+        and (meter.has_session_in(recent_periods) or meter.recent.mean_length <= limit)
+    }
+  }
+}
+
+spec fn Meter.has_session_in(self, periods: Size) -> Bool {
+  any position in max(@window.size - periods, 0)..@window.size {
+    period = @window[position]
+    period.starts != 0 or period.ends != 0 or period.session_time != 0s
+  }
+}
+
 // A link that is full of other cities' detours has no sessions of its own to time, just when it
 // most needs a reserve. So it borrows the whole backbone's mean length over the same periods.
-pub fn Traffic.close_period(edit self, now: MonotonicTime) {
+pub fn Traffic.close_period(edit self, now: MonotonicTime, window: Duration) {
+  claim @borrows_at_most(window)
+
   @whole_backbone.close_period(now, 0s, 0s)
   usual_length = @whole_backbone.estimate.mean_length
   recent_length = @whole_backbone.recent.mean_length
