@@ -1,10 +1,10 @@
 # Notes
 
 ## Open questions about the spec
-1. May a reroute move a session onto a detour's reserved circuits? Its ticket asks only for "a free
-   circuit on both links", but SPEC.md and rule 2 grant a detour only if both links keep their
-   reserves free, and the ticket doesn't lift that. For now the rule wins: a session whose only
-   detours are reserved stays where it is. So on a busy backbone, a drain may still have to wait.
+1. Should a refusal between cities whose link was added since the last update last at most the
+   window? Rule 18 is taken to be about the mean lengths that a link gets at an update. An added link
+   has none yet, so for now such a refusal lasts the whole backbone's mean, however long that is, as
+   one does between cities with no link. It affects only `protected`, and no reserve.
 
 ## Rules that must always hold
 1. A link never carries more sessions than it has circuits, which are the larger of its target and
@@ -31,6 +31,7 @@
 16. A reroute changes no total, measurement, reserve or target. It records no refusal, and credits
     none.
 17. While my partner and I both keep up our reading, neither is cut off, however much we say.
+18. A link never borrows a mean length longer than the window.
 
 ## Other rules
 - Both callers have to ask. The first `call` only rings, and a route is chosen when the other caller
@@ -53,7 +54,8 @@
   have closed runs on until the next one.
 - A mean length is the time in sessions during the periods that it covers, over the number that
   started or the number that ended, whichever is larger. Sessions still under way count. A link with
-  no session of its own in those periods uses the whole backbone's mean over the same periods.
+  no session of its own in those periods uses the whole backbone's mean over the same periods, or
+  the window's length if that's less.
 - A refused detour is taken to last its cities' mean length over the whole window. If they have no
   link, or one that was added since the last update, that's the whole backbone's mean.
 - A pair that asks again within 10 seconds of being turned away is redialing. It's routed as usual,

@@ -75,6 +75,9 @@ fn Meter.close_period(
   usual_length: Duration,
   recent_length: Duration,
 ) {
+  claim @has_session_in(periods_per_window) or @estimate.mean_length == usual_length
+  claim @has_session_in(recent_periods) or @recent.mean_length == recent_length
+
   @advance(now)
   @window.push_back(replace(edit @current, Tally {}))
   if @window.size > periods_per_window { _ = @window.pop_front() }
@@ -85,8 +88,13 @@ fn Meter.close_period(
 
 // Covers the latest `periods`, or as many as have closed.
 fn Meter.estimate_over(self, periods: Size, usual_length: Duration) -> Estimate {
+  claim @has_session_in(periods) or result.mean_length == usual_length
+
   var total = Tally {}
   for position in max(@window.size - periods, 0)..@window.size {
+    invariant @has_session_in(periods)
+      or (total.starts == 0 and total.ends == 0 and total.session_time == 0s)
+
     period = @window[position]
     total.span += period.span
     total.arrivals += period.arrivals
@@ -172,11 +180,13 @@ pub fn Traffic.end(edit self, session: SessionId, now: MonotonicTime) {
 // Whether no link's mean length is over `limit`, for either load, unless it's of its own sessions.
 pub spec fn Traffic.borrows_at_most(self, limit: Duration) -> Bool {
   every id: LinkId {
-    if @links.get(id) is some(meter) {
-      (meter.has_session_in(periods_per_window) or meter.estimate.mean_length <= limit)
-        and (meter.has_session_in(recent_periods) or meter.recent.mean_length <= limit)
-    }
+    if @links.get(id) is some(meter) { meter.borrows_at_most(limit) }
   }
+}
+
+spec fn Meter.borrows_at_most(self, limit: Duration) -> Bool {
+  (@has_session_in(periods_per_window) or @estimate.mean_length <= limit)
+    and (@has_session_in(recent_periods) or @recent.mean_length <= limit)
 }
 
 spec fn Meter.has_session_in(self, periods: Size) -> Bool {
@@ -187,14 +197,22 @@ spec fn Meter.has_session_in(self, periods: Size) -> Bool {
 }
 
 // A link that is full of other cities' detours has no sessions of its own to time, just when it
-// most needs a reserve. So it borrows the whole backbone's mean length over the same periods.
+// most needs a reserve. So it borrows the whole backbone's mean length over the same periods. That
+// is limited to the window, since it's all the sessions' time added up if none started or ended.
 pub fn Traffic.close_period(edit self, now: MonotonicTime, window: Duration) {
   claim @borrows_at_most(window)
 
   @whole_backbone.close_period(now, 0s, 0s)
-  usual_length = @whole_backbone.estimate.mean_length
-  recent_length = @whole_backbone.recent.mean_length
-  for id in @links.keys() {
+  usual_length = min(@whole_backbone.estimate.mean_length, window)
+  recent_length = min(@whole_backbone.recent.mean_length, window)
+  ids = @links.keys()
+  for done, id in ids {
+    invariant every other: LinkId {
+      if @links.get(other) is some(meter) {
+        ids[done..].has(other) or meter.borrows_at_most(window)
+      }
+    }
+
     @links.at_to_edit(id).close_period(now, usual_length, recent_length)
   }
 }
