@@ -1479,3 +1479,28 @@ test "a borrowed mean length is limited by the window's length, even before one 
     expect_shown("link A/B", "reserve=3 mean_length_s=10.500 load=0.95 recent_load=10.00")
   })
 }
+
+test "a stray Enter is ignored, and any other unknown line isn't" with scenarios {
+  with_relay(() => {
+    attach("ann", "A")
+    attach("bob", "B")
+    expect dial("ann", "bob") == "connected bob 1 direct\n"
+    expect send("ann", "\n \t\n\r\nsay hi\n") == "" and receive("bob") == "said hi\n"
+    expect send("ann", "say\n") == "" and receive("bob") == "said \n"
+
+    expect send("stranger", "\ncities\n") == "cities A B C D E\n"
+    reply = write_bytes("stranger", "hello\n", 1s)
+    expect reply.bytes() == "error bad_command\n" and reply.is_closed()
+  })
+}
+
+test "a blank line ends a silence" with scenarios {
+  with_relay(() => {
+    for _ in 0..3 {
+      reply = write_bytes("stranger", "\n", 50s)
+      expect reply.bytes().is_empty() and not reply.is_closed()
+    }
+
+    expect write_bytes("stranger", "", 15s).is_closed()
+  })
+}
