@@ -1504,3 +1504,25 @@ test "a blank line ends a silence" with scenarios {
     expect write_bytes("stranger", "", 15s).is_closed()
   })
 }
+
+type Space = Int where 0 <= it < 4
+
+test "a line of any white space changes nothing, on any connection" (spaces: List<Space>)
+    with scenarios {
+  blank =
+    concat(spaces.first_items(4096).map(at => " \t\r\u{c}".bytes[at..at + 1])).utf8_lossy() + "\n"
+  with_options(key_option, () => {
+    for (connection, line, reply) in [
+      ("ann", "cities", "cities A B C D E\n"),
+      ("ann", "operator {the_key}", "operator ok\n"),
+      ("ann", "attach ann A", "attached ann A\n"),
+      ("bob", "attach bob B", "attached bob B\n"),
+      ("ann", "call bob", "calling bob\n"),
+      ("bob", "call ann", "ring ann\nconnected ann 1 direct\n"),
+      ("bob", "say hi", ""),
+      ("ann", "hangup", "connected bob 1 direct\nsaid hi\nended bob\n"),
+    ] {
+      expect send(connection, "{blank}{line}\n{blank}") == reply
+    }
+  })
+}
