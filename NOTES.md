@@ -79,6 +79,8 @@
   still the only one of its run of tries that could be credited.
 - The report names cities and session numbers, and never callers.
 - Names are case-sensitive.
+- The white space of a blank line is spaces, tabs, carriage returns and form feeds, as between a
+  command's words. Like any line, a blank one ends a silence, and may have up to 4,096 bytes.
 - A caller has one ring at a time, and is `busy` until it answers or declines. A ring has no time
   limit, and calling someone else declines it. A caller that is ringing or in a session is `busy`
   too, and so is your own name.

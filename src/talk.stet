@@ -167,6 +167,7 @@ fn Client.serve_line(edit self, edit connection: listener.Connection, key: Key?)
   if @attachment is not none or @operator is not none { connection.idle_timeout = forever }
   @wait_while(Exchange.has_partner_behind)
   line = connection.read_line(max_line_size)
+  if line.trim().is_empty() { return none }
 
   // A bad line closes the connection, since the client may be speaking some other protocol.
   command = parse_command(line) else return "error bad_command\n"
