@@ -114,12 +114,17 @@ fn check_largest_backbone() {
     pair = dial(1.zero_pad(32), 4999.zero_pad(32), 0)
     if pair.outcome != "connected b0 1 via {hub}" { panic("no detour: {pair.outcome}") }
 
-    var engineer = Client()
-    engineer.send("cities\nreport")
-    if engineer.receive().words().count() != 5002 { panic("cities are missing") }
-    for i in 0..5000 { engineer.hear("link {hub}/{i.zero_pad(32)} circuits=10000 ") }
-    engineer.hear("total direct=0 detoured=1 ")
-    engineer.hear("end")
+    // A caller's listings go through its outbox, and a stranger's don't.
+    var engineers = [Client(), attach("engineer", hub)]
+    for edit engineer in engineers {
+      engineer.send("cities\nreport\nreport")
+      if engineer.receive().words().count() != 5002 { panic("cities are missing") }
+      for _ in 0..2 {
+        for i in 0..5000 { engineer.hear("link {hub}/{i.zero_pad(32)} circuits=10000 ") }
+        engineer.hear("total direct=0 detoured=1 ")
+        engineer.hear("end")
+      }
+    }
   })
 }
 
