@@ -214,6 +214,12 @@ pub fn Traffic.close_period(edit self, now: MonotonicTime, window: Duration) {
     }
 
     @links.at_to_edit(id).close_period(now, usual_length, recent_length)
+
+    // These two steps make the proof quicker.
+    prove @links.get(id) is some(meter) and meter.borrows_at_most(window)
+    prove every other: LinkId {
+      if ids[done..].has(other) { other == id or ids[done + 1..].has(other) }
+    }
   }
 }
 
