@@ -2,9 +2,9 @@
 
 ## Open questions about the spec
 1. Should a refusal between cities whose link was added since the last update last at most the
-   window? Rule 18 is taken to be about the mean lengths that a link gets at an update. An added link
-   has none yet, so for now such a refusal lasts the whole backbone's mean, however long that is, as
-   one does between cities with no link. It affects only `protected`, and no reserve.
+   window? Rule 18 is taken to be about the mean lengths that a link gets at an update. An added
+   link has none yet, so for now such a refusal lasts the whole backbone's mean, however long that
+   is, as one does between cities with no link. It affects only `protected`, and no reserve.
 
 ## Rules that must always hold
 1. A link never carries more sessions than it has circuits, which are the larger of its target and
@@ -90,8 +90,8 @@
   waits, so a caller that is still answering when its session ends can read on to `ended`.
 - A hangup never overtakes text, and nor does a disconnection. So a slow reader keeps the circuits
   until it has caught up.
-- When a caller has closed, all of its commands that reached the relay are still carried out, and its
-  output is discarded. It keeps its name until then.
+- When a caller has closed, all of its commands that reached the relay are still carried out, and
+  its output is discarded. It keeps its name until then.
 - A caller is dropped once its connection has accepted none of its waiting output for 60 seconds,
   even if it's talking. That is the limit of rules 6 and 17. A connection that is silent for 60
   seconds before it attaches or gives the key is dropped too. An attached caller or an operator may

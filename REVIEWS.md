@@ -1,5 +1,7 @@
 # Reviews
 
+Each review describes the relay as it was then. Both bugs below have since been fixed.
+
 ## 2027-01-08, after `reroute` was added
 
 ### Bug: a disconnection overtakes text, if the partner is talking too
