@@ -10,20 +10,23 @@ import server/scenarios {
 
 // A to B is the narrow link, and its only detour is through C. D is two links from A and from B,
 // and E is three.
-const backbone = "A B 1\nA C 2\nC B 2\nC D 1\nD E 1\n"
+const five_cities = "A B 1\nA C 2\nC B 2\nC D 1\nD E 1\n"
 const usual_options: [Str] = ["--listen", "127.0.0.1:8090", "--backbone", "backbone.txt"]
 const key_option: [Str] = ["--operator-key", "key.txt"]
 const the_key = "night-shift-0123456789"
 
-fn with_relay(scenario: fn()) { with_options([], scenario) }
-
-fn with_options(options: [Str], scenario: fn()) {
-  scenarios.run(
-    main,
-    settings: usual_options + options,
-    files: [("backbone.txt", backbone), ("key.txt", "{the_key}\n")],
-    scenario,
-  )
+// Starts the relay on a backbone of these links, and plays the scene.
+fn with_relay(
+  links: Str = five_cities,
+  options: [Str] = [],
+  has_key: Bool = true,
+  program: concurrent fn() -> u8 = main,
+  scene: fn(),
+) {
+  var settings = usual_options + options
+  if has_key { settings.extend(key_option) }
+  files: List<(Str, [u8])> = [("backbone.txt", links), ("key.txt", "{the_key}\n")]
+  scenarios.run(program, settings: settings, files: files, scene)
 }
 
 // Sends text on the named connection, which stays open, and returns what arrives soon after.
@@ -457,7 +460,7 @@ test "a refusal protects nobody once its pair is carried over that detour after 
 }
 
 test "--window says how soon arrivals are measured, and how soon they're forgotten" with scenarios {
-  with_options(["--window", "30s"], () => {
+  with_relay(options: ["--window", "30s"], () => {
     expect dial_cities("D", "E", 1) == "connected E1 1 direct\n"
     forgotten = "D/E circuits=1 busy=1 reserve=0 arrivals_per_s=0.000 "
     for pause in [1s, 25s] {
@@ -470,100 +473,78 @@ test "--window says how soon arrivals are measured, and how soon they're forgott
   })
 }
 
-// For scenarios that need exact times, which are counted from the relay's start.
-type Timeline { start_ms: Int }
+// How far into a scene the relay starts. Its updates are timed from then.
+const startup = 3ms
 
-// How long the relay takes to start in a scene. Its updates are timed from then.
-const startup_ms = 2
-
-fn with_timeline(
-  links: Str,
-  program: concurrent fn() -> u8 = main,
-  options: [Str] = [],
-  scenario: fn(Timeline),
-) {
-  files: List<(Str, [u8])> = [("backbone.txt", links), ("key.txt", "{the_key}\n")]
-  scenarios.run(
-    program,
-    autostart: false,
-    settings: usual_options + key_option + options,
-    files: files,
-    () => {
-      timeline = Timeline { start_ms: checkpoint().at + startup_ms }
-      start([])
-      scenario(timeline)
-    },
-  )
-}
-
-fn Timeline.wait_until(self, time: Duration) {
-  left = time - Duration.from_ms(checkpoint().at - @start_ms)
+// `time` is counted from the relay's start.
+fn wait_until(time: Duration) {
+  left = startup + time - Duration.from_ms(checkpoint().since)
   expect left >= 0s
   wait(left)
 }
 
 // Each of these pairs, which are named as in dial_cities, asks for the other at just this time.
 // Returns what each pair's first caller is told.
-fn Timeline.dial(self, time: Duration, from: Str, to: Str, pairs: [Int]) -> List<Text> {
+fn dial_at(time: Duration, from: Str, to: Str, pairs: [Int]) -> List<Text> {
   tasks.map(pairs, pair => {
     (caller, callee) = ("{from}{pair}", "{to}{pair}")
     attach(caller, from)
     attach(callee, to)
     expect send(caller, "call {callee}\n") == "calling {callee}\n"
     expect receive(callee) == "ring {caller}\n"
-    @wait_until(time)
+    wait_until(time)
     _ = send(callee, "call {caller}\n")
     receive(caller)
   })
 }
 
 // Some fields of the report's first line at this time.
-fn Timeline.first_link(self, time: Duration) -> Text {
+fn first_link(time: Duration) -> Text {
   names: List<Str> = ["busy", "reserve", "load", "recent_load"]
-  @wait_until(time)
+  wait_until(time)
   report = send("engineer{time}", "report\n")
   report.lines()[0].words().filter(field => names.has(field.cut('=').0)).join(" ")
 }
 
 test "a burst after a quiet window raises a reserve, until it's three periods old" with scenarios {
-  with_timeline("A B 4\nA C 4\nB C 1\n", timeline => {
-    expect timeline.dial(301s, "A", "B", [1, 2, 3]).all(told => told.ends_with(" direct\n"))
-    expect timeline.first_link(331s) == "busy=3 reserve=1 load=0.29 recent_load=2.90"
+  with_relay("A B 4\nA C 4\nB C 1\n", () => {
+    expect dial_at(301s, "A", "B", [1, 2, 3]).all(told => told.ends_with(" direct\n"))
+    expect first_link(331s) == "busy=3 reserve=1 load=0.29 recent_load=2.90"
 
-    expect timeline.dial(332s, "B", "C", [4]) == ["connected C4 4 direct\n"]
+    expect dial_at(332s, "B", "C", [4]) == ["connected C4 4 direct\n"]
     expect dial_cities("B", "C", 5) == "refused C5 1\n"
     expect send("engineer", "refusals\n")
       .contains(" path=B/A/C redial=false free=1,4 reserve=1,0 price=0.58,0.00 ")
 
-    expect timeline.first_link(341s) == "busy=3 reserve=0 load=0.39 recent_load=0.00"
+    expect first_link(341s) == "busy=3 reserve=0 load=0.39 recent_load=0.00"
     expect dial_cities("B", "C", 6) == "connected C6 5 via A\n"
   })
 }
 
 test "the recent load covers the periods that have closed, up to three" with scenarios {
-  with_timeline("A B 4\nA C 4\nB C 1\n", timeline => {
-    expect timeline.dial(1s, "A", "B", [1, 2, 3]).all(told => told.ends_with(" direct\n"))
-    expect timeline.first_link(5s) == "busy=3 reserve=0 load=0.00 recent_load=0.00"
-    expect timeline.first_link(21s) == "busy=3 reserve=1 load=2.85 recent_load=2.85"
-    expect timeline.first_link(101s) == "busy=3 reserve=1 load=2.97 recent_load=0.00"
+  with_relay("A B 4\nA C 4\nB C 1\n", () => {
+    expect dial_at(1s, "A", "B", [1, 2, 3]).all(told => told.ends_with(" direct\n"))
+    expect first_link(5s) == "busy=3 reserve=0 load=0.00 recent_load=0.00"
+    expect first_link(21s) == "busy=3 reserve=1 load=2.85 recent_load=2.85"
+    expect first_link(101s) == "busy=3 reserve=1 load=2.97 recent_load=0.00"
   })
 }
 
 // A to B has one session of a second, and is much later filled by two detours.
-fn with_link_full_of_detours(scenario: fn(Timeline)) {
-  with_timeline("A B 2\nB C 2\n", timeline => {
-    expect timeline.dial(101s, "A", "B", [1]) == ["connected B1 1 direct\n"]
-    timeline.wait_until(102s)
+fn with_link_full_of_detours(scene: fn()) {
+  with_relay("A B 2\nB C 2\n", () => {
+    expect dial_at(101s, "A", "B", [1]) == ["connected B1 1 direct\n"]
+    wait_until(102s)
     expect send("A1", "hangup\n") == "ended B1\n"
-    expect timeline.dial(301s, "A", "C", [2, 3]).all(told => told.ends_with(" via B\n"))
-    scenario(timeline)
+    expect dial_at(301s, "A", "C", [2, 3]).all(told => told.ends_with(" via B\n"))
+    scene()
   })
 }
 
 test "a link with no recent session borrows the backbone's recent mean length" with scenarios {
-  with_link_full_of_detours(timeline => {
-    expect timeline.dial(305s, "A", "B", [4, 5, 6]).all(told => told.starts_with("blocked "))
-    expect timeline.first_link(331s) == "busy=2 reserve=2 load=0.01 recent_load=2.90"
+  with_link_full_of_detours(() => {
+    expect dial_at(305s, "A", "B", [4, 5, 6]).all(told => told.starts_with("blocked "))
+    expect first_link(331s) == "busy=2 reserve=2 load=0.01 recent_load=2.90"
     for pair in [2, 3] {
       expect send("A{pair}", "say still here\n") == ""
       expect receive("C{pair}") == "said still here\n"
@@ -572,14 +553,14 @@ test "a link with no recent session borrows the backbone's recent mean length" w
 }
 
 test "redials add nothing to the recent load" with scenarios {
-  with_link_full_of_detours(timeline => {
-    expect timeline.dial(305s, "A", "B", [4]) == ["blocked B4\n"]
+  with_link_full_of_detours(() => {
+    expect dial_at(305s, "A", "B", [4]) == ["blocked B4\n"]
     for time in [306s, 307s] {
-      timeline.wait_until(time)
+      wait_until(time)
       expect dial("A4", "B4") == "blocked B4\n"
     }
 
-    expect timeline.first_link(331s) == "busy=2 reserve=0 load=0.01 recent_load=0.97"
+    expect first_link(331s) == "busy=2 reserve=0 load=0.01 recent_load=0.97"
   })
 }
 
@@ -603,13 +584,13 @@ fn main_whose_second_update_panics() -> u8 {
 test "an update that panics is logged and dropped, and sessions and later updates go on"
     with scenarios {
   sim.allow_panics(1)
-  with_timeline("A B 4\nA C 4\nB C 1\n", main_whose_second_update_panics, timeline => {
-    expect timeline.dial(1s, "A", "B", [1]) == ["connected B1 1 direct\n"]
-    expect timeline.dial(12s, "A", "B", [2, 3, 4]).all(told => told.ends_with(" direct\n"))
-    expect timeline.dial(15s, "A", "B", [5]) == ["connected B5 5 via C\n"]
+  with_relay("A B 4\nA C 4\nB C 1\n", program: main_whose_second_update_panics, () => {
+    expect dial_at(1s, "A", "B", [1]) == ["connected B1 1 direct\n"]
+    expect dial_at(12s, "A", "B", [2, 3, 4]).all(told => told.ends_with(" direct\n"))
+    expect dial_at(15s, "A", "B", [5]) == ["connected B5 5 via C\n"]
     (since, before) = (checkpoint(), send("engineer", "report\n"))
 
-    expect timeline.first_link(21s) == "busy=4 reserve=0 load=0.90 recent_load=0.90"
+    expect first_link(21s) == "busy=4 reserve=0 load=0.90 recent_load=0.90"
     expect since.was_logged("the reserves weren't updated") and since.exit_codes().is_empty()
     expect send("engineer", "report\n") == before
     for pair in 1..=5 {
@@ -617,7 +598,7 @@ test "an update that panics is logged and dropped, and sessions and later update
       expect receive("B{pair}") == "said still here\n"
     }
 
-    expect timeline.first_link(31s) == "busy=4 reserve=1 load=3.27 recent_load=3.27"
+    expect first_link(31s) == "busy=4 reserve=1 load=3.27 recent_load=3.27"
   })
 }
 
@@ -626,7 +607,7 @@ fn become_operator(connection: Str) {
 }
 
 test "the key makes a connection an operator, before or after it attaches" with scenarios {
-  with_options(key_option, () => {
+  with_relay(() => {
     become_operator("ann")
     attach("ann", "A")
     attach("bob", "B")
@@ -637,7 +618,7 @@ test "the key makes a connection an operator, before or after it attaches" with 
 
 test "an operator may be silent for ever, and doesn't hold up a shutdown" with scenarios {
   is_attached = each(false, true)
-  with_options(key_option, () => {
+  with_relay(() => {
     become_operator("ann")
     if is_attached { attach("ann", "A") }
     wait(24h)
@@ -659,7 +640,7 @@ test "a wrong key closes the connection, and no key is shown or logged" with sce
     ("operator {the_key} {the_key}", "error bad_command\n"),
   )
 
-  with_options(key_option, () => {
+  with_relay(() => {
     reply = write_bytes("guesser", "{line}\noperator {the_key}\n", 1s)
     expect reply.bytes().utf8_lossy() == answer and reply.is_closed()
 
@@ -672,16 +653,21 @@ test "a wrong key closes the connection, and no key is shown or logged" with sce
 }
 
 test "without the option, every key is wrong" with scenarios {
-  with_relay(() => {
+  with_relay(has_key: false, () => {
     reply = write_bytes("operator", "operator {the_key}\n", 1s)
     expect reply.bytes() == "error wrong_key\n" and reply.is_closed()
+
+    // Callers need no key.
+    expect dial_cities("A", "B", 1) == "connected B1 1 direct\n"
+    expect send("A1", "say hi\n") == "" and receive("B1") == "said hi\n"
+    expect_shown("link A/B", "busy=1")
   })
 }
 
 test "a key file that is bad or missing stops the start, and isn't quoted" with scenarios {
   contents: [u8] = each("short", "", "{the_key} {the_key}", concat([the_key, [0xff]]))
   name = each("key.txt", "other.txt")
-  files: List<(Str, [u8])> = [("backbone.txt", backbone), (name, contents)]
+  files: List<(Str, [u8])> = [("backbone.txt", five_cities), (name, contents)]
   scenarios.run(main, autostart: false, files: files, () => {
     ended = scenarios.run_command((usual_options + key_option).join(" "))
     expect ended.exit_code == 1 and ended.stdout == ""
@@ -722,7 +708,7 @@ fn hang_up(caller: Str, partner: Str) {
 }
 
 test "a resize that can't be done gives its first error, and changes nothing" with scenarios {
-  with_timeline(triangle, _ => {
+  with_relay(triangle, () => {
     before = full_report()
     become_operator("ann")
     attach("bob", "A")
@@ -745,7 +731,7 @@ test "a resize that can't be done gives its first error, and changes nothing" wi
 }
 
 test "a connection that takes over an operator's name isn't an operator" with scenarios {
-  with_options(key_option, () => {
+  with_relay(() => {
     attach("ann", "A")
     become_operator("ann")
     expect send("ann", "resize A B 10000\n") == "resized A/B circuits=10000 target=10000\n"
@@ -757,8 +743,8 @@ test "a connection that takes over an operator's name isn't an operator" with sc
 }
 
 test "a link shrinks to its target as its sessions end" with scenarios {
-  with_timeline(triangle, timeline => {
-    expect timeline.dial(1s, "A", "B", [1, 2, 3]).all(told => told.ends_with(" direct\n"))
+  with_relay(triangle, () => {
+    expect dial_at(1s, "A", "B", [1, 2, 3]).all(told => told.ends_with(" direct\n"))
     expect resize("B A 1") == "resized A/B circuits=3 target=1\n"
     expect dial_cities("A", "B", 4) == "connected B4 4 via C\n"
 
@@ -778,8 +764,8 @@ test "a link shrinks to its target as its sessions end" with scenarios {
 }
 
 test "a link that carries detours can be drained and brought back" with scenarios {
-  with_timeline(line_of_three, timeline => {
-    expect timeline.dial(1s, "A", "C", [1, 2]).all(told => told.ends_with(" via B\n"))
+  with_relay(line_of_three, () => {
+    expect dial_at(1s, "A", "C", [1, 2]).all(told => told.ends_with(" via B\n"))
     expect resize("A B 0") == "resized A/B circuits=2 target=0\n"
     hang_up("A1", "C1")
     expect_shown("link A/B", "circuits=1 busy=1")
@@ -792,12 +778,12 @@ test "a link that carries detours can be drained and brought back" with scenario
 }
 
 test "a link's reserve follows its target, at once and at each update" with scenarios {
-  with_timeline(triangle, timeline => {
-    expect timeline.dial(1s, "A", "B", [1, 2, 3]).all(told => told.ends_with(" direct\n"))
-    timeline.wait_until(21s)
+  with_relay(triangle, () => {
+    expect dial_at(1s, "A", "B", [1, 2, 3]).all(told => told.ends_with(" direct\n"))
+    wait_until(21s)
     expect_shown("link A/B", "reserve=1 load=2.85")
 
-    timeline.wait_until(22s)
+    wait_until(22s)
     for (target, fields) in [
       (8, "circuits=8 reserve=0"),
       (0, "circuits=3 reserve=0"),
@@ -807,22 +793,22 @@ test "a link's reserve follows its target, at once and at each update" with scen
       expect_shown("link A/B", fields)
     }
 
-    timeline.wait_until(31s)
+    wait_until(31s)
     expect_shown("link A/B", "circuits=3 busy=3 reserve=2 load=2.90 target=2")
   })
 }
 
 test "a link that shrinks gives up its oldest pending refusals" with scenarios {
-  with_timeline(triangle, timeline => {
-    expect timeline.dial(1s, "A", "B", [1, 2, 3]).all(told => told.ends_with(" direct\n"))
+  with_relay(triangle, () => {
+    expect dial_at(1s, "A", "B", [1, 2, 3]).all(told => told.ends_with(" direct\n"))
     expect dial_cities("B", "C", 4) == "connected C4 4 direct\n"
-    timeline.wait_until(21s)
+    wait_until(21s)
     _ = tasks.map([1, 2, 3], pair => hang_up("A{pair}", "B{pair}"))
 
-    timeline.wait_until(22s)
+    wait_until(22s)
     _ = resize("A B 2")
-    expect timeline.dial(22.7s, "B", "C", [5, 6]).all(told => told.starts_with("refused "))
-    timeline.wait_until(23s)
+    expect dial_at(22.7s, "B", "C", [5, 6]).all(told => told.starts_with("refused "))
+    wait_until(23s)
     reasons = "path=B/A/C redial=false free=2,4 reserve=2,0 price=0.51,0.00"
     for id in [1, 2] {
       expect_shown("refusal {id}", "{reasons} protected=pending,pending")
@@ -832,7 +818,7 @@ test "a link that shrinks gives up its oldest pending refusals" with scenarios {
     expect_shown("refusal 1", "{reasons} protected=none,pending")
     expect_shown("refusal 2", "{reasons} protected=pending,pending")
 
-    timeline.wait_until(24s)
+    wait_until(24s)
     expect dial_cities("A", "B", 7) == "connected B7 5 direct\n"
     expect_shown("refusal 2", "protected=5,pending")
     expect_shown("total", "protected=1")
@@ -840,16 +826,16 @@ test "a link that shrinks gives up its oldest pending refusals" with scenarios {
 }
 
 test "an added link is listed last, and measured from when it was added" with scenarios {
-  with_timeline(line_of_three, timeline => {
-    expect timeline.dial(1s, "A", "C", [1]) == ["connected C1 1 via B\n"]
-    timeline.wait_until(105s)
+  with_relay(line_of_three, () => {
+    expect dial_at(1s, "A", "C", [1]) == ["connected C1 1 via B\n"]
+    wait_until(105s)
     expect resize("C A 0") == "resized C/A circuits=0 target=0\n"
     expect full_report().lines()[2].starts_with("link C/A ")
     expect_shown("link C/A", "load=0.00")
-    expect timeline.dial(106s, "A", "C", [2]) == ["connected C2 2 via B\n"]
-    expect timeline.dial(107s, "A", "C", [3]) == ["blocked C3\n"]
+    expect dial_at(106s, "A", "C", [2]) == ["connected C2 2 via B\n"]
+    expect dial_at(107s, "A", "C", [3]) == ["blocked C3\n"]
 
-    timeline.wait_until(121s)
+    wait_until(121s)
     expect_shown(
       "link C/A",
       "reserve=0 arrivals_per_s=0.133 mean_length_s=14.000 load=1.87 recent_load=1.87",
@@ -862,7 +848,7 @@ test "an added link is listed last, and measured from when it was added" with sc
 }
 
 test "an added link carries detours at once, and a restart goes back to the file" with scenarios {
-  with_timeline("A B 1\nC D 1\n", _ => {
+  with_relay("A B 1\nC D 1\n", () => {
     before = full_report()
     expect dial_cities("A", "C", 1) == "blocked C1\n"
     expect resize("B C 1") == "resized B/C circuits=1 target=1\n"
@@ -877,7 +863,7 @@ test "an added link carries detours at once, and a restart goes back to the file
 }
 
 test "a 5,000th link can be added, and after that links can only be resized" with scenarios {
-  with_timeline(List.filled_by(4999, i => "hub c{i} 1\n").join(""), _ => {
+  with_relay(List.filled_by(4999, i => "hub c{i} 1\n").join(""), () => {
     expect resize("c0 c1 1") == "resized c0/c1 circuits=1 target=1\n"
     expect resize("c0 c2 1") == "error too_many_links\n"
     expect resize("c0 c0 1") == "error same_city\n"
@@ -886,7 +872,7 @@ test "a 5,000th link can be added, and after that links can only be resized" wit
 }
 
 test "operators and pairs that act at once add a link once, and never overfill it" with scenarios {
-  with_timeline("A B 1\nC D 1\n", _ => {
+  with_relay("A B 1\nC D 1\n", () => {
     for i in 0..4 {
       attach("A{i}", "A")
       attach("D{i}", "D")
@@ -911,20 +897,20 @@ test "operators and pairs that act at once add a link once, and never overfill i
 
 test "until an added link's first update, a refusal lasts the backbone's mean length"
     with scenarios {
-  with_timeline(line_of_three, timeline => {
-    expect timeline.dial(1s, "A", "B", [1, 2]).all(told => told.ends_with(" direct\n"))
-    timeline.wait_until(21s)
+  with_relay(line_of_three, () => {
+    expect dial_at(1s, "A", "B", [1, 2]).all(told => told.ends_with(" direct\n"))
+    wait_until(21s)
     hang_up("A1", "B1")
 
-    timeline.wait_until(22s)
+    wait_until(22s)
     expect resize("A C 0") == "resized A/C circuits=0 target=0\n"
-    expect timeline.dial(22.9s, "A", "C", [3]) == ["refused C3 1\n"]
+    expect dial_at(22.9s, "A", "C", [3]) == ["refused C3 1\n"]
     expect_shown("refusal 1", "protected=pending,pending")
     expect_shown("link A/C", "mean_length_s=0.000")
 
-    timeline.wait_until(41s)
+    wait_until(41s)
     expect_shown("refusal 1", "protected=pending,pending")
-    timeline.wait_until(42s)
+    wait_until(42s)
     expect_shown("refusal 1", "protected=none,none")
   })
 }
@@ -938,14 +924,14 @@ fn busy_counts() -> Text {
   full_report().words().filter_map(w => w.strip_prefix("busy=")).join(" ")
 }
 
-fn with_full_diamond(scenario: fn()) {
-  with_timeline(diamond, timeline => {
+fn with_full_diamond(scene: fn()) {
+  with_relay(diamond, () => {
     for pair in 1..=4 {
       expect dial_cities("A", "B", pair) == "connected B{pair} {pair} direct\n"
     }
 
-    scenario()
-    timeline.wait_until(9.9s)  // There has been no update.
+    scene()
+    wait_until(9.9s)  // There has been no update.
   })
 }
 
@@ -982,7 +968,7 @@ test "a reroute stops at the target, and takes no session number" with scenarios
 
 test "a detour moves to another, then to an added link, and frees that when it ends"
     with scenarios {
-  with_timeline("A B 1\nB C 1\nA D 1\nC D 1\n", _ => {
+  with_relay("A B 1\nB C 1\nA D 1\nC D 1\n", () => {
     expect dial_cities("A", "C", 1) == "connected C1 1 via B\n"
     _ = resize("B C 0")
     expect reroute("B C") == "rerouted B/C moved=1 circuits=0 target=0\n"
@@ -1000,7 +986,7 @@ test "a detour moves to another, then to an added link, and frees that when it e
 }
 
 test "a session that can't be moved stays, and the next is tried" with scenarios {
-  with_timeline("A B 2\nB C 1\nA D 1\nC D 1\n", _ => {
+  with_relay("A B 2\nB C 1\nA D 1\nC D 1\n", () => {
     expect dial_cities("A", "B", 1) == "connected B1 1 direct\n"
     expect dial_cities("A", "C", 2) == "connected C2 2 via B\n"
     _ = resize("A B 0")
@@ -1010,7 +996,7 @@ test "a session that can't be moved stays, and the next is tried" with scenarios
 }
 
 test "a reroute that can't be done gives its first error, and changes nothing" with scenarios {
-  with_timeline(diamond, _ => {
+  with_relay(diamond, () => {
     expect dial_cities("A", "B", 1) == "connected B1 1 direct\n"
     _ = resize("A B 0")
     before = full_report()
@@ -1033,41 +1019,41 @@ test "a reroute that can't be done gives its first error, and changes nothing" w
 }
 
 test "a move credits no refusal, and changes no total or measurement" with scenarios {
-  with_timeline(triangle, timeline => {
-    told = timeline.dial(1s, "A", "B", [1, 2, 3, 4, 5])
+  with_relay(triangle, () => {
+    told = dial_at(1s, "A", "B", [1, 2, 3, 4, 5])
     expect told.count(line => line.ends_with(" direct\n")) == 4
     expect told.any(line => line.ends_with(" 5 via C\n"))
     first = 1 + (told.find_where(line => line.ends_with(" 1 direct\n")) else panic("it's direct"))
-    timeline.wait_until(21s)
+    wait_until(21s)
     hang_up("A{first}", "B{first}")
-    expect timeline.dial(22.3s, "B", "C", [6]) == ["refused C6 1\n"]
+    expect dial_at(22.3s, "B", "C", [6]) == ["refused C6 1\n"]
     expect_shown("refusal 1", "path=B/A/C protected=pending,pending")
 
-    timeline.wait_until(23s)
+    wait_until(23s)
     _ = resize("B C 0")
     expect reroute("B C") == "rerouted B/C moved=1 circuits=0 target=0\n"
     expect busy_counts() == "4 0 0"
     expect_shown("refusal 1", "protected=none,pending")
     expect_shown("total", "direct=4 detoured=1 refused=1 protected=0")
 
-    timeline.wait_until(31s)
+    wait_until(31s)
     expect_shown("link A/B", "arrivals_per_s=0.167 load=4.53")
   })
 }
 
 test "an operator can reroute long after a silent stranger has been dropped" with scenarios {
-  with_timeline(diamond, timeline => {
-    timeline.wait_until(1s)
+  with_relay(diamond, () => {
+    wait_until(1s)
     expect receive("stranger") == ""
     become_operator("ann")
-    timeline.wait_until(300s)
+    wait_until(300s)
     expect write_bytes("stranger", "", 200ms).is_closed()
     expect send("ann", "reroute A B\n") == "rerouted A/B moved=0 circuits=4 target=4\n"
   })
 }
 
 test "a session stays on a drained link while its only detour is reserved" with scenarios {
-  with_options(key_option, () => {
+  with_relay(() => {
     crowd_a_to_c()
     _ = resize("A B 0")
     expect_shown("link A/C", "circuits=2 busy=1 reserve=2")
@@ -1080,7 +1066,7 @@ test "a session stays on a drained link while its only detour is reserved" with 
 }
 
 test "a session that is moved while its reader is behind loses nothing" with scenarios {
-  with_options(key_option, () => {
+  with_relay(() => {
     expect dial_cities("A", "B", 1) == "connected B1 1 direct\n"
     expected = speech("said", 200) + "ended A1\n"
     (ending, heard) = tasks.all(
@@ -1100,7 +1086,7 @@ test "a session that is moved while its reader is behind loses nothing" with sce
 
 test "reroutes, calls, text and hangups at once lose no circuit and overfill no link"
     with scenarios {
-  with_timeline("A B 3\nA C 3\nB C 3\n", _ => {
+  with_relay("A B 3\nA C 3\nB C 3\n", () => {
     for pair in 1..=3 { expect dial_cities("A", "B", pair).ends_with(" direct\n") }
     attach("A4", "A")
     attach("C4", "C")
@@ -1189,29 +1175,27 @@ fn Phone.hear_numbered(edit self, lines: Size, digits: Size) {
 
 // Ann reads while she talks. Bob reads a line only once he has written his answers to the last.
 fn converse(lines: Size, digits: Size, answers: Size, answer_digits: Size) {
-  with_relay(() => {
-    (ann, bob) = ann_and_bob()
-    socket = ann.socket.id()
-    var phones = [take ann, take bob]
-    _ = tasks.all(
-      () => tasks.each(edit phones, (position, phone) => {
-        if position == 0 { return phone.hear_numbered(lines * answers, answer_digits) }
-        for i in 0..lines {
-          expect phone.hear() == "said {i.zero_pad(digits)}"
-          for j in 0..answers {
-            phone.send("say {(i * answers + j).zero_pad(answer_digits)}\n")
-          }
+  (ann, bob) = ann_and_bob()
+  socket = ann.socket.id()
+  var phones = [take ann, take bob]
+  _ = tasks.all(
+    () => tasks.each(edit phones, (position, phone) => {
+      if position == 0 { return phone.hear_numbered(lines * answers, answer_digits) }
+      for i in 0..lines {
+        expect phone.hear() == "said {i.zero_pad(digits)}"
+        for j in 0..answers {
+          phone.send("say {(i * answers + j).zero_pad(answer_digits)}\n")
         }
-      }),
-      () => { expect Net.write(socket, numbered(lines, digits)) is :sent },
-    )
+      }
+    }),
+    () => { expect Net.write(socket, numbered(lines, digits)) is :sent },
+  )
 
-    expect_shown("link A/B", "busy=1")
-  })
+  expect_shown("link A/B", "busy=1")
 }
 
 test "a caller that says more than it hears isn't cut off" with scenarios {
-  converse(lines: 500, digits: 1000, answers: 2, answer_digits: 1000)
+  with_relay(() => converse(lines: 500, digits: 1000, answers: 2, answer_digits: 1000))
 }
 
 type Percent = Int where 0 <= it <= 100
@@ -1224,7 +1208,7 @@ test "while both callers keep reading, all of their text passes, however much ea
   answers: Answers,
   answer_length: Percent,
 ) with scenarios {
-  converse(lines, 4092 - 40 * length, answers, 4092 - 40 * answer_length)
+  with_relay(() => converse(lines, 4092 - 40 * length, answers, 4092 - 40 * answer_length))
 }
 
 type Leaving = hangs_up | quits | talks_nonsense | stops_sending
@@ -1241,30 +1225,28 @@ fn Phone.leave(self, leaving: Leaving) {
 // Ann leaves while bob still has her text to read, so his later answers
 // are rejected. He reads a line only once he has written his answers to the last.
 fn answer_after_the_end(lines: Size, answers: Size, leaving: Leaving, bobs_leaving: Leaving) {
-  with_relay(() => {
-    var (ann, bob) = ann_and_bob()
-    ann.send(numbered(lines, 60))
-    ann.leave(leaving)
-    wait(1s)
-    for i in 0..lines {
-      expect bob.hear() == "said {i.zero_pad(60)}"
-      bob.send(numbered(answers, 60))
-    }
+  var (ann, bob) = ann_and_bob()
+  ann.send(numbered(lines, 60))
+  ann.leave(leaving)
+  wait(1s)
+  for i in 0..lines {
+    expect bob.hear() == "said {i.zero_pad(60)}"
+    bob.send(numbered(answers, 60))
+  }
 
-    bob.leave(bobs_leaving)
-    expect bob.hear() == "ended ann"
-    for _ in 0..lines * answers { expect bob.hear() == "error not_connected" }
-    match bobs_leaving {
-      :hangs_up => expect bob.hear() == "error no_call"
-      :quits => expect bob.hear() == "bye"
-      :talks_nonsense => expect bob.hear() == "error bad_command"
-      :stops_sending => expect bob.hear() fails :closed
-    }
-  })
+  bob.leave(bobs_leaving)
+  expect bob.hear() == "ended ann"
+  for _ in 0..lines * answers { expect bob.hear() == "error not_connected" }
+  match bobs_leaving {
+    :hangs_up => expect bob.hear() == "error no_call"
+    :quits => expect bob.hear() == "bye"
+    :talks_nonsense => expect bob.hear() == "error bad_command"
+    :stops_sending => expect bob.hear() fails :closed
+  }
 }
 
 test "a caller that is still answering when its partner hangs up hears the rest" with scenarios {
-  answer_after_the_end(lines: 500, answers: 50, :hangs_up, :quits)
+  with_relay(() => answer_after_the_end(lines: 500, answers: 50, :hangs_up, :quits))
 }
 
 // The errors run up to more than the network and an outbox hold.
@@ -1274,7 +1256,7 @@ test "however a session ends, answers that come too late cost no text, and each 
   leaving: Leaving,
   bobs_leaving: Leaving,
 ) with scenarios {
-  answer_after_the_end(2 * lines, answers, leaving, bobs_leaving)
+  with_relay(() => answer_after_the_end(2 * lines, answers, leaving, bobs_leaving))
 }
 
 type Aside = none_at_all | cities | report | bad_text | call
@@ -1441,41 +1423,41 @@ test "a caller that accepts some of its output in each minute isn't dropped" wit
 
 // X to Y is filled by 100 sessions that never end. At `time`, one pair is blocked on A to B, which
 // is otherwise empty.
-fn with_one_blocked_pair(time: Duration, scenario: fn(Timeline)) {
-  with_timeline("X Y 100\nA B 10\nB C 10\n", options: ["--window", "30s"], timeline => {
-    // `timeline.dial` takes over half a second to ring.
+fn with_one_blocked_pair(time: Duration, scene: fn()) {
+  with_relay("X Y 100\nA B 10\nB C 10\n", options: ["--window", "30s"], () => {
+    // `dial_at` takes over half a second to ring.
     _callers = tasks.map_index(100, pair => {
       attach("Y{pair}", "Y")
       caller = Phone("X{pair}", "X")
       caller.send("call Y{pair}\n")
-      timeline.wait_until(0.5s)
+      wait_until(0.5s)
       expect send("Y{pair}", "call X{pair}\n").ends_with(" direct\n")
       caller
     })
 
-    timeline.wait_until(time - 1s)
+    wait_until(time - 1s)
     _ = resize("A B 0")
-    expect timeline.dial(time, "A", "B", [100]) == ["blocked B100\n"]
+    expect dial_at(time, "A", "B", [100]) == ["blocked B100\n"]
     _ = resize("A B 10")
-    timeline.wait_until(time + 1s)
-    scenario(timeline)
+    wait_until(time + 1s)
+    scene()
   })
 }
 
 test "one blocked pair doesn't close an empty link to detours" with scenarios {
-  with_one_blocked_pair(32.5s, timeline => {
+  with_one_blocked_pair(32.5s, () => {
     expect_shown("link A/B", "busy=0 reserve=3 mean_length_s=30.000 load=1.00 recent_load=10.00")
     expect_shown("link X/Y", "mean_length_s=3000.000")
     expect dial_cities("A", "C", 101) == "connected C101 101 via B\n"
 
-    timeline.wait_until(37.5s)
+    wait_until(37.5s)
     expect_shown("link A/B", "reserve=0 load=1.00 recent_load=0.00")
   })
 }
 
 test "a borrowed mean length is limited by the window's length, even before one has passed"
     with scenarios {
-  with_one_blocked_pair(10.5s, _ => {
+  with_one_blocked_pair(10.5s, () => {
     expect_shown("link A/B", "reserve=3 mean_length_s=10.500 load=0.95 recent_load=10.00")
   })
 }
@@ -1511,7 +1493,7 @@ test "a line of any white space changes nothing, on any connection" (spaces: Lis
     with scenarios {
   blank =
     concat(spaces.first_items(4096).map(at => " \t\r\u{c}".bytes[at..at + 1])).utf8_lossy() + "\n"
-  with_options(key_option, () => {
+  with_relay(() => {
     for (connection, line, reply) in [
       ("ann", "cities", "cities A B C D E\n"),
       ("ann", "operator {the_key}", "operator ok\n"),
