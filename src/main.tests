@@ -41,10 +41,14 @@ fn attach(name: Str, city: Str) {
   expect send(name, "attach {name} {city}\n") == "attached {name} {city}\n"
 }
 
-// Has two callers ask for each other, and returns what the first is told of the outcome.
-fn dial(caller: Str, callee: Str) -> Text {
+fn ring(caller: Str, callee: Str) {
   expect send(caller, "call {callee}\n") == "calling {callee}\n"
   expect receive(callee) == "ring {caller}\n"
+}
+
+// Has two callers ask for each other, and returns what the first is told of the outcome.
+fn dial(caller: Str, callee: Str) -> Text {
+  ring(caller, callee)
   answer = send(callee, "call {caller}\n")
   outcome = receive(caller)
   expect answer == outcome.replace(" {callee}", " {caller}")
@@ -89,9 +93,7 @@ test "quit, a bad line and a long line each close the connection" with scenarios
 
   with_relay(() => {
     attach("ann", "A")
-    reply = write_bytes("ann", "{line}\ncities\n", 1s)
-    expect reply.bytes().utf8_lossy() == answer
-    expect reply.is_closed()
+    expect_last_words("ann", "{line}\ncities\n", answer)
     attach("ann", "B")
   })
 }
@@ -104,8 +106,7 @@ test "a silent connection is dropped after a minute, unless it has attached" wit
     expect write_bytes("stranger", "", 10s).is_closed()
 
     wait(24h)
-    expect send("A1", "say still here\n") == ""
-    expect receive("B1") == "said still here\n"
+    expect_text_passes("A1", "B1")
   })
 }
 
@@ -252,21 +253,16 @@ test "pairs that all talk and leave at once hear only each other, and free every
       expect text.trim_suffix("ended {peer}\n") == "said {peer} 1\nsaid {peer} 2\nsaid {peer} 3\n"
     }
 
-    expect send("engineer", "report\n").count(" busy=0 ") == 5
+    expect busy_counts() == "0 0 0 0 0"
   })
-}
-
-// Numbered lines that begin with `verb`. 200 of them are more than the network and an outbox hold.
-fn speech(verb: Str, lines: Size) -> Text {
-  List.filled_by(lines, i => "{verb} {i} {"x".repeat(1000)}\n").join("")
 }
 
 test "a slow reader holds its partner back, and loses nothing" with scenarios {
   with_relay(() => {
     expect dial_cities("A", "B", 1) == "connected B1 1 direct\n"
-    expected = speech("said", 200) + "ended A1\n"
+    expected = numbered(200, 1000, "said") + "ended A1\n"
     (ending, heard) = tasks.all(
-      () => write_bytes("A1", speech("say", 200) + "hangup\n", 30s).bytes().utf8_lossy(),
+      () => write_bytes("A1", numbered(200, 1000) + "hangup\n", 30s).bytes().utf8_lossy(),
       () => {
         wait(10s)
         expect dial_cities("A", "B", 2) == "connected B2 2 via C\n"  // The link is still held.
@@ -282,7 +278,7 @@ test "a slow reader holds its partner back, and loses nothing" with scenarios {
 test "a caller that stops reading is dropped, and its partner goes on" with scenarios {
   with_relay(() => {
     expect dial_cities("A", "B", 1) == "connected B1 1 direct\n"
-    expect write_bytes("A1", speech("say", 120), 3m).bytes().starts_with("ended B1\n")
+    expect write_bytes("A1", numbered(120, 1000), 3m).bytes().starts_with("ended B1\n")
     expect dial_cities("A", "B", 2) == "connected B2 2 direct\n"
   })
 }
@@ -290,7 +286,7 @@ test "a caller that stops reading is dropped, and its partner goes on" with scen
 test "a shutdown doesn't wait for a caller that is held back" with scenarios {
   with_relay(() => {
     expect dial_cities("A", "B", 1) == "connected B1 1 direct\n"
-    expect send("A1", speech("say", 120)) == ""
+    expect send("A1", numbered(120, 1000)) == ""
     since = checkpoint()
     send_sigterm()
     expect since.exit_codes() == [0]
@@ -306,7 +302,7 @@ fn crowd_a_to_c() {
   expect dial_cities("A", "B", 3) == "connected B3 3 direct\n"
   expect dial_cities("A", "C", 4) == "blocked C4\n"
   wait(20s)
-  expect send("A1", "hangup\n") == "ended C1\n" and receive("C1") == "ended A1\n"
+  hang_up("A1", "C1")
 }
 
 test "a busy link refuses detours, and allows them again once it's quiet" with scenarios {
@@ -316,7 +312,7 @@ test "a busy link refuses detours, and allows them again once it's quiet" with s
     expect dial_cities("A", "D", 6) == "refused D6 2\n"
     expect dial("A1", "C1") == "connected C1 4 direct\n"
 
-    expect send("A1", "hangup\n") == "ended C1\n"
+    hang_up("A1", "C1")
     wait(6m)
     expect dial("A5", "B5") == "connected B5 5 via C\n"
   })
@@ -329,8 +325,7 @@ test "a detour goes on while the reserves of its links rise and fall" with scena
     for pair in 3..7 { expect dial_cities("C", "D", pair) == "blocked D{pair}\n" }
     for pause in [20s, 10m] {
       wait(pause)
-      expect send("A1", "say still here\n") == ""
-      expect receive("D1") == "said still here\n"
+      expect_text_passes("A1", "D1")
     }
   })
 }
@@ -341,7 +336,7 @@ test "the report shows each link's load and reserve, and what became of each pai
     expect dial_cities("A", "B", 5) == "refused B5 1\n"
     expect dial("A4", "A5") == "connected A5 4 local\n"
     expect dial_cities("B", "D", 6) == "connected D6 5 via C\n"
-    report = send("engineer", "report\n")
+    report = full_report()
     lines = report.lines()
     expect lines.size == 8
     expect lines[1].starts_with("link A/C circuits=2 busy=1 reserve=2 arrivals_per_s=0.150 ")
@@ -366,13 +361,12 @@ test "a pair that redials counts as one arrival, until it pauses or is carried" 
     wait(10s)
     expect dial("D2", "E2") == "blocked E2\n"  // This is the third arrival.
 
-    expect send("D1", "hangup\n") == "ended E1\n"
+    hang_up("D1", "E1")
     expect dial("D2", "E2") == "connected E2 2 direct\n"
-    expect send("D2", "hangup\n") == "ended E2\n" and receive("E2") == "ended D2\n"
+    hang_up("D2", "E2")
     expect dial("D2", "E2") == "connected E2 3 direct\n"  // This is the fourth, within 20 seconds.
     wait(5s)
-    expect send("engineer", "report\n")
-      .contains("D/E circuits=1 busy=1 reserve=1 arrivals_per_s=0.200 ")
+    expect_shown("link D/E", "circuits=1 busy=1 reserve=1 arrivals_per_s=0.200")
   })
 }
 
@@ -410,8 +404,7 @@ test "a pair is still redialing after it tries others, or reconnects" with scena
     }
 
     wait(10s)
-    expect send("engineer", "report\n")
-      .contains("D/E circuits=1 busy=1 reserve=1 arrivals_per_s=0.200 ")
+    expect_shown("link D/E", "circuits=1 busy=1 reserve=1 arrivals_per_s=0.200")
   })
 }
 
@@ -423,8 +416,7 @@ test "a name that has moved to another city makes a new pair" with scenarios {
     attach("E1", "B")
     expect dial("A1", "E1") == "connected E1 1 direct\n"
     wait(10s)
-    expect send("engineer", "report\n")
-      .contains("A/B circuits=1 busy=1 reserve=0 arrivals_per_s=0.100 ")
+    expect_shown("link A/B", "circuits=1 busy=1 reserve=0 arrivals_per_s=0.100")
   })
 }
 
@@ -434,7 +426,7 @@ test "a pair that was blocked and is then refused is credited with whom that pro
     crowd_a_to_c()
     expect dial("A1", "C1") == "connected C1 4 direct\n"
     expect dial_cities("A", "B", 5) == "blocked B5\n"
-    expect send("A1", "hangup\n") == "ended C1\n" and receive("C1") == "ended A1\n"
+    hang_up("A1", "C1")
     expect dial("A5", "B5") == "refused B5 1\n"
     expect dial("A1", "C1") == "connected C1 5 direct\n"
     expect send("engineer", "refusals\n").ends_with(" protected=5,pending\nend\n")
@@ -448,9 +440,9 @@ test "a refusal protects nobody once its pair is carried over that detour after 
     expect dial_cities("A", "C", 2) == "connected C2 2 direct\n"
     expect dial_cities("A", "B", 3) == "connected B3 3 direct\n"
     wait(20s)  // A to C now keeps one of its two circuits.
-    expect send("A1", "hangup\n") == "ended C1\n" and receive("C1") == "ended A1\n"
+    hang_up("A1", "C1")
     expect dial_cities("A", "B", 4) == "refused B4 1\n"
-    expect send("A2", "hangup\n") == "ended C2\n" and receive("C2") == "ended A2\n"
+    hang_up("A2", "C2")
     expect dial("A4", "B4") == "connected B4 4 via C\n"
 
     // This one would have fitted just as well if the first try had been granted.
@@ -465,11 +457,11 @@ test "--window says how soon arrivals are measured, and how soon they're forgott
     forgotten = "D/E circuits=1 busy=1 reserve=0 arrivals_per_s=0.000 "
     for pause in [1s, 25s] {
       wait(pause)
-      expect not send("engineer", "report\n").contains(forgotten)
+      expect not full_report().contains(forgotten)
     }
 
     wait(5s)
-    expect send("engineer", "report\n").contains(forgotten)
+    expect full_report().contains(forgotten)
   })
 }
 
@@ -490,52 +482,48 @@ fn dial_at(time: Duration, from: Str, to: Str, pairs: [Int]) -> List<Text> {
     (caller, callee) = ("{from}{pair}", "{to}{pair}")
     attach(caller, from)
     attach(callee, to)
-    expect send(caller, "call {callee}\n") == "calling {callee}\n"
-    expect receive(callee) == "ring {caller}\n"
+    ring(caller, callee)
     wait_until(time)
     _ = send(callee, "call {caller}\n")
     receive(caller)
   })
 }
 
-// Some fields of the report's first line at this time.
-fn first_link(time: Duration) -> Text {
-  names: List<Str> = ["busy", "reserve", "load", "recent_load"]
-  wait_until(time)
-  report = send("engineer{time}", "report\n")
-  report.lines()[0].words().filter(field => names.has(field.cut('=').0)).join(" ")
-}
-
 test "a burst after a quiet window raises a reserve, until it's three periods old" with scenarios {
-  with_relay("A B 4\nA C 4\nB C 1\n", () => {
+  with_relay(triangle, () => {
     expect dial_at(301s, "A", "B", [1, 2, 3]).all(told => told.ends_with(" direct\n"))
-    expect first_link(331s) == "busy=3 reserve=1 load=0.29 recent_load=2.90"
+    wait_until(331s)
+    expect_shown("link A/B", "busy=3 reserve=1 load=0.29 recent_load=2.90")
 
     expect dial_at(332s, "B", "C", [4]) == ["connected C4 4 direct\n"]
     expect dial_cities("B", "C", 5) == "refused C5 1\n"
     expect send("engineer", "refusals\n")
       .contains(" path=B/A/C redial=false free=1,4 reserve=1,0 price=0.58,0.00 ")
 
-    expect first_link(341s) == "busy=3 reserve=0 load=0.39 recent_load=0.00"
+    wait_until(341s)
+    expect_shown("link A/B", "busy=3 reserve=0 load=0.39 recent_load=0.00")
     expect dial_cities("B", "C", 6) == "connected C6 5 via A\n"
   })
 }
 
 test "the recent load covers the periods that have closed, up to three" with scenarios {
-  with_relay("A B 4\nA C 4\nB C 1\n", () => {
+  with_relay(triangle, () => {
     expect dial_at(1s, "A", "B", [1, 2, 3]).all(told => told.ends_with(" direct\n"))
-    expect first_link(5s) == "busy=3 reserve=0 load=0.00 recent_load=0.00"
-    expect first_link(21s) == "busy=3 reserve=1 load=2.85 recent_load=2.85"
-    expect first_link(101s) == "busy=3 reserve=1 load=2.97 recent_load=0.00"
+    wait_until(5s)
+    expect_shown("link A/B", "busy=3 reserve=0 load=0.00 recent_load=0.00")
+    wait_until(21s)
+    expect_shown("link A/B", "busy=3 reserve=1 load=2.85 recent_load=2.85")
+    wait_until(101s)
+    expect_shown("link A/B", "busy=3 reserve=1 load=2.97 recent_load=0.00")
   })
 }
 
 // A to B has one session of a second, and is much later filled by two detours.
 fn with_link_full_of_detours(scene: fn()) {
-  with_relay("A B 2\nB C 2\n", () => {
+  with_relay(line_of_three, () => {
     expect dial_at(101s, "A", "B", [1]) == ["connected B1 1 direct\n"]
     wait_until(102s)
-    expect send("A1", "hangup\n") == "ended B1\n"
+    hang_up("A1", "B1")
     expect dial_at(301s, "A", "C", [2, 3]).all(told => told.ends_with(" via B\n"))
     scene()
   })
@@ -544,11 +532,9 @@ fn with_link_full_of_detours(scene: fn()) {
 test "a link with no recent session borrows the backbone's recent mean length" with scenarios {
   with_link_full_of_detours(() => {
     expect dial_at(305s, "A", "B", [4, 5, 6]).all(told => told.starts_with("blocked "))
-    expect first_link(331s) == "busy=2 reserve=2 load=0.01 recent_load=2.90"
-    for pair in [2, 3] {
-      expect send("A{pair}", "say still here\n") == ""
-      expect receive("C{pair}") == "said still here\n"
-    }
+    wait_until(331s)
+    expect_shown("link A/B", "busy=2 reserve=2 load=0.01 recent_load=2.90")
+    for pair in [2, 3] { expect_text_passes("A{pair}", "C{pair}") }
   })
 }
 
@@ -560,7 +546,8 @@ test "redials add nothing to the recent load" with scenarios {
       expect dial("A4", "B4") == "blocked B4\n"
     }
 
-    expect first_link(331s) == "busy=2 reserve=0 load=0.01 recent_load=0.97"
+    wait_until(331s)
+    expect_shown("link A/B", "busy=2 reserve=0 load=0.01 recent_load=0.97")
   })
 }
 
@@ -584,21 +571,20 @@ fn main_whose_second_update_panics() -> u8 {
 test "an update that panics is logged and dropped, and sessions and later updates go on"
     with scenarios {
   sim.allow_panics(1)
-  with_relay("A B 4\nA C 4\nB C 1\n", program: main_whose_second_update_panics, () => {
+  with_relay(triangle, program: main_whose_second_update_panics, () => {
     expect dial_at(1s, "A", "B", [1]) == ["connected B1 1 direct\n"]
     expect dial_at(12s, "A", "B", [2, 3, 4]).all(told => told.ends_with(" direct\n"))
     expect dial_at(15s, "A", "B", [5]) == ["connected B5 5 via C\n"]
-    (since, before) = (checkpoint(), send("engineer", "report\n"))
+    (since, before) = (checkpoint(), full_report())
 
-    expect first_link(21s) == "busy=4 reserve=0 load=0.90 recent_load=0.90"
+    wait_until(21s)
+    expect_shown("link A/B", "busy=4 reserve=0 load=0.90 recent_load=0.90")
     expect since.was_logged("the reserves weren't updated") and since.exit_codes().is_empty()
-    expect send("engineer", "report\n") == before
-    for pair in 1..=5 {
-      expect send("A{pair}", "say still here\n") == ""
-      expect receive("B{pair}") == "said still here\n"
-    }
+    expect full_report() == before
+    for pair in 1..=5 { expect_text_passes("A{pair}", "B{pair}") }
 
-    expect first_link(31s) == "busy=4 reserve=1 load=3.27 recent_load=3.27"
+    wait_until(31s)
+    expect_shown("link A/B", "busy=4 reserve=1 load=3.27 recent_load=3.27")
   })
 }
 
@@ -641,8 +627,7 @@ test "a wrong key closes the connection, and no key is shown or logged" with sce
   )
 
   with_relay(() => {
-    reply = write_bytes("guesser", "{line}\noperator {the_key}\n", 1s)
-    expect reply.bytes().utf8_lossy() == answer and reply.is_closed()
+    expect_last_words("guesser", "{line}\noperator {the_key}\n", answer)
 
     become_operator("operator")
     expect not send("operator", "report\n").contains("night-shift")
@@ -654,12 +639,11 @@ test "a wrong key closes the connection, and no key is shown or logged" with sce
 
 test "without the option, every key is wrong" with scenarios {
   with_relay(has_key: false, () => {
-    reply = write_bytes("operator", "operator {the_key}\n", 1s)
-    expect reply.bytes() == "error wrong_key\n" and reply.is_closed()
+    expect_last_words("operator", "operator {the_key}\n", "error wrong_key\n")
 
     // Callers need no key.
     expect dial_cities("A", "B", 1) == "connected B1 1 direct\n"
-    expect send("A1", "say hi\n") == "" and receive("B1") == "said hi\n"
+    expect_text_passes("A1", "B1")
     expect_shown("link A/B", "busy=1")
   })
 }
@@ -703,6 +687,16 @@ fn expect_shown(subject: Str, fields: Str) {
   expect line.words().filter(field => names.has(field.cut('=').0)).join(" ") == fields
 }
 
+fn expect_text_passes(speaker: Str, partner: Str) {
+  expect send(speaker, "say still here\n") == "" and receive(partner) == "said still here\n"
+}
+
+// Sends text that has to get just this answer, after which the relay closes the connection.
+fn expect_last_words(connection: Str, text: Str, answer: Str) {
+  reply = write_bytes(connection, text, 1s)
+  expect reply.bytes().utf8_lossy() == answer and reply.is_closed()
+}
+
 fn hang_up(caller: Str, partner: Str) {
   expect send(caller, "hangup\n") == "ended {partner}\n" and receive(partner) == "ended {caller}\n"
 }
@@ -721,8 +715,7 @@ test "a resize that can't be done gives its first error, and changes nothing" wi
 
     arguments = each("A B 10001", "A B -1", "A B 1.5", "A B", "A B 1 1", "A, B 1")
     for connection in ["ann", "stranger"] {
-      reply = write_bytes(connection, "resize {arguments}\n", 1s)
-      expect reply.bytes() == "error bad_command\n" and reply.is_closed()
+      expect_last_words(connection, "resize {arguments}\n", "error bad_command\n")
     }
 
     expect full_report() == before
@@ -755,7 +748,7 @@ test "a link shrinks to its target as its sessions end" with scenarios {
     close("A2")
     expect receive("B2") == "ended A2\n"
     expect_shown("link A/B", "circuits=1 busy=1")
-    expect send("A3", "say still here\n") == "" and receive("B3") == "said still here\n"
+    expect_text_passes("A3", "B3")
 
     hang_up("A3", "B3")
     expect_shown("link A/B", "circuits=1 busy=0")
@@ -876,7 +869,7 @@ test "operators and pairs that act at once add a link once, and never overfill i
     for i in 0..4 {
       attach("A{i}", "A")
       attach("D{i}", "D")
-      expect send("A{i}", "call D{i}\n") == "calling D{i}\n" and receive("D{i}") == "ring A{i}\n"
+      ring("A{i}", "D{i}")
     }
 
     for i in 4..6 { become_operator("operator{i}") }
@@ -1010,8 +1003,7 @@ test "a reroute that can't be done gives its first error, and changes nothing" w
 
     arguments = each("A B 1", "A", "A, B")
     for connection in ["ann", "stranger"] {
-      reply = write_bytes(connection, "reroute {arguments}\n", 1s)
-      expect reply.bytes() == "error bad_command\n" and reply.is_closed()
+      expect_last_words(connection, "reroute {arguments}\n", "error bad_command\n")
     }
 
     expect full_report() == before and before.count("link ") == 5
@@ -1068,9 +1060,9 @@ test "a session stays on a drained link while its only detour is reserved" with 
 test "a session that is moved while its reader is behind loses nothing" with scenarios {
   with_relay(() => {
     expect dial_cities("A", "B", 1) == "connected B1 1 direct\n"
-    expected = speech("said", 200) + "ended A1\n"
+    expected = numbered(200, 1000, "said") + "ended A1\n"
     (ending, heard) = tasks.all(
-      () => write_bytes("A1", speech("say", 200) + "hangup\n", 30s).bytes().utf8_lossy(),
+      () => write_bytes("A1", numbered(200, 1000) + "hangup\n", 30s).bytes().utf8_lossy(),
       () => {
         wait(5s)
         _ = resize("A B 0")
@@ -1090,7 +1082,7 @@ test "reroutes, calls, text and hangups at once lose no circuit and overfill no 
     for pair in 1..=3 { expect dial_cities("A", "B", pair).ends_with(" direct\n") }
     attach("A4", "A")
     attach("C4", "C")
-    expect send("A4", "call C4\n") == "calling C4\n" and receive("C4") == "ring A4\n"
+    ring("A4", "C4")
     _ = resize("A B 0")
     for name in ["ann", "bob"] { become_operator(name) }
 
@@ -1148,9 +1140,10 @@ fn ann_and_bob() -> (Phone, Phone) {
   (ann, bob)
 }
 
-// Each line's text is its number, in this many digits.
-fn numbered(lines: Size, digits: Size) -> Text {
-  List.filled_by(lines, i => "say {i.zero_pad(digits)}\n").join("")
+// Each line's text is its number, in this many digits. 200 KB is more than the network and an
+// outbox hold.
+fn numbered(lines: Size, digits: Size, verb: Str = "say") -> Text {
+  List.filled_by(lines, i => "{verb} {i.zero_pad(digits)}\n").join("")
 }
 
 test "a caller that closes while its partner answers loses none of its text" with scenarios {
@@ -1319,7 +1312,7 @@ test "a caller that leaves while it's behind gets whole lines, its replies and t
     while bob.socket.next() is some(bytes) { heard.extend(bytes) }
     lines = heard.utf8_lossy().count("said ")
     expect lines > 80  // That's what the network and an outbox hold.
-    expect heard == numbered(lines, 1000).replace("say", "said") + "cities A B C D E\n{farewell}"
+    expect heard == numbered(lines, 1000, "said") + "cities A B C D E\n{farewell}"
   })
 }
 
@@ -1471,8 +1464,7 @@ test "a stray Enter is ignored, and any other unknown line isn't" with scenarios
     expect send("ann", "say\n") == "" and receive("bob") == "said \n"
 
     expect send("stranger", "\ncities\n") == "cities A B C D E\n"
-    reply = write_bytes("stranger", "hello\n", 1s)
-    expect reply.bytes() == "error bad_command\n" and reply.is_closed()
+    expect_last_words("stranger", "hello\n", "error bad_command\n")
   })
 }
 
