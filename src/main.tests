@@ -3,17 +3,18 @@
 import net
 import sim
 import tasks
-import server/listener
 import server/scenarios {
   checkpoint, close, send_sigterm, start, wait, write_bytes, write_bytes_until,
 }
+import ./scenes/helpers {
+  attach, become_operator, busy_counts, crowd_a_to_c, dial, dial_at, dial_cities, diamond,
+  expect_last_words, expect_shown, expect_text_passes, five_cities, full_report, hang_up,
+  line_of_three, numbered, receive, reroute, resize, ring, send, the_key, triangle, wait_until,
+}
+import ./scenes/phones { Phone, ann_and_bob }
 
-// A to B is the narrow link, and its only detour is through C. D is two links from A and from B,
-// and E is three.
-const five_cities = "A B 1\nA C 2\nC B 2\nC D 1\nD E 1\n"
 const usual_options: [Str] = ["--listen", "127.0.0.1:8090", "--backbone", "backbone.txt"]
 const key_option: [Str] = ["--operator-key", "key.txt"]
-const the_key = "night-shift-0123456789"
 
 // Starts the relay on a backbone of these links, and plays the scene.
 fn with_relay(
@@ -27,39 +28,6 @@ fn with_relay(
   if has_key { settings.extend(key_option) }
   files: List<(Str, [u8])> = [("backbone.txt", links), ("key.txt", "{the_key}\n")]
   scenarios.run(program, settings: settings, files: files, scene)
-}
-
-// Sends text on the named connection, which stays open, and returns what arrives soon after.
-fn send(connection: Str, text: Str) -> Text {
-  write_bytes(connection, text, 200ms).bytes().utf8_lossy()
-}
-
-fn receive(connection: Str) -> Text { send(connection, "") }
-
-// Attaches a caller on a connection of the same name.
-fn attach(name: Str, city: Str) {
-  expect send(name, "attach {name} {city}\n") == "attached {name} {city}\n"
-}
-
-fn ring(caller: Str, callee: Str) {
-  expect send(caller, "call {callee}\n") == "calling {callee}\n"
-  expect receive(callee) == "ring {caller}\n"
-}
-
-// Has two callers ask for each other, and returns what the first is told of the outcome.
-fn dial(caller: Str, callee: Str) -> Text {
-  ring(caller, callee)
-  answer = send(callee, "call {caller}\n")
-  outcome = receive(caller)
-  expect answer == outcome.replace(" {callee}", " {caller}")
-  outcome
-}
-
-// Attaches a pair that is named for its cities, such as A1 and B1, and dials.
-fn dial_cities(from: Str, to: Str, pair: Int) -> Text {
-  attach("{from}{pair}", from)
-  attach("{to}{pair}", to)
-  dial("{from}{pair}", "{to}{pair}")
 }
 
 test "a caller attaches once, to a city of the backbone, under a free name" with scenarios {
@@ -294,17 +262,6 @@ test "a shutdown doesn't wait for a caller that is held back" with scenarios {
   })
 }
 
-// Fills the link from A to C with two sessions, and has a third pair turned away. One session then
-// ends, after the reserves have been worked out, so the link has one circuit free and keeps it.
-fn crowd_a_to_c() {
-  expect dial_cities("A", "C", 1) == "connected C1 1 direct\n"
-  expect dial_cities("A", "C", 2) == "connected C2 2 direct\n"
-  expect dial_cities("A", "B", 3) == "connected B3 3 direct\n"
-  expect dial_cities("A", "C", 4) == "blocked C4\n"
-  wait(20s)
-  hang_up("A1", "C1")
-}
-
 test "a busy link refuses detours, and allows them again once it's quiet" with scenarios {
   with_relay(() => {
     crowd_a_to_c()
@@ -465,30 +422,6 @@ test "--window says how soon arrivals are measured, and how soon they're forgott
   })
 }
 
-// How far into a scene the relay starts. Its updates are timed from then.
-const startup = 3ms
-
-// `time` is counted from the relay's start.
-fn wait_until(time: Duration) {
-  left = startup + time - Duration.from_ms(checkpoint().since)
-  expect left >= 0s
-  wait(left)
-}
-
-// Each of these pairs, which are named as in dial_cities, asks for the other at just this time.
-// Returns what each pair's first caller is told.
-fn dial_at(time: Duration, from: Str, to: Str, pairs: [Int]) -> List<Text> {
-  tasks.map(pairs, pair => {
-    (caller, callee) = ("{from}{pair}", "{to}{pair}")
-    attach(caller, from)
-    attach(callee, to)
-    ring(caller, callee)
-    wait_until(time)
-    _ = send(callee, "call {caller}\n")
-    receive(caller)
-  })
-}
-
 test "a burst after a quiet window raises a reserve, until it's three periods old" with scenarios {
   with_relay(triangle, () => {
     expect dial_at(301s, "A", "B", [1, 2, 3]).all(told => told.ends_with(" direct\n"))
@@ -588,10 +521,6 @@ test "an update that panics is logged and dropped, and sessions and later update
   })
 }
 
-fn become_operator(connection: Str) {
-  expect send(connection, "operator {the_key}\n") == "operator ok\n"
-}
-
 test "the key makes a connection an operator, before or after it attaches" with scenarios {
   with_relay(() => {
     become_operator("ann")
@@ -658,47 +587,6 @@ test "a key file that is bad or missing stops the start, and isn't quoted" with 
     expect ended.stderr.contains("key")
     expect not ended.stderr.contains("short") and not ended.stderr.contains("night-shift")
   })
-}
-
-const triangle = "A B 4\nA C 4\nB C 1\n"
-const line_of_three = "A B 2\nB C 2\n"
-
-// Sends one command as an operator, on a connection of its own.
-fn operate(command: Str) -> Text {
-  reply = send("operator", "operator {the_key}\n{command}\n")
-  close("operator")
-  reply.strip_prefix("operator ok\n") else panic("the key was refused")
-}
-
-fn resize(arguments: Str) -> Text { operate("resize {arguments}") }
-
-// This has a new connection each time, since a silent one would be dropped.
-fn full_report() -> Text {
-  report = send("reader", "report\n")
-  close("reader")
-  report
-}
-
-// `subject` is how a line of the report begins, and `fields` are some of those that it has.
-fn expect_shown(subject: Str, fields: Str) {
-  report = full_report()
-  line = report.lines().first_where(line => line.starts_with("{subject} ")) else ""
-  names = fields.words().map(field => field.cut('=').0)
-  expect line.words().filter(field => names.has(field.cut('=').0)).join(" ") == fields
-}
-
-fn expect_text_passes(speaker: Str, partner: Str) {
-  expect send(speaker, "say still here\n") == "" and receive(partner) == "said still here\n"
-}
-
-// Sends text that has to get just this answer, after which the relay closes the connection.
-fn expect_last_words(connection: Str, text: Str, answer: Str) {
-  reply = write_bytes(connection, text, 1s)
-  expect reply.bytes().utf8_lossy() == answer and reply.is_closed()
-}
-
-fn hang_up(caller: Str, partner: Str) {
-  expect send(caller, "hangup\n") == "ended {partner}\n" and receive(partner) == "ended {caller}\n"
 }
 
 test "a resize that can't be done gives its first error, and changes nothing" with scenarios {
@@ -908,15 +796,6 @@ test "until an added link's first update, a refusal lasts the backbone's mean le
   })
 }
 
-const diamond = "A B 4\nA C 2\nB C 2\nA D 1\nB D 1\n"
-
-fn reroute(arguments: Str) -> Text { operate("reroute {arguments}") }
-
-// Each link's busy count, in the report's order.
-fn busy_counts() -> Text {
-  full_report().words().filter_map(w => w.strip_prefix("busy=")).join(" ")
-}
-
 fn with_full_diamond(scene: fn()) {
   with_relay(diamond, () => {
     for pair in 1..=4 {
@@ -1114,38 +993,6 @@ test "reroutes, calls, text and hangups at once lose no circuit and overfill no 
   })
 }
 
-// A caller that reads and writes only when it's told to, and may do both at once.
-type Phone { socket: net.Conn, connection: listener.Connection }
-
-fn Phone.new(name: Str, city: Str) -> Phone {
-  socket = net.connect("127.0.0.1", scenarios.port)
-  connection = listener.wrap_outgoing(socket.id(), 10m)
-  var phone = Phone { socket, connection }
-  phone.send("attach {name} {city}\n")
-  expect phone.hear() == "attached {name} {city}"
-  phone
-}
-
-fn Phone.send(self, text: Str) { expect Net.write(@socket, text) is :sent }
-
-fn Phone.hear(edit self) -> Text { @connection.read_line(5000).utf8_lossy() }
-
-// Connects ann in A to bob in B.
-fn ann_and_bob() -> (Phone, Phone) {
-  var ann = Phone("ann", "A"), bob = Phone("bob", "B")
-  ann.send("call bob\n")
-  expect ann.hear() == "calling bob" and bob.hear() == "ring ann"
-  bob.send("call ann\n")
-  expect ann.hear() == "connected bob 1 direct" and bob.hear() == "connected ann 1 direct"
-  (ann, bob)
-}
-
-// Each line's text is its number, in this many digits. 200 KB is more than the network and an
-// outbox hold.
-fn numbered(lines: Size, digits: Size, verb: Str = "say") -> Text {
-  List.filled_by(lines, i => "{verb} {i.zero_pad(digits)}\n").join("")
-}
-
 test "a caller that closes while its partner answers loses none of its text" with scenarios {
   last_words = each("hangup\nquit\n", "")
   with_relay(() => {
@@ -1160,10 +1007,6 @@ test "a caller that closes while its partner answers loses none of its text" wit
     expect bob.hear() == "ended ann"
     expect_shown("link A/B", "busy=0")
   })
-}
-
-fn Phone.hear_numbered(edit self, lines: Size, digits: Size) {
-  for i in 0..lines { expect @hear() == "said {i.zero_pad(digits)}" }
 }
 
 // Ann reads while she talks. Bob reads a line only once he has written his answers to the last.
