@@ -47,7 +47,7 @@ fn keep_reserves_current(window: Duration) {
 }
 
 // The exit code is 2 for a bad option, and 1 for any other failure.
-fn main() {
+pub fn main() {
   // The relay starts from what the file says.
   claim before topology.parse(text) { last io.read_text returned contents and contents == text }
   claim before exchange.new(given) {

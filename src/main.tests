@@ -9,26 +9,10 @@ import server/scenarios {
 import ./scenes/helpers {
   attach, become_operator, busy_counts, crowd_a_to_c, dial, dial_at, dial_cities, diamond,
   expect_last_words, expect_shown, expect_text_passes, five_cities, full_report, hang_up,
-  line_of_three, numbered, receive, reroute, resize, ring, send, the_key, triangle, wait_until,
+  key_option, line_of_three, numbered, receive, reroute, resize, ring, send, the_key, triangle,
+  usual_options, wait_until, with_relay,
 }
 import ./scenes/phones { Phone, ann_and_bob }
-
-const usual_options: [Str] = ["--listen", "127.0.0.1:8090", "--backbone", "backbone.txt"]
-const key_option: [Str] = ["--operator-key", "key.txt"]
-
-// Starts the relay on a backbone of these links, and plays the scene.
-fn with_relay(
-  links: Str = five_cities,
-  options: [Str] = [],
-  has_key: Bool = true,
-  program: concurrent fn() -> u8 = main,
-  scene: fn(),
-) {
-  var settings = usual_options + options
-  if has_key { settings.extend(key_option) }
-  files: List<(Str, [u8])> = [("backbone.txt", links), ("key.txt", "{the_key}\n")]
-  scenarios.run(program, settings: settings, files: files, scene)
-}
 
 test "a caller attaches once, to a city of the backbone, under a free name" with scenarios {
   with_relay(() => {

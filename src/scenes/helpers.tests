@@ -2,6 +2,7 @@
 // takes no time and a race can be repeated. These helpers know each connection by a name.
 import tasks
 import server/scenarios { checkpoint, close, wait, write_bytes }
+import ../main
 
 // A to B is the narrow link, and its only detour is through C. D is two links from A and from B,
 // and E is three.
@@ -11,6 +12,23 @@ pub const line_of_three = "A B 2\nB C 2\n"
 pub const diamond = "A B 4\nA C 2\nB C 2\nA D 1\nB D 1\n"
 
 pub const the_key = "night-shift-0123456789"
+
+pub const usual_options: [Str] = ["--listen", "127.0.0.1:8090", "--backbone", "backbone.txt"]
+pub const key_option: [Str] = ["--operator-key", "key.txt"]
+
+// Starts the relay on a backbone of these links, and plays the scene.
+pub fn with_relay(
+  links: Str = five_cities,
+  options: [Str] = [],
+  has_key: Bool = true,
+  program: concurrent fn() -> u8 = main.main,
+  scene: fn(),
+) {
+  var settings = usual_options + options
+  if has_key { settings.extend(key_option) }
+  files: List<(Str, [u8])> = [("backbone.txt", links), ("key.txt", "{the_key}\n")]
+  scenarios.run(program, settings: settings, files: files, scene)
+}
 
 // Sends text on the named connection, which stays open, and returns what arrives soon after.
 pub fn send(connection: Str, text: Str) -> Text {
