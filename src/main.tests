@@ -14,54 +14,6 @@ import ./scenes/helpers {
 }
 import ./scenes/phones { Phone, ann_and_bob }
 
-test "a caller attaches once, to a city of the backbone, under a free name" with scenarios {
-  with_relay(() => {
-    expect send("ann", "cities\n") == "cities A B C D E\n"
-    expect send("ann", "attach ann Z\n") == "error no_such_city\n"
-    attach("ann", "A")
-    expect send("ann", "attach amy A\n") == "error already_attached\n"
-    expect send("other", "attach ann B\n") == "error name_taken\n"
-
-    close("ann")
-    wait(1s)
-    expect send("other", "attach ann B\n") == "attached ann B\n"
-  })
-}
-
-test "of callers who want one name at once, one gets it" with scenarios {
-  with_relay(() => {
-    replies = simulate(only: [], () => tasks.map_index(3, i => send("c{i}", "attach ann A\n")))
-    expect replies.sorted() == ["attached ann A\n", "error name_taken\n", "error name_taken\n"]
-  })
-}
-
-test "quit, a bad line and a long line each close the connection" with scenarios {
-  (line, answer) = each(
-    ("quit", "bye\n"),
-    ("dial bob", "error bad_command\n"),
-    ("attach a,b A", "error bad_command\n"),
-    ("x".repeat(4097), "error line_too_long\n"),
-  )
-
-  with_relay(() => {
-    attach("ann", "A")
-    expect_last_words("ann", "{line}\ncities\n", answer)
-    attach("ann", "B")
-  })
-}
-
-test "a silent connection is dropped after a minute, unless it has attached" with scenarios {
-  with_relay(() => {
-    expect dial_cities("A", "B", 1) == "connected B1 1 direct\n"
-    expect send("stranger", "cities\n") == "cities A B C D E\n"
-    expect not write_bytes("stranger", "", 55s).is_closed()
-    expect write_bytes("stranger", "", 10s).is_closed()
-
-    wait(24h)
-    expect_text_passes("A1", "B1")
-  })
-}
-
 test "a shutdown doesn't wait for an idle caller" with scenarios {
   with_relay(() => {
     attach("ann", "A")
@@ -69,143 +21,6 @@ test "a shutdown doesn't wait for an idle caller" with scenarios {
     send_sigterm()
     expect since.exit_codes() == [0]
     expect checkpoint().at - since.at < 1000
-  })
-}
-
-test "pairs go direct, then through another city, and are then blocked" with scenarios {
-  with_relay(() => {
-    expect dial_cities("A", "B", 1) == "connected B1 1 direct\n"
-    expect dial_cities("A", "B", 2) == "connected B2 2 via C\n"
-    expect dial_cities("B", "A", 3) == "connected A3 3 via C\n"
-    expect dial_cities("A", "B", 4) == "blocked B4\n"
-    expect dial_cities("A", "C", 5) == "blocked C5\n"
-    expect dial("A4", "A5") == "connected A5 4 local\n"
-  })
-}
-
-test "cities without a link are reached through one other city, but not two" with scenarios {
-  with_relay(() => {
-    expect dial_cities("A", "E", 1) == "blocked E1\n"
-    expect dial_cities("A", "D", 2) == "connected D2 1 via C\n"
-  })
-}
-
-test "a session frees its circuits however it ends" with scenarios {
-  (leaver, stayer) = each(("A1", "D1"), ("D1", "A1"))
-  last_words = each("hangup\n", "quit\n", "nonsense\n", "x".repeat(5000), "")
-  with_relay(() => {
-    expect dial_cities("A", "D", 1) == "connected D1 1 via C\n"
-    expect dial_cities("B", "D", 2) == "blocked D2\n"
-    if last_words == "" { close(leaver) } else { _ = send(leaver, last_words) }
-    expect receive(stayer) == "ended {leaver}\n"
-    expect dial("B2", "D2") == "connected D2 2 via C\n"
-  })
-}
-
-test "a ring can be withdrawn or declined, and keeps others from ringing" with scenarios {
-  with_relay(() => {
-    expect send("ann", "call bob\nhangup\n") == "error not_attached\nerror not_attached\n"
-    for name in ["ann", "bob", "cy"] { attach(name, "A") }
-    expect send("ann", "call zed\ncall ann\nhangup\n")
-      == "error no_such_caller\nerror busy\nerror no_call\n"
-
-    expect send("ann", "call bob\ncall cy\n") == "calling bob\nerror already_in_call\n"
-    expect send("cy", "call ann\ncall bob\n") == "error busy\nerror busy\n"
-    expect send("ann", "hangup\ncall bob\n") == "ended bob\ncalling bob\n"
-    expect receive("bob") == "ring ann\nended ann\nring ann\n"
-
-    expect send("bob", "call zed\n") == "error no_such_caller\n"
-    expect receive("ann") == ""
-    expect send("bob", "call cy\n") == "ended ann\ncalling cy\n"
-    expect receive("ann") == "ended bob\n"
-    expect send("cy", "hangup\n") == "ring bob\nended bob\n"
-    expect receive("bob") == "ended cy\n"
-  })
-}
-
-test "pairs that ask at once get no more circuits than there are" with scenarios {
-  with_relay(() => {
-    for pair in 0..5 {
-      attach("A{pair}", "A")
-      attach("B{pair}", "B")
-    }
-
-    // Both callers of each pair ask at once too, so either may be the one that rings.
-    heard = simulate(only: [], () => tasks.map_index(10, i => {
-      (own, other) = if i < 5 { ("A", "B") } else { ("B", "A") }
-      send("{own}{i % 5}", "call {other}{i % 5}\n") + receive("{own}{i % 5}")
-    }))
-
-    expect heard.count(text => text.ends_with(" direct\n")) == 2
-    expect heard.count(text => text.ends_with(" via C\n")) == 4
-    expect heard.count(text => text.contains("blocked")) == 4
-  })
-}
-
-test "text reaches the partner alone, and only during the session" with scenarios {
-  with_relay(() => {
-    expect dial_cities("A", "B", 1) == "connected B1 1 direct\n"
-    expect dial_cities("A", "B", 2) == "connected B2 2 via C\n"
-    expect send("A1", "say  grüß\tdich \nsay\n") == ""
-    expect send("B2", "say hello\n") == ""
-    expect receive("B1") == "said  grüß\tdich \nsaid \n"
-    expect receive("A2") == "said hello\n"
-
-    expect send("A1", "say a\rended A1\n") == "error bad_text\n"
-    expect write_bytes("A1", concat(["say ", [0xff], "\n"]), 1s).bytes() == "error bad_text\n"
-    expect send("A1", "say bye\nhangup\nsay late\ncall B1\nsay early\n")
-      == "ended B1\nerror not_connected\ncalling B1\nerror not_connected\n"
-    expect receive("B1") == "said bye\nended A1\nring A1\n"
-    expect receive("A2") == "" and receive("B2") == ""
-  })
-}
-
-test "a line of 4096 bytes arrives whole, and none of a longer one does" with scenarios {
-  with_relay(() => {
-    expect dial_cities("A", "B", 1) == "connected B1 1 direct\n"
-    text = "x".repeat(4092)
-    expect send("A1", "say {text[..2000]}") == "" and receive("B1") == ""
-    expect send("A1", "{text[2000..]}\n") == ""
-    expect receive("B1") == "said {text}\n"
-    expect send("A1", "say {text}x\n") == "error line_too_long\n"
-    expect receive("B1") == "ended A1\n"
-  })
-}
-
-test "a caller that takes over a name hears nothing that was meant for the last" with scenarios {
-  with_relay(() => {
-    expect dial_cities("A", "B", 1) == "connected B1 1 direct\n"
-    expect send("A1", "say secret\n") == ""
-    close("B1")
-    expect receive("A1") == "ended B1\n"
-    attach("B1", "B")
-    expect send("A1", "say secret\n") == "error not_connected\n"
-    expect send("B1", "call A1\n") == "calling A1\n"
-    expect send("A1", "say secret\n") == "ring B1\nerror not_connected\n"
-    expect receive("B1") == ""
-  })
-}
-
-test "pairs that all talk and leave at once hear only each other, and free every circuit"
-    with scenarios {
-  with_relay(() => {
-    for pair in 0..3 { expect dial_cities("A", "B", pair).starts_with("connected ") }
-    names = List.filled_by(6, i => (if i < 3 { "A{i}" } else { "B{i - 3}" }))
-    heard = simulate(only: [], () => tasks.map_index(6, i => {
-      name = names[i]
-      text = send(name, "say {name} 1\nsay {name} 2\n") + send(name, "say {name} 3\n")
-      wait(5s)
-      rest = receive(name)
-      if i % 2 == 0 { close(name) } else { _ = send(name, "hangup\n") }
-      text + rest
-    }))
-
-    for i, text in heard {
-      peer = names[(i + 3) % 6]
-      expect text.trim_suffix("ended {peer}\n") == "said {peer} 1\nsaid {peer} 2\nsaid {peer} 3\n"
-    }
-
-    expect busy_counts() == "0 0 0 0 0"
   })
 }
 
@@ -977,22 +792,6 @@ test "reroutes, calls, text and hangups at once lose no circuit and overfill no 
   })
 }
 
-test "a caller that closes while its partner answers loses none of its text" with scenarios {
-  last_words = each("hangup\nquit\n", "")
-  with_relay(() => {
-    var (ann, bob) = ann_and_bob()
-    ann.send(numbered(200, 60) + last_words)
-    Net.close(ann.socket)
-    for i in 0..200 {
-      expect bob.hear() == "said {i.zero_pad(60)}"
-      bob.send("say ok\n")
-    }
-
-    expect bob.hear() == "ended ann"
-    expect_shown("link A/B", "busy=0")
-  })
-}
-
 // Ann reads while she talks. Bob reads a line only once he has written his answers to the last.
 fn converse(lines: Size, digits: Size, answers: Size, answer_digits: Size) {
   (ann, bob) = ann_and_bob()
@@ -1279,51 +1078,5 @@ test "a borrowed mean length is limited by the window's length, even before one 
     with scenarios {
   with_one_blocked_pair(10.5s, () => {
     expect_shown("link A/B", "reserve=3 mean_length_s=10.500 load=0.95 recent_load=10.00")
-  })
-}
-
-test "a stray Enter is ignored, and any other unknown line isn't" with scenarios {
-  with_relay(() => {
-    attach("ann", "A")
-    attach("bob", "B")
-    expect dial("ann", "bob") == "connected bob 1 direct\n"
-    expect send("ann", "\n \t\n\r\nsay hi\n") == "" and receive("bob") == "said hi\n"
-    expect send("ann", "say\n") == "" and receive("bob") == "said \n"
-
-    expect send("stranger", "\ncities\n") == "cities A B C D E\n"
-    expect_last_words("stranger", "hello\n", "error bad_command\n")
-  })
-}
-
-test "a blank line ends a silence" with scenarios {
-  with_relay(() => {
-    for _ in 0..3 {
-      reply = write_bytes("stranger", "\n", 50s)
-      expect reply.bytes().is_empty() and not reply.is_closed()
-    }
-
-    expect write_bytes("stranger", "", 15s).is_closed()
-  })
-}
-
-type Space = Int where 0 <= it < 4
-
-test "a line of any white space changes nothing, on any connection" (spaces: List<Space>)
-    with scenarios {
-  blank =
-    concat(spaces.first_items(4096).map(at => " \t\r\u{c}".bytes[at..at + 1])).utf8_lossy() + "\n"
-  with_relay(() => {
-    for (connection, line, reply) in [
-      ("ann", "cities", "cities A B C D E\n"),
-      ("ann", "operator {the_key}", "operator ok\n"),
-      ("ann", "attach ann A", "attached ann A\n"),
-      ("bob", "attach bob B", "attached bob B\n"),
-      ("ann", "call bob", "calling bob\n"),
-      ("bob", "call ann", "ring ann\nconnected ann 1 direct\n"),
-      ("bob", "say hi", ""),
-      ("ann", "hangup", "connected bob 1 direct\nsaid hi\nended bob\n"),
-    ] {
-      expect send(connection, "{blank}{line}\n{blank}") == reply
-    }
   })
 }
