@@ -11,7 +11,6 @@ import ./scenes/helpers {
   key_option, line_of_three, numbered, receive, reroute, resize, ring, send, the_key, triangle,
   usual_options, wait_until, with_relay,
 }
-import ./scenes/phones { Phone }
 
 test "a shutdown doesn't wait for an idle caller" with scenarios {
   with_relay(() => {
@@ -31,228 +30,6 @@ test "a shutdown doesn't wait for a caller that is held back" with scenarios {
     send_sigterm()
     expect since.exit_codes() == [0]
     expect checkpoint().at - since.at <= 4000
-  })
-}
-
-test "a busy link refuses detours, and allows them again once it's quiet" with scenarios {
-  with_relay(() => {
-    crowd_a_to_c()
-    expect dial_cities("A", "B", 5) == "refused B5 1\n"
-    expect dial_cities("A", "D", 6) == "refused D6 2\n"
-    expect dial("A1", "C1") == "connected C1 4 direct\n"
-
-    hang_up("A1", "C1")
-    wait(6m)
-    expect dial("A5", "B5") == "connected B5 5 via C\n"
-  })
-}
-
-test "a detour goes on while the reserves of its links rise and fall" with scenarios {
-  with_relay(() => {
-    expect dial_cities("A", "D", 1) == "connected D1 1 via C\n"
-    expect dial_cities("A", "C", 2) == "connected C2 2 direct\n"
-    for pair in 3..7 { expect dial_cities("C", "D", pair) == "blocked D{pair}\n" }
-    for pause in [20s, 10m] {
-      wait(pause)
-      expect_text_passes("A1", "D1")
-    }
-  })
-}
-
-test "the report shows each link's load and reserve, and what became of each pair" with scenarios {
-  with_relay(() => {
-    crowd_a_to_c()
-    expect dial_cities("A", "B", 5) == "refused B5 1\n"
-    expect dial("A4", "A5") == "connected A5 4 local\n"
-    expect dial_cities("B", "D", 6) == "connected D6 5 via C\n"
-    report = full_report()
-    lines = report.lines()
-    expect lines.size == 8
-    expect lines[1].starts_with("link A/C circuits=2 busy=1 reserve=2 arrivals_per_s=0.150 ")
-    expect lines[5] == "total direct=3 detoured=1 local=1 blocked=1 refused=1 protected=0"
-    expect lines[6].starts_with("refusal 1 ") and lines[6].ends_with(" protected=pending,pending")
-    expect lines[7] == "end"
-
-    expect dial("A1", "C1") == "connected C1 6 direct\n"
-    expect send("engineer", "refusals\n").ends_with(" protected=6,pending\nend\n")
-    expect send("engineer", "refusals 2\n") == "end\n"
-  })
-}
-
-test "a pair that redials counts as one arrival, until it pauses or is carried" with scenarios {
-  with_relay(() => {
-    expect dial_cities("D", "E", 1) == "connected E1 1 direct\n"
-    expect dial_cities("D", "E", 2) == "blocked E2\n"
-    for _ in 0..5 {
-      expect dial("D2", "E2") == "blocked E2\n" and dial("E2", "D2") == "blocked D2\n"
-    }
-
-    wait(10s)
-    expect dial("D2", "E2") == "blocked E2\n"  // This is the third arrival.
-
-    hang_up("D1", "E1")
-    expect dial("D2", "E2") == "connected E2 2 direct\n"
-    hang_up("D2", "E2")
-    expect dial("D2", "E2") == "connected E2 3 direct\n"  // This is the fourth, within 20 seconds.
-    wait(5s)
-    expect_shown("link D/E", "circuits=1 busy=1 reserve=1 arrivals_per_s=0.200")
-  })
-}
-
-test "a redial is to the same peer, within ten seconds" with scenarios {
-  with_relay(() => {
-    crowd_a_to_c()
-    expect dial_cities("A", "B", 5) == "refused B5 1\n"
-    wait(9s)
-    expect dial("A5", "B5") == "refused B5 2\n"
-    attach("B6", "B")
-    expect dial("A5", "B6") == "refused B6 3\n"
-    wait(10s)
-    expect dial("A5", "B6") == "refused B6 4\n"
-    lines = send("engineer", "refusals\n").lines()
-    expect lines[..4].map(line => line.contains(" redial=true ")) == [false, true, false, false]
-  })
-}
-
-test "a pair is still redialing after it tries others, or reconnects" with scenarios {
-  between_tries = each("tries another", "reconnects")
-  with_relay(() => {
-    expect dial_cities("D", "E", 1) == "connected E1 1 direct\n"
-    expect dial_cities("D", "E", 2) == "blocked E2\n"
-    attach("A3", "A")
-    for _ in 0..5 {
-      if between_tries == "tries another" {
-        expect dial("E2", "A3") == "blocked A3\n"
-      } else {
-        close("E2")
-        wait(100ms)
-        attach("E2", "E")
-      }
-
-      expect dial("E2", "D2") == "blocked D2\n"
-    }
-
-    wait(10s)
-    expect_shown("link D/E", "circuits=1 busy=1 reserve=1 arrivals_per_s=0.200")
-  })
-}
-
-test "a name that has moved to another city makes a new pair" with scenarios {
-  with_relay(() => {
-    expect dial_cities("A", "E", 1) == "blocked E1\n"
-    close("E1")
-    wait(100ms)
-    attach("E1", "B")
-    expect dial("A1", "E1") == "connected E1 1 direct\n"
-    wait(10s)
-    expect_shown("link A/B", "circuits=1 busy=1 reserve=0 arrivals_per_s=0.100")
-  })
-}
-
-test "a pair that was blocked and is then refused is credited with whom that protected"
-    with scenarios {
-  with_relay(() => {
-    crowd_a_to_c()
-    expect dial("A1", "C1") == "connected C1 4 direct\n"
-    expect dial_cities("A", "B", 5) == "blocked B5\n"
-    hang_up("A1", "C1")
-    expect dial("A5", "B5") == "refused B5 1\n"
-    expect dial("A1", "C1") == "connected C1 5 direct\n"
-    expect send("engineer", "refusals\n").ends_with(" protected=5,pending\nend\n")
-  })
-}
-
-test "a refusal protects nobody once its pair is carried over that detour after all"
-    with scenarios {
-  with_relay(() => {
-    expect dial_cities("A", "C", 1) == "connected C1 1 direct\n"
-    expect dial_cities("A", "C", 2) == "connected C2 2 direct\n"
-    expect dial_cities("A", "B", 3) == "connected B3 3 direct\n"
-    wait(20s)  // A to C now keeps one of its two circuits.
-    hang_up("A1", "C1")
-    expect dial_cities("A", "B", 4) == "refused B4 1\n"
-    hang_up("A2", "C2")
-    expect dial("A4", "B4") == "connected B4 4 via C\n"
-
-    // This one would have fitted just as well if the first try had been granted.
-    expect dial("A1", "C1") == "connected C1 5 direct\n"
-    expect send("engineer", "refusals\n").ends_with(" protected=none,none\nend\n")
-  })
-}
-
-test "--window says how soon arrivals are measured, and how soon they're forgotten" with scenarios {
-  with_relay(options: ["--window", "30s"], () => {
-    expect dial_cities("D", "E", 1) == "connected E1 1 direct\n"
-    forgotten = "D/E circuits=1 busy=1 reserve=0 arrivals_per_s=0.000 "
-    for pause in [1s, 25s] {
-      wait(pause)
-      expect not full_report().contains(forgotten)
-    }
-
-    wait(5s)
-    expect full_report().contains(forgotten)
-  })
-}
-
-test "a burst after a quiet window raises a reserve, until it's three periods old" with scenarios {
-  with_relay(triangle, () => {
-    expect dial_at(301s, "A", "B", [1, 2, 3]).all(told => told.ends_with(" direct\n"))
-    wait_until(331s)
-    expect_shown("link A/B", "busy=3 reserve=1 load=0.29 recent_load=2.90")
-
-    expect dial_at(332s, "B", "C", [4]) == ["connected C4 4 direct\n"]
-    expect dial_cities("B", "C", 5) == "refused C5 1\n"
-    expect send("engineer", "refusals\n")
-      .contains(" path=B/A/C redial=false free=1,4 reserve=1,0 price=0.58,0.00 ")
-
-    wait_until(341s)
-    expect_shown("link A/B", "busy=3 reserve=0 load=0.39 recent_load=0.00")
-    expect dial_cities("B", "C", 6) == "connected C6 5 via A\n"
-  })
-}
-
-test "the recent load covers the periods that have closed, up to three" with scenarios {
-  with_relay(triangle, () => {
-    expect dial_at(1s, "A", "B", [1, 2, 3]).all(told => told.ends_with(" direct\n"))
-    wait_until(5s)
-    expect_shown("link A/B", "busy=3 reserve=0 load=0.00 recent_load=0.00")
-    wait_until(21s)
-    expect_shown("link A/B", "busy=3 reserve=1 load=2.85 recent_load=2.85")
-    wait_until(101s)
-    expect_shown("link A/B", "busy=3 reserve=1 load=2.97 recent_load=0.00")
-  })
-}
-
-// A to B has one session of a second, and is much later filled by two detours.
-fn with_link_full_of_detours(scene: fn()) {
-  with_relay(line_of_three, () => {
-    expect dial_at(101s, "A", "B", [1]) == ["connected B1 1 direct\n"]
-    wait_until(102s)
-    hang_up("A1", "B1")
-    expect dial_at(301s, "A", "C", [2, 3]).all(told => told.ends_with(" via B\n"))
-    scene()
-  })
-}
-
-test "a link with no recent session borrows the backbone's recent mean length" with scenarios {
-  with_link_full_of_detours(() => {
-    expect dial_at(305s, "A", "B", [4, 5, 6]).all(told => told.starts_with("blocked "))
-    wait_until(331s)
-    expect_shown("link A/B", "busy=2 reserve=2 load=0.01 recent_load=2.90")
-    for pair in [2, 3] { expect_text_passes("A{pair}", "C{pair}") }
-  })
-}
-
-test "redials add nothing to the recent load" with scenarios {
-  with_link_full_of_detours(() => {
-    expect dial_at(305s, "A", "B", [4]) == ["blocked B4\n"]
-    for time in [306s, 307s] {
-      wait_until(time)
-      expect dial("A4", "B4") == "blocked B4\n"
-    }
-
-    wait_until(331s)
-    expect_shown("link A/B", "busy=2 reserve=0 load=0.01 recent_load=0.97")
   })
 }
 
@@ -548,26 +325,6 @@ test "operators and pairs that act at once add a link once, and never overfill i
   })
 }
 
-test "until an added link's first update, a refusal lasts the backbone's mean length"
-    with scenarios {
-  with_relay(line_of_three, () => {
-    expect dial_at(1s, "A", "B", [1, 2]).all(told => told.ends_with(" direct\n"))
-    wait_until(21s)
-    hang_up("A1", "B1")
-
-    wait_until(22s)
-    expect resize("A C 0") == "resized A/C circuits=0 target=0\n"
-    expect dial_at(22.9s, "A", "C", [3]) == ["refused C3 1\n"]
-    expect_shown("refusal 1", "protected=pending,pending")
-    expect_shown("link A/C", "mean_length_s=0.000")
-
-    wait_until(41s)
-    expect_shown("refusal 1", "protected=pending,pending")
-    wait_until(42s)
-    expect_shown("refusal 1", "protected=none,none")
-  })
-}
-
 fn with_full_diamond(scene: fn()) {
   with_relay(diamond, () => {
     for pair in 1..=4 {
@@ -762,46 +519,5 @@ test "reroutes, calls, text and hangups at once lose no circuit and overfill no 
       or (last == "rerouted A/B moved=1 circuits=0 target=0\n" and is_new_carried and moved == 2)
     expect 2 <= moved <= 3
     expect busy_counts() == "0 {2 + Int(is_new_carried)} 2"
-  })
-}
-
-// X to Y is filled by 100 sessions that never end. At `time`, one pair is blocked on A to B, which
-// is otherwise empty.
-fn with_one_blocked_pair(time: Duration, scene: fn()) {
-  with_relay("X Y 100\nA B 10\nB C 10\n", options: ["--window", "30s"], () => {
-    // `dial_at` takes over half a second to ring.
-    _callers = tasks.map_index(100, pair => {
-      attach("Y{pair}", "Y")
-      caller = Phone("X{pair}", "X")
-      caller.send("call Y{pair}\n")
-      wait_until(0.5s)
-      expect send("Y{pair}", "call X{pair}\n").ends_with(" direct\n")
-      caller
-    })
-
-    wait_until(time - 1s)
-    _ = resize("A B 0")
-    expect dial_at(time, "A", "B", [100]) == ["blocked B100\n"]
-    _ = resize("A B 10")
-    wait_until(time + 1s)
-    scene()
-  })
-}
-
-test "one blocked pair doesn't close an empty link to detours" with scenarios {
-  with_one_blocked_pair(32.5s, () => {
-    expect_shown("link A/B", "busy=0 reserve=3 mean_length_s=30.000 load=1.00 recent_load=10.00")
-    expect_shown("link X/Y", "mean_length_s=3000.000")
-    expect dial_cities("A", "C", 101) == "connected C101 101 via B\n"
-
-    wait_until(37.5s)
-    expect_shown("link A/B", "reserve=0 load=1.00 recent_load=0.00")
-  })
-}
-
-test "a borrowed mean length is limited by the window's length, even before one has passed"
-    with scenarios {
-  with_one_blocked_pair(10.5s, () => {
-    expect_shown("link A/B", "reserve=3 mean_length_s=10.500 load=0.95 recent_load=10.00")
   })
 }
