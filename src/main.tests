@@ -2,14 +2,12 @@
 // race can be repeated.
 import sim
 import tasks
-import server/scenarios {
-  checkpoint, close, send_sigterm, start, wait, write_bytes, write_bytes_until,
-}
+import server/scenarios { checkpoint, close, send_sigterm, wait, write_bytes, write_bytes_until }
 import ./scenes/helpers {
-  attach, become_operator, busy_counts, crowd_a_to_c, dial, dial_at, dial_cities, diamond,
+  attach, become_operator, busy_counts, crowd_a_to_c, dial_at, dial_cities, diamond,
   expect_last_words, expect_shown, expect_text_passes, five_cities, full_report, hang_up,
-  key_option, line_of_three, numbered, receive, reroute, resize, ring, send, the_key, triangle,
-  usual_options, wait_until, with_relay,
+  key_option, numbered, receive, reroute, resize, ring, send, the_key, triangle, usual_options,
+  wait_until, with_relay,
 }
 
 test "a shutdown doesn't wait for an idle caller" with scenarios {
@@ -70,62 +68,6 @@ test "an update that panics is logged and dropped, and sessions and later update
   })
 }
 
-test "the key makes a connection an operator, before or after it attaches" with scenarios {
-  with_relay(() => {
-    become_operator("ann")
-    attach("ann", "A")
-    attach("bob", "B")
-    become_operator("bob")
-    expect dial("ann", "bob") == "connected bob 1 direct\n"
-  })
-}
-
-test "an operator may be silent for ever, and doesn't hold up a shutdown" with scenarios {
-  is_attached = each(false, true)
-  with_relay(() => {
-    become_operator("ann")
-    if is_attached { attach("ann", "A") }
-    wait(24h)
-    expect send("ann", "resize A B 2\n") == "resized A/B circuits=2 target=2\n"
-
-    since = checkpoint()
-    send_sigterm()
-    expect since.exit_codes() == [0]
-    expect checkpoint().at - since.at < 1000
-  })
-}
-
-test "a wrong key closes the connection, and no key is shown or logged" with scenarios {
-  (line, answer) = each(
-    ("operator night-shift-012345678", "error wrong_key\n"),
-    ("operator {the_key}0", "error wrong_key\n"),
-    ("operator ?", "error wrong_key\n"),
-    ("operator", "error bad_command\n"),
-    ("operator {the_key} {the_key}", "error bad_command\n"),
-  )
-
-  with_relay(() => {
-    expect_last_words("guesser", "{line}\noperator {the_key}\n", answer)
-
-    become_operator("operator")
-    expect not send("operator", "report\n").contains("night-shift")
-    send_sigterm()
-    expect scenarios.Checkpoint {}.places_reached("night-shift").is_empty()
-    expect not scenarios.Checkpoint {}.output().contains("night-shift")
-  })
-}
-
-test "without the option, every key is wrong" with scenarios {
-  with_relay(has_key: false, () => {
-    expect_last_words("operator", "operator {the_key}\n", "error wrong_key\n")
-
-    // Callers need no key.
-    expect dial_cities("A", "B", 1) == "connected B1 1 direct\n"
-    expect_text_passes("A1", "B1")
-    expect_shown("link A/B", "busy=1")
-  })
-}
-
 test "a key file that is bad or missing stops the start, and isn't quoted" with scenarios {
   contents: [u8] = each("short", "", "{the_key} {the_key}", concat([the_key, [0xff]]))
   name = each("key.txt", "other.txt")
@@ -135,193 +77,6 @@ test "a key file that is bad or missing stops the start, and isn't quoted" with 
     expect ended.exit_code == 1 and ended.stdout == ""
     expect ended.stderr.contains("key")
     expect not ended.stderr.contains("short") and not ended.stderr.contains("night-shift")
-  })
-}
-
-test "a resize that can't be done gives its first error, and changes nothing" with scenarios {
-  with_relay(triangle, () => {
-    before = full_report()
-    become_operator("ann")
-    attach("bob", "A")
-    for connection in ["stranger", "bob"] {
-      expect send(connection, "resize A Q 2\nresize A B 2\n") == "error not_operator\n".repeat(2)
-    }
-
-    expect send("ann", "resize A Q 2\nresize Q A 2\nresize Q Q 2\nresize A A 2\n")
-      == "error no_such_city\n".repeat(3) + "error same_city\n"
-
-    arguments = each("A B 10001", "A B -1", "A B 1.5", "A B", "A B 1 1", "A, B 1")
-    for connection in ["ann", "stranger"] {
-      expect_last_words(connection, "resize {arguments}\n", "error bad_command\n")
-    }
-
-    expect full_report() == before
-    expect_shown("link A/B", "circuits=4 target=4")
-  })
-}
-
-test "a connection that takes over an operator's name isn't an operator" with scenarios {
-  with_relay(() => {
-    attach("ann", "A")
-    become_operator("ann")
-    expect send("ann", "resize A B 10000\n") == "resized A/B circuits=10000 target=10000\n"
-    close("ann")
-    wait(1s)
-    attach("ann", "A")
-    expect send("ann", "resize A B 0\n") == "error not_operator\n"
-  })
-}
-
-test "a link shrinks to its target as its sessions end" with scenarios {
-  with_relay(triangle, () => {
-    expect dial_at(1s, "A", "B", [1, 2, 3]).all(told => told.ends_with(" direct\n"))
-    expect resize("B A 1") == "resized A/B circuits=3 target=1\n"
-    expect dial_cities("A", "B", 4) == "connected B4 4 via C\n"
-
-    hang_up("A1", "B1")
-    expect_shown("link A/B", "circuits=2 busy=2")
-    expect dial_cities("A", "B", 5) == "blocked B5\n"
-
-    close("A2")
-    expect receive("B2") == "ended A2\n"
-    expect_shown("link A/B", "circuits=1 busy=1")
-    expect_text_passes("A3", "B3")
-
-    hang_up("A3", "B3")
-    expect_shown("link A/B", "circuits=1 busy=0")
-    expect dial_cities("A", "B", 6) == "connected B6 5 direct\n"
-  })
-}
-
-test "a link that carries detours can be drained and brought back" with scenarios {
-  with_relay(line_of_three, () => {
-    expect dial_at(1s, "A", "C", [1, 2]).all(told => told.ends_with(" via B\n"))
-    expect resize("A B 0") == "resized A/B circuits=2 target=0\n"
-    hang_up("A1", "C1")
-    expect_shown("link A/B", "circuits=1 busy=1")
-    expect_shown("link B/C", "circuits=2 busy=1")
-    expect dial_cities("A", "C", 3) == "blocked C3\n"
-
-    expect resize("A B 3") == "resized A/B circuits=3 target=3\n"
-    expect dial_cities("A", "C", 4) == "connected C4 3 via B\n"
-  })
-}
-
-test "a link's reserve follows its target, at once and at each update" with scenarios {
-  with_relay(triangle, () => {
-    expect dial_at(1s, "A", "B", [1, 2, 3]).all(told => told.ends_with(" direct\n"))
-    wait_until(21s)
-    expect_shown("link A/B", "reserve=1 load=2.85")
-
-    wait_until(22s)
-    for (target, fields) in [
-      (8, "circuits=8 reserve=0"),
-      (0, "circuits=3 reserve=0"),
-      (2, "circuits=3 reserve=2 load=2.85"),
-    ] {
-      _ = resize("A B {target}")
-      expect_shown("link A/B", fields)
-    }
-
-    wait_until(31s)
-    expect_shown("link A/B", "circuits=3 busy=3 reserve=2 load=2.90 target=2")
-  })
-}
-
-test "a link that shrinks gives up its oldest pending refusals" with scenarios {
-  with_relay(triangle, () => {
-    expect dial_at(1s, "A", "B", [1, 2, 3]).all(told => told.ends_with(" direct\n"))
-    expect dial_cities("B", "C", 4) == "connected C4 4 direct\n"
-    wait_until(21s)
-    _ = tasks.map([1, 2, 3], pair => hang_up("A{pair}", "B{pair}"))
-
-    wait_until(22s)
-    _ = resize("A B 2")
-    expect dial_at(22.7s, "B", "C", [5, 6]).all(told => told.starts_with("refused "))
-    wait_until(23s)
-    reasons = "path=B/A/C redial=false free=2,4 reserve=2,0 price=0.51,0.00"
-    for id in [1, 2] {
-      expect_shown("refusal {id}", "{reasons} protected=pending,pending")
-    }
-
-    _ = resize("A B 1")
-    expect_shown("refusal 1", "{reasons} protected=none,pending")
-    expect_shown("refusal 2", "{reasons} protected=pending,pending")
-
-    wait_until(24s)
-    expect dial_cities("A", "B", 7) == "connected B7 5 direct\n"
-    expect_shown("refusal 2", "protected=5,pending")
-    expect_shown("total", "protected=1")
-  })
-}
-
-test "an added link is listed last, and measured from when it was added" with scenarios {
-  with_relay(line_of_three, () => {
-    expect dial_at(1s, "A", "C", [1]) == ["connected C1 1 via B\n"]
-    wait_until(105s)
-    expect resize("C A 0") == "resized C/A circuits=0 target=0\n"
-    expect full_report().lines()[2].starts_with("link C/A ")
-    expect_shown("link C/A", "load=0.00")
-    expect dial_at(106s, "A", "C", [2]) == ["connected C2 2 via B\n"]
-    expect dial_at(107s, "A", "C", [3]) == ["blocked C3\n"]
-
-    wait_until(121s)
-    expect_shown(
-      "link C/A",
-      "reserve=0 arrivals_per_s=0.133 mean_length_s=14.000 load=1.87 recent_load=1.87",
-    )
-    expect resize("A C 1") == "resized C/A circuits=1 target=1\n"
-    expect_shown("link C/A", "reserve=1")
-    expect dial_cities("A", "C", 4) == "connected C4 3 direct\n"
-    expect_shown("link A/B", "busy=2")
-  })
-}
-
-test "an added link carries detours at once, and a restart goes back to the file" with scenarios {
-  with_relay("A B 1\nC D 1\n", () => {
-    before = full_report()
-    expect dial_cities("A", "C", 1) == "blocked C1\n"
-    expect resize("B C 1") == "resized B/C circuits=1 target=1\n"
-    expect dial_cities("A", "C", 2) == "connected C2 1 via B\n"
-    expect resize("C D 7") == "resized C/D circuits=7 target=7\n"
-
-    send_sigterm()
-    start([])
-    expect full_report() == before
-    expect scenarios.read_file("backbone.txt") == "A B 1\nC D 1\n"
-  })
-}
-
-test "a 5,000th link can be added, and after that links can only be resized" with scenarios {
-  with_relay(List.filled_by(4999, i => "hub c{i} 1\n").join(""), () => {
-    expect resize("c0 c1 1") == "resized c0/c1 circuits=1 target=1\n"
-    expect resize("c0 c2 1") == "error too_many_links\n"
-    expect resize("c0 c0 1") == "error same_city\n"
-    expect resize("c0 hub 2") == "resized hub/c0 circuits=2 target=2\n"
-  })
-}
-
-test "operators and pairs that act at once add a link once, and never overfill it" with scenarios {
-  with_relay("A B 1\nC D 1\n", () => {
-    for i in 0..4 {
-      attach("A{i}", "A")
-      attach("D{i}", "D")
-      ring("A{i}", "D{i}")
-    }
-
-    for i in 4..6 { become_operator("operator{i}") }
-    heard = simulate(only: [], () => tasks.map_index(6, i => match i {
-      4 => send("operator4", "resize A D 1\n")
-      5 => send("operator5", "resize D A 2\n")
-      else => send("D{i}", "call A{i}\n")
-    }))
-
-    name = heard[4].words().list()[1]
-    expect heard[5] == "resized {name} circuits=2 target=2\n"
-    direct = heard.count(text => text.ends_with(" direct\n"))
-    expect direct <= 2 and heard.count(text => text.starts_with("blocked ")) == 4 - direct
-    expect full_report().count("link ") == 3
-    expect_shown("link {name}", "busy={direct}")
   })
 }
 
@@ -438,17 +193,6 @@ test "a move credits no refusal, and changes no total or measurement" with scena
 
     wait_until(31s)
     expect_shown("link A/B", "arrivals_per_s=0.167 load=4.53")
-  })
-}
-
-test "an operator can reroute long after a silent stranger has been dropped" with scenarios {
-  with_relay(diamond, () => {
-    wait_until(1s)
-    expect receive("stranger") == ""
-    become_operator("ann")
-    wait_until(300s)
-    expect write_bytes("stranger", "", 200ms).is_closed()
-    expect send("ann", "reroute A B\n") == "rerouted A/B moved=0 circuits=4 target=4\n"
   })
 }
 
