@@ -2,8 +2,8 @@
 import tasks
 import server/scenarios { close, wait, write_bytes }
 import ./helpers {
-  attach, dial, dial_cities, expect_last_words, expect_text_passes, receive, send, the_key,
-  with_relay,
+  attach, become_operator, dial, dial_cities, expect_last_words, expect_text_passes, one_link,
+  receive, send, the_key, with_relay,
 }
 
 test "a caller attaches once, to a city of the backbone, under a free name" with scenarios {
@@ -24,6 +24,40 @@ test "of callers who want one name at once, one gets it" with scenarios {
   with_relay(() => {
     replies = simulate(only: [], () => tasks.map_index(3, i => send("c{i}", "attach ann A\n")))
     expect replies.sorted() == ["attached ann A\n", "error name_taken\n", "error name_taken\n"]
+  })
+}
+
+test "cities, names and commands are case-sensitive" with scenarios {
+  with_relay(one_link, () => {
+    attach("ann", "A")
+    expect send("other", "attach Ann b\nattach Ann B\ncall ANN\ncall ann\n")
+      == "error no_such_city\nattached Ann B\nerror no_such_caller\ncalling ann\n"
+    expect receive("ann") == "ring Ann\n"
+    expect_last_words("other", "CITIES\n", "error bad_command\n")
+    expect receive("ann") == "ended Ann\n"
+  })
+}
+
+test "a line may end in CR LF, and only that one CR is dropped" with scenarios {
+  with_relay(one_link, () => {
+    attach("bob", "B")
+    expect send("ann", "attach ann A\r\ncall bob\r\n") == "attached ann A\ncalling bob\n"
+    expect send("bob", "call ann\n") == "ring ann\nconnected ann 1 direct\n"
+    expect receive("ann") == "connected bob 1 direct\n"
+    expect send("ann", "say hi\r\n") == "" and receive("bob") == "said hi\n"
+    expect send("ann", "say hi\r\r\n") == "error bad_text\n"
+    expect send("ann", "hangup\r\n") == "ended bob\n" and receive("bob") == "ended ann\n"
+  })
+}
+
+test "a number may have leading zeros but no sign, and a vertical tab isn't blank" with scenarios {
+  with_relay(one_link, () => {
+    become_operator("ann")
+    expect send("ann", "resize A B 007\n") == "resized A/B circuits=7 target=7\n"
+    expect send("ann", "refusals 0\n") == "end\n"
+    expect_last_words("ann", "resize A B +1\n", "error bad_command\n")
+    expect_last_words("bob", "refusals -1\n", "error bad_command\n")
+    expect_last_words("cy", "\u{b}\n", "error bad_command\n")
   })
 }
 

@@ -7,6 +7,7 @@ import ../main
 // A to B is the narrow link, and its only detour is through C. D is two links from A and from B,
 // and E is three.
 pub const five_cities = "A B 1\nA C 2\nC B 2\nC D 1\nD E 1\n"
+pub const one_link = "A B 1\n"
 pub const triangle = "A B 4\nA C 4\nB C 1\n"
 pub const line_of_three = "A B 2\nB C 2\n"
 pub const diamond = "A B 4\nA C 2\nB C 2\nA D 1\nB D 1\n"

@@ -2,7 +2,7 @@
 import server/scenarios { checkpoint, close, send_sigterm, wait, write_bytes }
 import ./helpers {
   attach, become_operator, dial, dial_cities, diamond, expect_last_words, expect_shown,
-  expect_text_passes, receive, send, the_key, wait_until, with_relay,
+  expect_text_passes, one_link, receive, send, the_key, wait_until, with_relay,
 }
 
 test "the key makes a connection an operator, before or after it attaches" with scenarios {
@@ -70,6 +70,18 @@ test "a wrong key closes the connection, and no key is shown or logged" with sce
     send_sigterm()
     expect scenarios.Checkpoint {}.places_reached("night-shift").is_empty()
     expect not scenarios.Checkpoint {}.output().contains("night-shift")
+  })
+}
+
+test "a wrong key ends an operator's connection too, and its session" with scenarios {
+  with_relay(one_link, () => {
+    attach("ann", "A")
+    attach("bob", "B")
+    expect dial("ann", "bob") == "connected bob 1 direct\n"
+    become_operator("ann")
+    expect_last_words("ann", "operator wrong\n", "error wrong_key\n")
+    expect receive("bob") == "ended ann\n"
+    expect_shown("link A/B", "busy=0")
   })
 }
 

@@ -2,9 +2,9 @@
 import tasks
 import server/scenarios { close, wait, write_bytes, write_bytes_until }
 import ./helpers {
-  attach, become_operator, busy_counts, crowd_a_to_c, dial_at, dial_cities, diamond,
-  expect_last_words, expect_shown, full_report, hang_up, numbered, receive, reroute, resize, ring,
-  send, triangle, wait_until, with_relay,
+  attach, become_operator, busy_counts, crowd_a_to_c, dial, dial_at, dial_cities, diamond,
+  expect_last_words, expect_shown, full_report, hang_up, numbered, one_link, receive, reroute,
+  resize, ring, send, triangle, wait_until, with_relay,
 }
 
 fn with_full_diamond(scene: fn()) {
@@ -75,6 +75,18 @@ test "a session that can't be moved stays, and the next is tried" with scenarios
     _ = resize("A B 0")
     expect reroute("A B") == "rerouted A/B moved=1 circuits=1 target=0\n"
     expect busy_counts() == "1 0 1 1"
+  })
+}
+
+test "a local session needs no link, and a reroute leaves it alone" with scenarios {
+  with_relay(one_link, () => {
+    _ = resize("A B 0")
+    for name in ["ann", "bob"] { attach(name, "A") }
+    expect dial("ann", "bob") == "connected bob 1 local\n"
+    expect reroute("A B") == "rerouted A/B moved=0 circuits=0 target=0\n"
+    expect send("ann", "say hi\n") == "" and receive("bob") == "said hi\n"
+    hang_up("ann", "bob")
+    expect_shown("total", "direct=0 detoured=0 local=1 blocked=0 refused=0 protected=0")
   })
 }
 

@@ -109,8 +109,8 @@ test "redials add nothing to the recent load" with scenarios {
 }
 
 // X to Y is filled by 100 sessions that never end. At `time`, one pair is blocked on A to B, which
-// is otherwise empty.
-fn with_one_blocked_pair(time: Duration, scene: fn()) {
+// is otherwise empty, and which is then given this many circuits.
+fn with_one_blocked_pair(time: Duration, circuits: Int, scene: fn()) {
   with_relay("X Y 100\nA B 10\nB C 10\n", options: ["--window", "30s"], () => {
     // `dial_at` takes over half a second to ring.
     _callers = tasks.map_index(100, pair => {
@@ -125,14 +125,14 @@ fn with_one_blocked_pair(time: Duration, scene: fn()) {
     wait_until(time - 1s)
     _ = resize("A B 0")
     expect dial_at(time, "A", "B", [100]) == ["blocked B100\n"]
-    _ = resize("A B 10")
-    wait_until(time + 1s)
+    _ = resize("A B {circuits}")
     scene()
   })
 }
 
 test "one blocked pair doesn't close an empty link to detours" with scenarios {
-  with_one_blocked_pair(32.5s, () => {
+  with_one_blocked_pair(32.5s, circuits: 10, () => {
+    wait_until(33.5s)
     expect_shown("link A/B", "busy=0 reserve=3 mean_length_s=30.000 load=1.00 recent_load=10.00")
     expect_shown("link X/Y", "mean_length_s=3000.000")
     expect dial_cities("A", "C", 101) == "connected C101 101 via B\n"
@@ -144,7 +144,29 @@ test "one blocked pair doesn't close an empty link to detours" with scenarios {
 
 test "a borrowed mean length is limited by the window's length, even before one has passed"
     with scenarios {
-  with_one_blocked_pair(10.5s, () => {
+  with_one_blocked_pair(10.5s, circuits: 10, () => {
+    wait_until(11.5s)
     expect_shown("link A/B", "reserve=3 mean_length_s=10.500 load=0.95 recent_load=10.00")
+  })
+}
+
+test "the window doesn't limit how long a refusal on a link that was just added lasts"
+    with scenarios {
+  with_one_blocked_pair(32.5s, circuits: 1, () => {
+    wait_until(33.2s)
+    _ = resize("A C 0")
+    var ann = Phone("ann", "A"), cy = Phone("cy", "C")
+    wait_until(33.5s)
+    ann.send("call cy\n")
+    expect cy.hear() == "ring ann"
+    cy.send("call ann\n")
+    expect cy.hear() == "refused ann 1"
+    expect_shown(
+      "refusal 1",
+      "path=A/B/C free=1,10 reserve=1,0 price=0.91,0.00 protected=pending,pending",
+    )
+
+    wait_until(100s)
+    expect_shown("refusal 1", "protected=pending,pending")
   })
 }

@@ -2,7 +2,7 @@
 import tasks
 import server/scenarios { close, wait, write_bytes }
 import ./helpers {
-  attach, busy_counts, dial_cities, expect_shown, numbered, receive, send, with_relay,
+  attach, busy_counts, dial_cities, expect_shown, numbered, one_link, receive, send, with_relay,
 }
 import ./phones { ann_and_bob }
 
@@ -70,6 +70,16 @@ test "pairs that all talk and leave at once hear only each other, and free every
     }
 
     expect busy_counts() == "0 0 0 0 0"
+  })
+}
+
+test "a line that a close cuts short isn't passed on" with scenarios {
+  with_relay(one_link, () => {
+    var (ann, bob) = ann_and_bob()
+    ann.send("say last\nsay half")
+    Net.close(ann.socket)
+    expect bob.hear() == "said last" and bob.hear() == "ended ann"
+    expect_shown("link A/B", "busy=0")
   })
 }
 
