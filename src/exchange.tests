@@ -1,8 +1,46 @@
 import random
 import ./talk
 
+// `links` is the text of a backbone file.
+fn exchange_on(links: Str) -> Exchange {
+  Exchange { backbone: backbone.new(topology.parse(links), Clock.monotonic()) }
+}
+
+// The models name a link by its two cities' letters, in order.
+fn link_name(one: Str, other: Str) -> Text {
+  if one < other { one + other } else { other + one }
+}
+
+fn backbone_file(links: [(Text, Int)]) -> Text {
+  links.map(((link, circuits)) => "{link[..1]} {link[1..]} {circuits}").join("\n")
+}
+
+fn number(word: Str) -> Int { word.to_int() else panic("not a number: {word}") }
+
+fn name_of(who: Int) -> Name { Name.of("{who}") else panic("digits are a name") }
+
+fn operator() -> Operator {
+  key = operators.parse_key("k".repeat(16)) catch _ { panic("it's a key") }
+  operators.admit(key, "k".repeat(16)) else panic("it's the key")
+}
+
+// Has two callers ask for each other.
+fn meet(edit state: Exchange, one: Int, other: Int) {
+  var tx = Tx.for_test()
+  state.call(edit tx, name_of(one), name_of(other))
+  state.call(edit tx, name_of(other), name_of(one))
+}
+
+// A command that is rejected changes nothing, since its draft is dropped.
+fn attempt(edit state: Exchange, command: fn(edit Exchange, edit Tx) fails Rejection) -> Bool {
+  var draft = copy state, tx = Tx.for_test()
+  command(edit draft, edit tx) catch _ { return false }
+  state = draft
+  true
+}
+
 test "ringing can't grow the outbox of a caller that isn't reading" {
-  var state = Exchange { backbone: backbone.new(topology.parse("A B 1"), Clock.monotonic()) }
+  var state = exchange_on("A B 1")
   var tx = Tx.for_test()
   state.attach("pest", "A")
   state.attach("bob", "B")
@@ -50,14 +88,6 @@ type Observer {
 }
 
 fn Observer.busy(self, link: Str) -> Int { @routes.count((_, links) => links.has(link)) }
-
-fn link_name(one: Str, other: Str) -> Text {
-  if one < other { one + other } else { other + one }
-}
-
-fn number(word: Str) -> Int { word.to_int() else panic("not a number: {word}") }
-
-fn name_of(who: Int) -> Name { Name.of("{who}") else panic("digits are a name") }
 
 // `free` and `spare` have the links that had a free circuit before the step, and one beyond the
 // reserve.
@@ -183,14 +213,6 @@ fn Observer.check_reroute(edit self, edit state: Exchange, one: Name, other: Nam
   }
 }
 
-// A command that is rejected changes nothing, since its draft is dropped.
-fn attempt(edit state: Exchange, command: fn(edit Exchange, edit Tx) fails Rejection) -> Bool {
-  var draft = copy state, tx = Tx.for_test()
-  command(edit draft, edit tx) catch _ { return false }
-  state = draft
-  true
-}
-
 fn Observer.take_step(edit self, edit state: Exchange, step: Step) {
   var free = List<Text>(), spare = List<Text>(), tx = Tx.for_test()
   was_busy = Map.of(@targets.keys(), link => (link, @busy(link)))
@@ -264,8 +286,7 @@ fn Observer.take_step(edit self, edit state: Exchange, step: Step) {
 
 // Returns how many direct sessions the refusals protected, and how many sessions were moved.
 fn check_history(steps: [Step]) -> (Int, Int) {
-  links = plan.map(((link, circuits)) => "{link[..1]} {link[1..]} {circuits}").join("\n")
-  var state = Exchange { backbone: backbone.new(topology.parse(links), Clock.monotonic()) }
+  var state = exchange_on(backbone_file(plan))
   var observer = Observer {}
   for who, city in homes { state.attach(name_of(who), city) }
   for step in steps { observer.take_step(edit state, step) }
@@ -340,8 +361,7 @@ type Dialing {
 }
 
 fn Dialing.new() -> Dialing {
-  links = triangle.map(((link, circuits)) => "{link[..1]} {link[1..]} {circuits}").join("\n")
-  var state = Exchange { backbone: backbone.new(topology.parse(links), Clock.monotonic()) }
+  var state = exchange_on(backbone_file(triangle))
   cities = List.filled_by(dialers, who => corners[who % corners.size])
   for who, city in cities { state.attach(name_of(who), city) }
   Dialing { state, cities }
@@ -363,9 +383,8 @@ fn Dialing.dial(edit self, who: Int, peer: Int) {
   if who == peer { return }
   for one in [who, peer] { @hang_up(one) }
 
+  meet(edit @state, who, peer)
   var tx = Tx.for_test()
-  @state.call(edit tx, name_of(who), name_of(peer))
-  @state.call(edit tx, name_of(peer), name_of(who))
   _ = @state.take_output(edit tx, name_of(peer))
   told = @state.take_output(edit tx, name_of(who))
   words = (told.lines().last() else panic("the caller is told")).words().list()
@@ -474,17 +493,10 @@ test "a run of tries is one arrival, and is credited as one session" (seed: u64)
 
 test "the drawn tries lead to credits" { expect check_dialing(each(u64(2), 3, 8)) > 5 }
 
-fn meet(edit state: Exchange, one: Int, other: Int) {
-  var tx = Tx.for_test()
-  state.call(edit tx, name_of(one), name_of(other))
-  state.call(edit tx, name_of(other), name_of(one))
-}
-
 // Every table has at least 1,000 rows. Each spoke's link keeps its one circuit, so a pair from two
 // spokes is refused. Each link to the rim carries a session.
 fn large_exchange() -> Exchange {
-  links = List.filled_by(2000, i => "hub spoke{i} 1\nhub rim{i} 1\n").join("")
-  var state = Exchange { backbone: backbone.new(topology.parse(links), Clock.monotonic()) }
+  var state = exchange_on(List.filled_by(2000, i => "hub spoke{i} 1\nhub rim{i} 1\n").join(""))
   var tx = Tx.for_test()
   for i in 0..2000 {
     for at, city in ["spoke{i}", "hub", "spoke{i}", "hub", "rim{i}", "hub"] {
@@ -509,11 +521,6 @@ test "a change takes little memory, however much the relay holds"
     shared_state.change(Shared, (state, _) => meet(edit state, 0, 1))
     shared_state.change(Shared, (state, _) => meet(edit state, 6, 12))
   })
-}
-
-fn operator() -> Operator {
-  key = operators.parse_key("k".repeat(16)) catch _ { panic("it's a key") }
-  operators.admit(key, "k".repeat(16)) else panic("it's the key")
 }
 
 fn longest_name(who: Int) -> Name { Name.of(who.zero_pad(32)) else panic("digits are a name") }
