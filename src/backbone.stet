@@ -157,7 +157,7 @@ pub fn Backbone.connect(
     :refuse(detour) => {
       legs = [@leg(detour.first), @leg(detour.second)]
       refusal = Refusal { at: now, cities: [from, detour.via, to], legs, attempt }
-      :refused(@refusals.record(refusal, @traffic.usual_length(paths.direct)))
+      :refused(@refusals.record(refusal, @traffic.refusal_length(paths.direct)))
     }
     :block => {
       @totals.blocked += 1

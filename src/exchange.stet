@@ -386,8 +386,8 @@ pub fn Exchange.call(edit self, edit tx: Tx, name: Name, peer: Name) fails Rejec
 
   // Calling someone else declines a ring, so that nobody can keep a caller from calling out.
   @end_any_call(edit tx, name)
-  update(edit @callers, edit tx, name, Call { peer, stage: :asking }, "calling {peer}")
-  update(edit @callers, edit tx, peer, Call { peer: name, stage: :asked }, "ring {name}")
+  set_call(edit @callers, edit tx, name, Call { peer, stage: :asking }, "calling {peer}")
+  set_call(edit @callers, edit tx, peer, Call { peer: name, stage: :asked }, "ring {name}")
 }
 
 fn Exchange.connect(edit self, edit tx: Tx, caller: Name, callee: Name) {
@@ -434,10 +434,10 @@ fn announce(edit callers: Callers, edit tx: Tx, name: Name, peer: Name, outcome:
   match outcome {
     :carried(session, route) => {
       call = Call { peer, stage: :talking(session) }
-      update(edit callers, edit tx, name, call, "connected {peer} {session} {describe(route)}")
+      set_call(edit callers, edit tx, name, call, "connected {peer} {session} {describe(route)}")
     }
-    :refused(refusal) => update(edit callers, edit tx, name, none, "refused {peer} {refusal}")
-    :blocked => update(edit callers, edit tx, name, none, "blocked {peer}")
+    :refused(refusal) => set_call(edit callers, edit tx, name, none, "refused {peer} {refusal}")
+    :blocked => set_call(edit callers, edit tx, name, none, "blocked {peer}")
   }
 }
 
@@ -547,13 +547,13 @@ fn Exchange.end_any_call(edit self, edit tx: Tx, name: Name) {
   call = @callers.at(name).call else return
   prove @names(name, call.peer) and @callers.has(call.peer)
   if call.stage is :talking(session) { @backbone.release(session, Clock.monotonic()) }
-  update(edit @callers, edit tx, name, none, "ended {call.peer}")
-  update(edit @callers, edit tx, call.peer, none, "ended {name}")
+  set_call(edit @callers, edit tx, name, none, "ended {call.peer}")
+  set_call(edit @callers, edit tx, call.peer, none, "ended {name}")
 }
 
 // Changes one side of a call, and tells that caller so. Exchange's claims hold again only once the
 // other side has been changed too, which is why this isn't one of its methods.
-fn update(edit callers: Callers, edit tx: Tx, name: Str, take call: Call?, line: Str) {
+fn set_call(edit callers: Callers, edit tx: Tx, name: Str, take call: Call?, line: Str) {
   claim (old callers).has(name) and keeps_caller(name, callers, old callers)
   claim changes_only(name, callers, old callers)
   claim callers.get(name) is some(told) and told.call == call

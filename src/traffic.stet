@@ -32,7 +32,7 @@ type Meter {
   counted_until: MonotonicTime,
   under_way: Size = 0,
   current: Tally = Tally {},
-  window: Deque<Tally> = Deque(),
+  closed: Deque<Tally> = Deque(),  // The periods that the window covers, oldest first.
   estimate: Estimate = Estimate {},
   recent: Estimate = Estimate {},
 
@@ -72,30 +72,30 @@ pub fn too_many_ends() -> never { panic("2^63 sessions ended in one period") }
 fn Meter.close_period(
   edit self,
   now: MonotonicTime,
-  usual_length: Duration,
-  recent_length: Duration,
+  borrowed_length: Duration,
+  borrowed_recent_length: Duration,
 ) {
-  claim @has_session_in(periods_per_window) or @estimate.mean_length == usual_length
-  claim @has_session_in(recent_periods) or @recent.mean_length == recent_length
+  claim @has_session_in(periods_per_window) or @estimate.mean_length == borrowed_length
+  claim @has_session_in(recent_periods) or @recent.mean_length == borrowed_recent_length
 
   @advance(now)
-  @window.push_back(replace(edit @current, Tally {}))
-  if @window.size > periods_per_window { _ = @window.pop_front() }
+  @closed.push_back(replace(edit @current, Tally {}))
+  if @closed.size > periods_per_window { _ = @closed.pop_front() }
 
-  @estimate = @estimate_over(periods_per_window, usual_length)
-  @recent = @estimate_over(recent_periods, recent_length)
+  @estimate = @estimate_over(periods_per_window, borrowed_length)
+  @recent = @estimate_over(recent_periods, borrowed_recent_length)
 }
 
 // Covers the latest `periods`, or as many as have closed.
-fn Meter.estimate_over(self, periods: Size, usual_length: Duration) -> Estimate {
-  claim @has_session_in(periods) or result.mean_length == usual_length
+fn Meter.estimate_over(self, periods: Size, borrowed_length: Duration) -> Estimate {
+  claim @has_session_in(periods) or result.mean_length == borrowed_length
 
   var total = Tally {}
-  for position in max(@window.size - periods, 0)..@window.size {
+  for position in max(@closed.size - periods, 0)..@closed.size {
     invariant @has_session_in(periods)
       or (total.starts == 0 and total.ends == 0 and total.session_time == 0s)
 
-    period = @window[position]
+    period = @closed[position]
     total.span += period.span
     total.arrivals += period.arrivals
     total.starts += period.starts
@@ -103,10 +103,10 @@ fn Meter.estimate_over(self, periods: Size, usual_length: Duration) -> Estimate 
     total.session_time += period.session_time
   }
 
-  if total.span == 0s { return Estimate { mean_length: usual_length } }
+  if total.span == 0s { return Estimate { mean_length: borrowed_length } }
   Estimate {
     arrivals_per_second: F64(total.arrivals) / total.span.float_seconds(),
-    mean_length: total.mean_length() else usual_length,
+    mean_length: total.mean_length() else borrowed_length,
   }
 }
 
@@ -190,8 +190,8 @@ spec fn Meter.borrows_at_most(self, limit: Duration) -> Bool {
 }
 
 spec fn Meter.has_session_in(self, periods: Size) -> Bool {
-  any position in max(@window.size - periods, 0)..@window.size {
-    period = @window[position]
+  any position in max(@closed.size - periods, 0)..@closed.size {
+    period = @closed[position]
     period.starts != 0 or period.ends != 0 or period.session_time != 0s
   }
 }
@@ -203,8 +203,8 @@ pub fn Traffic.close_period(edit self, now: MonotonicTime, window: Duration) {
   claim @borrows_at_most(window)
 
   @whole_backbone.close_period(now, 0s, 0s)
-  usual_length = min(@whole_backbone.estimate.mean_length, window)
-  recent_length = min(@whole_backbone.recent.mean_length, window)
+  borrowed_length = min(@whole_backbone.estimate.mean_length, window)
+  borrowed_recent_length = min(@whole_backbone.recent.mean_length, window)
   ids = @links.keys()
   for done, id in ids {
     invariant every other: LinkId {
@@ -213,7 +213,7 @@ pub fn Traffic.close_period(edit self, now: MonotonicTime, window: Duration) {
       }
     }
 
-    @links.at_to_edit(id).close_period(now, usual_length, recent_length)
+    @links.at_to_edit(id).close_period(now, borrowed_length, borrowed_recent_length)
 
     // These two steps make the proof quicker.
     prove @links.get(id) is some(meter) and meter.borrows_at_most(window)
@@ -223,10 +223,11 @@ pub fn Traffic.close_period(edit self, now: MonotonicTime, window: Duration) {
   }
 }
 
-// How long a session between this link's cities usually lasts. Until a period of the link's has
-// closed, that's taken from the whole backbone, as it is for cities with no link.
-pub fn Traffic.usual_length(self, link: LinkId?) -> Duration {
-  if link is some(id) and not @links.at(id).window.is_empty() { return @estimate(id).mean_length }
+// How long a refused session between this link's cities is taken to last. Until a period of the
+// link's has closed, that's the whole backbone's mean length, as it is for cities with no link.
+// Unlike a mean length that a link borrows, that one isn't limited to the window.
+pub fn Traffic.refusal_length(self, link: LinkId?) -> Duration {
+  if link is some(id) and not @links.at(id).closed.is_empty() { return @estimate(id).mean_length }
   @whole_backbone.estimate.mean_length
 }
 

@@ -22,7 +22,7 @@ test "a link with no sessions of its own borrows the backbone's mean length" {
   traffic.close_period(at(10s), 5m)
   expect traffic.estimate(0).mean_length == 2s
   expect traffic.estimate(1) == Estimate { arrivals_per_second: 0.1, mean_length: 6s }
-  expect traffic.usual_length(0) == 2s and traffic.usual_length(none) == 6s
+  expect traffic.refusal_length(0) == 2s and traffic.refusal_length(none) == 6s
 }
 
 test "a period is forgotten once thirty more have closed" {
@@ -50,7 +50,7 @@ test "sessions that started before the window count when they end" {
   for period in 1..=30 { traffic.close_period(at(period * 1s), 5m) }
   for session in 0..100 { traffic.end(session, at(31s)) }
   traffic.close_period(at(31s), 5m)
-  expect traffic.estimate(0).mean_length == 30s and traffic.usual_length(none) == 30s
+  expect traffic.estimate(0).mean_length == 30s and traffic.refusal_length(none) == 30s
 }
 
 test "an added link is measured from then on, without the sessions that were under way" {
@@ -62,11 +62,11 @@ test "an added link is measured from then on, without the sessions that were und
   traffic.start(2, 1, at(16s))
   traffic.end(1, at(18s))
   expect traffic.estimate(1) == Estimate {} and traffic.recent(1) == Estimate {}
-  expect traffic.usual_length(1) == 10s
+  expect traffic.refusal_length(1) == 10s
 
   traffic.close_period(at(20s), 5m)
   expect traffic.estimate(1) == Estimate { arrivals_per_second: 0.2, mean_length: 4s }
-  expect traffic.usual_length(1) == 4s
+  expect traffic.refusal_length(1) == 4s
 }
 
 test "an added link borrows the same mean length as any other, however new it is" {
