@@ -8,6 +8,7 @@ import ./circuits { Route, SessionId }
 import ./names { Name }
 import ./operators { Operator }
 import ./redials { Pair, Redials }
+import ./rejections { Rejection }
 import ./topology { LinkId, LinkPlan, Target, Topology }
 import ./traffic
 
@@ -20,26 +21,6 @@ const full_outbox_size = 2 * backlog_size
 const caller_changed = tasks.Notify.new()
 
 pub shared port Shared = SharedState<Exchange>
-
-// Why a command wasn't carried out. The client is told the case's name.
-pub type Rejection =
-  | no_such_city
-  | name_taken
-  | already_attached
-  | not_attached
-  | no_such_caller
-  | busy
-  | already_in_call
-  | no_call
-  | not_connected
-  | bad_text
-  | wrong_key
-  | not_operator
-  | same_city
-  | too_many_links
-  | no_such_link
-
-pub fn error_line(rejection: Rejection) -> Text { "error {rejection.name}\n" }
 
 type Stage = asking | asked | talking(SessionId)
 
@@ -527,7 +508,7 @@ pub fn Exchange.add_owed_errors(edit self, name: Str) {
 
   edit caller = @callers.at_to_edit(name)
   while caller.errors_owed > 0 and caller.outbox.size < full_outbox_size {
-    caller.outbox.add(error_line(:not_connected))
+    caller.outbox.add(Rejection.not_connected.line())
     caller.errors_owed -= 1
   }
 }

@@ -3,9 +3,10 @@ import net
 import shared_state
 import tasks
 import server/listener
-import ./exchange { Exchange, Rejection, Shared }
+import ./exchange { Exchange, Shared }
 import ./names { Name }
 import ./operators { Key, Operator }
+import ./rejections { Rejection }
 import ./report
 import ./topology { Target }
 
@@ -170,13 +171,13 @@ fn Client.serve_line(edit self, edit connection: listener.Connection, key: Key?)
   if line.trim().is_empty() { return none }
 
   // A bad line closes the connection, since the client may be speaking some other protocol.
-  command = parse_command(line) else return "error bad_command\n"
+  command = parse_command(line) else return Rejection.bad_command.line()
 
   // Text adds nothing to the caller's own outbox, unless it's rejected.
   if command is not :say(_) { @wait_while(Exchange.has_full_outbox) }
   if command is :cities | :report | :refusals(_) { reserve_memory_for_listing(edit connection) }
   reply = @run(command, key) catch rejection {
-    error = exchange.error_line(rejection)
+    error = rejection.line()
     if rejection is :wrong_key { return error }
     if rejection is :not_connected and @owe_error() { return none }
     @wait_while(Exchange.has_full_outbox)
