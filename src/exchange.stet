@@ -12,13 +12,7 @@ import ./rejections { Rejection }
 import ./topology { LinkId, LinkPlan, Target, Topology }
 import ./traffic
 
-// Once a caller has this many bytes unsent, its peer has to wait and nobody can ring it.
-const backlog_size = 16 << 10
-
-// At this many, its own commands wait too. Its peer's text alone can't fill an outbox so far.
-const full_outbox_size = 2 * backlog_size
-
-const caller_changed = tasks.Notify.new()
+part outboxes
 
 pub shared port Shared = SharedState<Exchange>
 
@@ -26,18 +20,16 @@ type Stage = asking | asked | talking(SessionId)
 
 data Call { peer: Name, stage: Stage }
 
-// The outbox has the lines that the caller's connection has yet to send.
-// `errors_owed` is how many lines of `not_connected` follow those, and have no room yet.
-data Caller { city: Name, call: Call? = none, outbox: Text = "", errors_owed: Size = 0 }
-
-fn Caller.is_behind(self) -> Bool { @outbox.size >= backlog_size }
+data Caller { city: Name, call: Call? = none, outbox: Outbox = Outbox {} }
 
 type Callers = Table<Text, Caller>
 
 // Whether a caller that was attached still is, to the same city, and has lost none of its output.
 spec fn keeps_caller(name: Str, callers: Callers, earlier: Callers) -> Bool {
   was = earlier.get(name) else return true
-  callers.get(name) is some(now) and now.city == was.city and was.outbox.is_prefix_of(now.outbox)
+  callers.get(name) is some(now)
+    and now.city == was.city
+    and was.outbox.text.is_prefix_of(now.outbox.text)
 }
 
 spec fn changes_only(name: Str, callers: Callers, earlier: Callers) -> Bool {
@@ -125,7 +117,7 @@ spec fn Exchange.names(self, one: Str, other: Str) -> Bool {
 spec fn Exchange.stage_of(self, name: Str) -> Stage? { @callers.get(name)?.call?.stage }
 
 spec fn Exchange.outbox_of(self, name: Str) -> [u8] {
-  if @callers.get(name) is some(caller) { caller.outbox.bytes } else { [] }
+  if @callers.get(name) is some(caller) { caller.outbox.text.bytes } else { [] }
 }
 
 spec fn Exchange.has_asked_for(self, one: Str, other: Str) -> Bool {
@@ -300,15 +292,12 @@ fn find_link(layout: Topology, one: Str, other: Str) -> LinkId? fails Rejection 
   layout.link_between(one, other)
 }
 
-// Wakes this caller's tasks when they have something to do.
-pub fn signal_for(name: Str) -> tasks.Notify { caller_changed.derive_from_text(name) }
-
 pub fn Exchange.attach(edit self, name: Name, city: Name) fails Rejection {
   claim succeeds == (@backbone.topology.has_city(city) and not (old @callers).has(name))
 
   // A new caller gets nothing that was meant for an earlier one of the same name.
   claim if succeeds {
-    @callers.get(name) is some(caller) and caller.city == city and caller.outbox == ""
+    @callers.get(name) is some(caller) and caller.city == city and caller.outbox == Outbox {}
   }
 
   if not @backbone.topology.has_city(city) { fail Rejection.no_such_city }
@@ -343,7 +332,7 @@ pub fn Exchange.call(edit self, edit tx: Tx, name: Name, peer: Name) fails Rejec
       and peer != name
       and (old @callers).get(peer) is some(callee)
       and callee.call is none
-      and callee.outbox.size < backlog_size {
+      and callee.outbox.text.size < backlog_size {
     succeeds and @has_asked_for(name, peer)
   }
 
@@ -363,7 +352,7 @@ pub fn Exchange.call(edit self, edit tx: Tx, name: Name, peer: Name) fails Rejec
   }
 
   callee = @callers.get(peer) else fail Rejection.no_such_caller
-  if peer == name or callee.call is not none or callee.is_behind() { fail Rejection.busy }
+  if peer == name or callee.call is not none or callee.outbox.is_behind() { fail Rejection.busy }
 
   // Calling someone else declines a ring, so that nobody can keep a caller from calling out.
   @end_any_call(edit tx, name)
@@ -466,51 +455,7 @@ pub fn Exchange.say(edit self, edit tx: Tx, name: Name, bytes: [u8]) fails Rejec
   // With a control character, such as CR, the text could pass for a line of the relay's own.
   if bytes.any(byte => (byte < ' ' and byte != '\t') or byte == 0x7f) { fail Rejection.bad_text }
   text = bytes.utf8() else fail Rejection.bad_text
-  tell(edit @callers, edit tx, partner, "said {text}")
-}
-
-pub fn Exchange.has_partner_behind(self, name: Str) -> Bool {
-  @partner(name) is some(partner) and @callers.at(partner).is_behind()
-}
-
-pub fn Exchange.has_full_outbox(self, name: Str) -> Bool {
-  @callers.at(name).outbox.size >= full_outbox_size
-}
-
-// Adds whole lines to the caller's own outbox.
-pub fn Exchange.reply(edit self, edit tx: Tx, name: Str, lines: Str) {
-  claim @outbox_of(name) == (old self).outbox_of(name) + lines
-  claim changes_only(name, @callers, old @callers)
-
-  @callers.at_to_edit(name).outbox.add(lines)
-  tx.wake_all(signal_for(name))
-}
-
-// A caller that has text to read before `ended` may answer all of it, and be unable to read on
-// until its answers are taken. So their errors are counted when they don't fit. With no call and a
-// full outbox, it can't be sent anything that would overtake them. Returns whether this one was
-// counted.
-pub fn Exchange.owe_error(edit self, name: Str) -> Bool {
-  claim changes_only(name, @callers, old @callers)
-    and @outbox_of(name) == (old self).outbox_of(name)
-
-  if @callers.at(name).call is not none or not @has_full_outbox(name) { return false }
-  @callers.at_to_edit(name).errors_owed += 1
-  true
-}
-
-pub fn Exchange.owes_errors(self, name: Str) -> Bool { @callers.at(name).errors_owed > 0 }
-
-// Call this in the change that empties an outbox, so that it stays full for as long as any are
-// owed.
-pub fn Exchange.add_owed_errors(edit self, name: Str) {
-  claim changes_only(name, @callers, old @callers)
-
-  edit caller = @callers.at_to_edit(name)
-  while caller.errors_owed > 0 and caller.outbox.size < full_outbox_size {
-    caller.outbox.add(Rejection.not_connected.line())
-    caller.errors_owed -= 1
-  }
+  tell(edit @callers, edit tx, partner, "said {text}\n")
 }
 
 // Ends a session, withdraws a call or declines a ring.
@@ -540,25 +485,5 @@ fn set_call(edit callers: Callers, edit tx: Tx, name: Str, take call: Call?, lin
   claim callers.get(name) is some(told) and told.call == call
 
   callers.at_to_edit(name).call = call
-  tell(edit callers, edit tx, name, line)
-}
-
-fn tell(edit callers: Callers, edit tx: Tx, name: Str, line: Str) {
-  callers.at_to_edit(name).outbox.add("{line}\n")
-  tx.wake_all(signal_for(name))
-}
-
-pub fn Exchange.has_output(self, name: Str) -> Bool { not @callers.at(name).outbox.is_empty() }
-
-pub fn Exchange.take_output(edit self, edit tx: Tx, name: Str) -> Text {
-  claim result == (old self).outbox_of(name) and @outbox_of(name) == ""
-  claim changes_only(name, @callers, old @callers)
-  claim @callers.get(name)?.city == (old @callers).get(name)?.city
-
-  if @has_full_outbox(name) { tx.wake_all(signal_for(name)) }
-  if @callers.at(name).is_behind() and @partner(name) is some(partner) {
-    tx.wake_all(signal_for(partner))
-  }
-
-  replace(edit @callers.at_to_edit(name).outbox, "")
+  tell(edit callers, edit tx, name, "{line}\n")
 }

@@ -39,22 +39,6 @@ fn attempt(edit state: Exchange, command: fn(edit Exchange, edit Tx) fails Rejec
   true
 }
 
-test "ringing can't grow the outbox of a caller that isn't reading" {
-  var state = exchange_on("A B 1")
-  var tx = Tx.for_test()
-  state.attach("pest", "A")
-  state.attach("bob", "B")
-  while state.callers.at("bob").outbox.size < 16 << 10 {
-    state.call(edit tx, "pest", "bob")
-    state.hang_up(edit tx, "pest")
-  }
-
-  expect state.call(edit tx, "pest", "bob") fails :busy
-  _ = state.take_output(edit tx, "bob")
-  state.call(edit tx, "pest", "bob")
-  expect state.take_output(edit tx, "bob") == "ring pest\n"
-}
-
 // Callers are numbered, and these are their cities. There are enough to overload the links.
 const callers = 40
 const pattern: List<Text> = ["A", "B", "C", "A", "B", "C", "A", "D"]

@@ -3,7 +3,7 @@ import net
 import shared_state
 import tasks
 import server/listener
-import ./exchange { Exchange, Shared }
+import ./exchange { Action, Exchange, Shared }
 import ./names { Name }
 import ./operators { Key, Operator }
 import ./rejections { Rejection }
@@ -119,7 +119,7 @@ type Ending = farewell(Text) | failure(listener.EndReason)
 // Once this returns, the caller's outbox has all that it's owed.
 fn Client.serve_input(edit self, edit connection: listener.Connection, key: Key?) -> Ending {
   ending = Ending.farewell(@serve_lines(edit connection, key)) catch reason { :failure(reason) }
-  @wait_while(Exchange.owes_errors) catch reason { return :failure(reason) }
+  @wait_to(:close) catch reason { return :failure(reason) }
   ending
 }
 
@@ -152,11 +152,7 @@ fn write_output(socket: net.ConnId, name: Name) -> List<u8>? {
 fn has_output(name: Str) -> Bool { shared_state.read(Shared, state => state.has_output(name)) }
 
 fn take_output(name: Str) -> Text {
-  shared_state.change(Shared, (state, tx) => {
-    output = state.take_output(edit tx, name)
-    state.add_owed_errors(name)
-    output
-  })
+  shared_state.change(Shared, (state, tx) => state.take_output(edit tx, name))
 }
 
 // Reads a line and acts on it. If the connection should then close, returns the last line to send.
@@ -166,7 +162,7 @@ fn Client.serve_line(edit self, edit connection: listener.Connection, key: Key?)
   // A caller may only be waiting for a ring, and an operator for a link to drain. TCP keepalive
   // drops a dead one.
   if @attachment is not none or @operator is not none { connection.idle_timeout = forever }
-  @wait_while(Exchange.has_partner_behind)
+  @wait_to(:read_line)
   line = connection.read_line(max_line_size)
   if line.trim().is_empty() { return none }
 
@@ -174,13 +170,13 @@ fn Client.serve_line(edit self, edit connection: listener.Connection, key: Key?)
   command = parse_command(line) else return Rejection.bad_command.line()
 
   // Text adds nothing to the caller's own outbox, unless it's rejected.
-  if command is not :say(_) { @wait_while(Exchange.has_full_outbox) }
+  if command is not :say(_) { @wait_to(:answer) }
   if command is :cities | :report | :refusals(_) { reserve_memory_for_listing(edit connection) }
   reply = @run(command, key) catch rejection {
     error = rejection.line()
     if rejection is :wrong_key { return error }
     if rejection is :not_connected and @owe_error() { return none }
-    @wait_while(Exchange.has_full_outbox)
+    @wait_to(:answer)
     error
   }
 
@@ -194,23 +190,23 @@ fn reserve_memory_for_listing(edit connection: listener.Connection) {
   connection.reserve_memory(report.memory_needed(links))
 }
 
-// Leaving a caller's input unread makes TCP slow it, so nothing is dropped. The socket isn't
-// watched, since a caller that has gone may have left text in it.
-fn Client.wait_while(self, must_wait: pure fn(Exchange, Str) -> Bool) {
+// outboxes.stet says who has to wait. The socket isn't watched meanwhile, since a caller that has
+// gone may have left text in it.
+fn Client.wait_to(self, action: Action) {
   name = @attachment?.name else return
   signal = exchange.signal_for(name)
 
   // A shutdown doesn't end this wait, which is why it's short.
   while not signal.wait_until(
     1s,
-    () => not shared_state.read(Shared, state => must_wait(state, name)),
+    () => not shared_state.read(Shared, state => state.must_wait(name, action)),
   ) {
     if listener.is_draining() { fail listener.EndReason.draining }
     if tasks.is_canceled() { fail listener.EndReason.aborted }
   }
 }
 
-// A caller's reply joins its outbox, so that it learns of things in the order they happened.
+// Only a caller has an outbox.
 fn Client.reply(self, edit connection: listener.Connection, text: Str) {
   claim before Exchange.reply(_, _, name, _) { @attachment?.name == name }
 
