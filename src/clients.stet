@@ -9,6 +9,15 @@ import ./operators { Key, Operator }
 import ./rejections { Rejection }
 import ./report
 
+// What a connection has to do about a line.
+pub type Response =
+  | nothing  // Any answer is already in the caller's outbox, or owed to it.
+  | reply(Text)
+  | close(Ending)
+
+// A connection ends with a last line from the relay, or with a failure for the listener to handle.
+pub type Ending = farewell(Text) | failure(listener.EndReason)
+
 // However the connection ends, even in a panic, this is dropped. That detaches the caller, and
 // frees the circuits of its session.
 pub unique type Attachment { pub readonly name: Name } cleanup detach(name)
@@ -47,8 +56,7 @@ pub fn Client.owe_error(self) -> Bool {
   shared_state.change(Shared, (state, _) => state.owe_error(name))
 }
 
-// Returns the reply, which is empty for a command that answers through the outbox.
-pub fn Client.run(edit self, command: Command, key: Key?) -> Text fails Rejection {
+pub fn Client.run(edit self, command: Command, key: Key?) -> Response fails Rejection {
   // A connection acts only in its own name, and passes on just what its client sent.
   claim before Exchange.say(_, _, name, bytes) {
     old @attachment?.name == name and command is :say(text) and text == bytes
@@ -97,55 +105,54 @@ pub fn Client.run(edit self, command: Command, key: Key?) -> Text fails Rejectio
   match command {
     :cities => {
       cities = shared_state.read(Shared, state => state.backbone.topology.cities())
-      return "cities {cities.join(" ")}\n"
+      :reply("cities {cities.join(" ")}\n")
     }
     :attach(name, city) => {
       if @attachment is not none { fail Rejection.already_attached }
       shared_state.change(Shared, (state, _) => state.attach(name, city))
       @attachment = Attachment { name }
-      return "attached {name} {city}\n"
+      :reply("attached {name} {city}\n")
     }
     :call(peer) => {
       name = @name()
       shared_state.change(Shared, (state, tx) => state.call(edit tx, name, peer))
+      :nothing
     }
     :say(text) => {
       name = @name()
       shared_state.change(Shared, (state, tx) => state.say(edit tx, name, text))
+      :nothing
     }
     :hang_up => {
       name = @name()
       shared_state.change(Shared, (state, tx) => state.hang_up(edit tx, name))
+      :nothing
     }
-    :report => {
-      return shared_state.read(Shared, state => report.summary(state.backbone, Clock.monotonic()))
-    }
+    :report =>
+      :reply(shared_state.read(Shared, state => report.summary(state.backbone, Clock.monotonic())))
     :refusals(from) => {
-      return shared_state.read(
-        Shared,
-        state => report.page(state.backbone, from, Clock.monotonic()),
-      )
+      page =
+        shared_state.read(Shared, state => report.page(state.backbone, from, Clock.monotonic()))
+      :reply(page)
     }
     :operator(given) => {
       @operator = operators.admit(key, given) else fail Rejection.wrong_key
-      return "operator ok\n"
+      :reply("operator ok\n")
     }
     :resize(one, other, target) => {
       operator = @operator else fail Rejection.not_operator
-      return shared_state.change(Shared, (state, _) => {
+      :reply(shared_state.change(Shared, (state, _) => {
         id = state.resize(operator, one, other, target)
         report.resized(state.backbone, id)
-      })
+      }))
     }
     :reroute(one, other) => {
       operator = @operator else fail Rejection.not_operator
-      return shared_state.change(Shared, (state, _) => {
+      :reply(shared_state.change(Shared, (state, _) => {
         (id, moved) = state.reroute(operator, one, other)
         report.rerouted(state.backbone, id, moved)
-      })
+      }))
     }
-    :quit => return "bye\n"
+    :quit => :close(:farewell("bye\n"))
   }
-
-  ""
 }

@@ -21,3 +21,6 @@ pub type Rejection =
   | no_such_link
 
 pub fn Rejection.line(self) -> Text { "error {@name}\n" }
+
+// A client that sends a bad line may be speaking some other protocol.
+pub fn Rejection.closes_connection(self) -> Bool { self is :bad_command | :wrong_key }

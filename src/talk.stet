@@ -3,8 +3,8 @@ import net
 import shared_state
 import tasks
 import server/listener
-import ./clients { Client }
-import ./commands
+import ./clients { Client, Ending, Response }
+import ./commands { Command }
 import ./exchange { Action, Exchange, Shared }
 import ./names { Name }
 import ./operators { Key }
@@ -43,8 +43,10 @@ pub fn handle_connection(edit connection: listener.Connection, key: Key?) {
       return serve_caller(edit client, edit connection, name, key)
     }
 
-    if serve_line(edit client, edit connection, key) is some(farewell) {
-      return connection.send(farewell)
+    match handle_line(edit client, edit connection, key) {
+      none => {}
+      some(:farewell(line)) => return connection.send(line)
+      some(:failure(reason)) => fail reason
     }
   }
 }
@@ -57,7 +59,7 @@ fn serve_caller(edit client: Client, edit connection: listener.Connection, name:
   connection.flush()
   socket = connection.socket
   (ending, unsent) = tasks.race(
-    () => serve_input(edit client, edit connection, key),
+    () => read_input(edit client, edit connection, key),
     () => write_output(socket, name),
   )
   var rest = unsent else fail listener.EndReason.aborted
@@ -71,21 +73,12 @@ fn serve_caller(edit client: Client, edit connection: listener.Connection, name:
   if ending is :failure(reason) { fail reason }
 }
 
-type Ending = farewell(Text) | failure(listener.EndReason)
-
-// Once this returns, the caller's outbox has all that it's owed.
-fn serve_input(edit client: Client, edit connection: listener.Connection, key: Key?) -> Ending {
-  ending = Ending.farewell(serve_lines(edit client, edit connection, key)) catch reason {
-    :failure(reason)
-  }
-
-  wait_to(client, :close) catch reason { return :failure(reason) }
-  ending
-}
-
-fn serve_lines(edit client: Client, edit connection: listener.Connection, key: Key?) -> Text {
+// Handles the caller's lines until they end. Its outbox then has all that it's owed.
+fn read_input(edit client: Client, edit connection: listener.Connection, key: Key?) -> Ending {
   loop {
-    if serve_line(edit client, edit connection, key) is some(farewell) { return farewell }
+    ending = handle_line(edit client, edit connection, key) else continue
+    wait_to(client, :close) catch reason { return :failure(reason) }
+    return ending
   }
 }
 
@@ -115,8 +108,27 @@ fn take_output(name: Str) -> Text {
   shared_state.change(Shared, (state, tx) => state.take_output(edit tx, name))
 }
 
-// Reads a line and acts on it. If the connection should then close, returns the last line to send.
-fn serve_line(edit client: Client, edit connection: listener.Connection, key: Key?) -> Text? {
+// Reads one line and answers it. Returns none if the connection goes on.
+fn handle_line(edit client: Client, edit connection: listener.Connection, key: Key?) -> Ending? {
+  {
+    line = read_line(client, edit connection)
+    response = carry_out(edit client, edit connection, line, key) catch Rejection(rejection) {
+      reject(client, rejection)
+    }
+
+    match response {
+      :nothing => {}
+      :reply(text) => client.reply(edit connection, text)
+      :close(ending) => return ending
+    }
+  } catch reason {
+    return :failure(reason)
+  }
+
+  none
+}
+
+fn read_line(client: Client, edit connection: listener.Connection) -> List<u8> {
   connection.mark_idle()  // A shutdown doesn't wait for a connection that is between requests.
 
   // A caller may only be waiting for a ring, and an operator for a link to drain. TCP keepalive
@@ -126,31 +138,38 @@ fn serve_line(edit client: Client, edit connection: listener.Connection, key: Ke
   }
 
   wait_to(client, :read_line)
-  line = connection.read_line(max_line_size)
-  if line.trim().is_empty() { return none }
-
-  // A bad line closes the connection, since the client may be speaking some other protocol.
-  command = commands.parse(line) else return Rejection.bad_command.line()
-
-  // Text adds nothing to the caller's own outbox, unless it's rejected.
-  if command is not :say(_) { wait_to(client, :answer) }
-  if command is :cities | :report | :refusals(_) { reserve_memory_for_listing(edit connection) }
-  reply = client.run(command, key) catch rejection {
-    error = rejection.line()
-    if rejection is :wrong_key { return error }
-    if rejection is :not_connected and client.owe_error() { return none }
-    wait_to(client, :answer)
-    error
-  }
-
-  if command is :quit { return reply }
-  if not reply.is_empty() { client.reply(edit connection, reply) }
-  none
+  connection.read_line(max_line_size)
 }
 
-fn reserve_memory_for_listing(edit connection: listener.Connection) {
-  links = shared_state.read(Shared, state => state.backbone.topology.links.size)
-  connection.reserve_memory(report.memory_needed(links))
+fn carry_out(
+  edit client: Client,
+  edit connection: listener.Connection,
+  line: [u8],
+  key: Key?,
+) -> Response {
+  if line.trim().is_empty() { return :nothing }
+  command = commands.parse(line) else fail Rejection.bad_command
+  make_room_for_answer(client, edit connection, command)
+  client.run(command, key)
+}
+
+fn make_room_for_answer(client: Client, edit connection: listener.Connection, command: Command) {
+  match command {
+    :say(_) => {}  // It has no answer unless it's rejected.
+    :cities | :report | :refusals(_) => {
+      wait_to(client, :answer)
+      links = shared_state.read(Shared, state => state.backbone.topology.links.size)
+      connection.reserve_memory(report.memory_needed(links))
+    }
+    else => wait_to(client, :answer)
+  }
+}
+
+fn reject(client: Client, rejection: Rejection) -> Response {
+  if rejection.closes_connection() { return :close(:farewell(rejection.line())) }
+  if rejection is :not_connected and client.owe_error() { return :nothing }
+  wait_to(client, :answer)
+  :reply(rejection.line())
 }
 
 // outboxes.stet says who has to wait. The socket isn't watched meanwhile, since a caller that has
