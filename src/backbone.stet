@@ -73,11 +73,6 @@ pub fn Backbone.visit_tables(edit self, edit visitor: Visitor) {
   @refusals.visit_tables(edit visitor)
 }
 
-// Whether the route leads from one city to the other, over the backbone's links.
-pub spec fn Backbone.joins(self, route: Route, from: Str, to: Str) -> Bool {
-  circuits.joins(@topology, route, from, to)
-}
-
 // Whether the two cities have a link between them with a free circuit.
 pub spec fn Backbone.has_free_link(self, from: Str, to: Str) -> Bool {
   any id: LinkId { @topology.joins(id, from, to) and @circuits.has_free(id, 1) }
@@ -101,7 +96,7 @@ pub fn Backbone.connect(
 ) -> Outcome {
   // A pair that is carried gets a new session, on a route between its own cities.
   claim if result is :carried(session, route) {
-    @joins(route, from, to)
+    circuits.joins(@topology, route, from, to)
       and not (old @circuits).routes.has(session)
       and @circuits.routes.get(session) == route
       and @circuits.changes_only(session, old @circuits)

@@ -14,7 +14,7 @@ pub type Link {
   // Only the proofs need this. A real Set would be copied whole by every change to the link.
   sessions: ProofOnly<SpecSet<SessionId>> = proof_only(SpecSet<SessionId>()),
 }
-  claim @busy == @sessions.size() and @busy <= @circuits()
+  claim @busy == @sessions.size()
 
 fn Link.add(edit self, session: SessionId) {
   proved require @busy < @target and not @sessions.has(session)
@@ -40,6 +40,8 @@ pub fn Link.spare(self) -> Int { @free() - @reserve }
 
 pub type Route = local | direct(LinkId) | detour(Detour)
 
+// The claims use `includes` for this. The two are kept apart on purpose, so that a slip in one
+// fails a proof. If they were merged, it would change the code and its claims alike.
 fn Route.is_over(self, id: LinkId) -> Bool {
   self == :direct(id) or (self is :detour(detour) and (detour.first == id or detour.second == id))
 }
@@ -64,17 +66,18 @@ pub type Circuits {
   pub readonly last_session: SessionId = 0,
 }
   // A link's circuits are held by exactly the sessions that are routed over it. With Link's claim,
-  // that means no link carries more sessions than it has circuits.
+  // that means its busy count is the number of those sessions.
   claim every id: LinkId, session: SessionId { @holds(session, id) == @crosses(session, id) }
   claim every session: SessionId {
     if @routes.has(session) { session <= @last_session }
   }
 
-  // No session can make room for itself by raising a target, or puts a link over its target.
-  claim every method except [set_target, add_link] { @has_targets_of(old self) }
+  // This is why no link carries more sessions than it has circuits: it gains one only within its
+  // target. It can be over its target only because that was lowered, and then it can only shrink.
   claim every method { @grows_within_targets(old self) }
 
-  // Nor can a detour make room for itself by lowering a reserve.
+  // No session can make room for itself by raising a target, or by lowering a reserve.
+  claim every method except [set_target, add_link] { @has_targets_of(old self) }
   claim every method except [set_reserve, add_link] { @has_reserves_of(old self) }
 
 // This is none if there's no such link.
@@ -103,6 +106,7 @@ pub spec fn Circuits.has_reserves_of(self, earlier: Circuits) -> Bool {
   every id: LinkId { @reserve(id) == earlier.reserve(id) }
 }
 
+// This is kept apart from `Route.is_over`, which it checks.
 spec fn includes(route: Route, id: LinkId) -> Bool {
   match route {
     :local => false
@@ -366,14 +370,18 @@ pub fn Circuits.reroute(edit self, id: LinkId, topology: Topology) -> Int {
 
   // Many sessions may join the same two cities, and finding their paths is most of the work.
   var moved = 0, known_paths = Map<(Name, Name), Paths>()
-  sessions = @routes.keys().sorted()
-  prove every session: SessionId { sessions.has(session) == @routes.has(session) }
+  sessions = @sessions_in_order()
   for at, session in sessions {
+    // The claims above hold of the moves so far, as does Circuits' own on targets.
     invariant @has_moved_off(id, old self, topology) and @grows_within_targets(old self)
     invariant @spares_reserves(old self)
     invariant @busy(id) == (old self).busy(id) - moved
     invariant moved >= 0 and (moved == 0 or not @has_free(id, 1))
+
+    // A remembered answer is as good as a new one.
     invariant every ends, paths in known_paths { topology.offers(paths, ends.0, ends.1) }
+
+    // Until the first move, a session is passed over only because it can't leave.
     invariant if moved == 0 {
       identical(self, old self)
         and every tried in sessions[..at] { not @could_leave(tried, id, topology) }
@@ -384,28 +392,29 @@ pub fn Circuits.reroute(edit self, id: LinkId, topology: Topology) -> Int {
 
     (from, to) = cities_of(@route(session), topology)
     paths = known_paths.get_or_insert_by((from, to), () => topology.paths(from, to))
-    prove topology.offers(paths, from, to)
-    prove every detour: Detour {
-      if topology.leads(detour, to, from) {
-        paths.detours.has(Detour { via: detour.via, first: detour.second, second: detour.first })
-      }
-    }
-
+    proof offers_way_back(topology, paths, from, to)
     :carry(route) = @decide(paths) else continue
-    prove joins(topology, route, from, to)
-    prove not includes(route, id)
-    spec earlier = self
     @move(session, route)
-    prove @grows_within_targets(old self) by {
-      prove every link: LinkId {
-        if earlier.has_free(link, 0) { @has_free(link, 0) }
-      }
-    }
-
     moved += 1
   }
 
   moved
+}
+
+fn Circuits.sessions_in_order(self) -> List<SessionId> {
+  claim every session: SessionId { result.has(session) == @routes.has(session) }
+
+  @routes.keys().sorted()
+}
+
+// A session may have been asked for from either end, and the paths from one end cover both.
+proof fn offers_way_back(topology: Topology, paths: Paths, from: Str, to: Str) {
+  require topology.offers(paths, from, to)
+  claim every detour: Detour {
+    if topology.leads(detour, to, from) {
+      paths.detours.has(Detour { via: detour.via, first: detour.second, second: detour.first })
+    }
+  }
 }
 
 fn Circuits.move(edit self, session: SessionId, route: Route) {
@@ -418,6 +427,11 @@ fn Circuits.move(edit self, session: SessionId, route: Route) {
   claim every id: LinkId {
     @busy(id)
       == (old self).busy(id) - Int((old self).crosses(session, id)) + Int(includes(route, id))
+  }
+
+  // So a link that an earlier move filled is still within its target.
+  claim every id: LinkId {
+    if (old self).has_free(id, 0) { @has_free(id, 0) }
   }
 
   @end(session)

@@ -160,7 +160,7 @@ spec fn Exchange.runs_between(self, session: SessionId, one: Str, other: Str) ->
   @route_of(session) is some(route)
     and @callers.get(one) is some(from)
     and @callers.get(other) is some(to)
-    and @backbone.joins(route, from.city, to.city)
+    and circuits.joins(@backbone.topology, route, from.city, to.city)
 }
 
 // Whether this caller's call is over for both of its callers, and every other caller is as it was.
@@ -210,12 +210,14 @@ pub fn Exchange.update_reserves(edit self, window: Duration) {
 // Sets the target of the link between two cities, which is first added if they have none.
 pub fn Exchange.resize(edit self, _: Operator, one: Name, other: Name, target: Target) -> LinkId
     fails Rejection {
+  // This is README.md's limit. It isn't `topology.max_links`, so that a slip there fails the proof.
+  spec promised_links = 5000
   spec before = (old @backbone).topology
   claim succeeds
     == (before.has_city(one)
       and before.has_city(other)
       and one != other
-      and (before.link_between(one, other) is not none or before.links.size < 5000))
+      and (before.link_between(one, other) is not none or before.links.size < promised_links))
   claim if fails { identical(self, old self) }
   claim if succeeds {
     @backbone.topology.joins(result, one, other)

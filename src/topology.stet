@@ -163,15 +163,12 @@ pub fn Topology.paths(self, from: Str, to: Str) -> Paths {
   require @has_city(from), from != to
 
   // It finds every way that there is between the two, and no other.
-  claim every id: LinkId { (result.direct == id) == @joins(id, from, to) }
-  claim every detour in result.detours { @leads(detour, from, to) }
-  claim every detour: Detour {
-    if @leads(detour, from, to) { result.detours.has(detour) }
-  }
+  claim @offers(result, from, to)
 
   var detours = List<Detour>()
   neighbors = @neighbors[from]
   for via, first in neighbors {
+    invariant every detour in detours { @leads(detour, from, to) }
     invariant every detour: Detour {
       if @leads(detour, from, to) and not _rest.has(detour.via) { detours.has(detour) }
     }
