@@ -43,6 +43,13 @@ pub fn signal_for(name: Str) -> tasks.Notify { outbox_changed.derive_from_text(n
 
 // Adds whole lines to a caller's outbox.
 fn tell(edit callers: Callers, edit tx: Tx, name: Str, lines: Str) {
+  claim changes_only(name, callers, old callers)
+  claim callers.get(name) is some(now)
+    and (old callers).get(name) is some(was)
+    and now.city == was.city
+    and now.call == was.call
+    and now.outbox.text == was.outbox.text + lines
+
   callers.at_to_edit(name).outbox.text.add(lines)
   tx.wake_all(signal_for(name))
 }
