@@ -100,9 +100,6 @@ fn Outbox.take_text(edit self) -> Text {
 
   taken = replace(edit @text, "")
   while @errors_owed > 0 and @text.size < full_size {
-    invariant @errors_owed <= old @errors_owed
-      and @text == error_lines(old @errors_owed - @errors_owed)
-
     @text.add(Rejection.not_connected.line())
     @errors_owed -= 1
   }

@@ -92,6 +92,7 @@ fn Meter.estimate_over(self, periods: Size, borrowed_length: Duration) -> Estima
 
   var total = Tally {}
   for position in max(@closed.size - periods, 0)..@closed.size {
+    // With no session in these periods, the total has none to time, and so the length is borrowed.
     invariant @has_session_in(periods)
       or (total.starts == 0 and total.ends == 0 and total.session_time == 0s)
 
