@@ -2,7 +2,33 @@
 import server/scenarios { close, wait }
 import ./helpers {
   attach, crowd_a_to_c, dial, dial_at, dial_cities, expect_shown, full_report, hang_up,
-  line_of_three, resize, send, wait_until, with_relay,
+  line_of_three, reroute, resize, send, wait_until, with_relay,
+}
+
+const sample_backbone: Str = embed "../../backbone.txt"
+
+test "README.md's first run refuses a detour, whenever it begins, and its link can be drained"
+    with scenarios {
+  pause = each(0s, 1s, 4s, 7s, 10m)
+  with_relay(sample_backbone, () => {
+    wait(pause)
+    told = dial_at(pause + 1s, "Boston", "Chicago", [1, 2])
+    expect told.all(line => line.ends_with(" direct\n"))
+    detoured = dial_at(pause + 3s, "Boston", "Chicago", [3, 4, 5, 6])
+    expect detoured.all(line => line.ends_with(" via Atlanta\n"))
+
+    wait(20s)
+    hang_up("Boston1", "Chicago1")
+    expect dial_cities("Boston", "Denver", 7) == "refused Denver7 1\n"
+    expect dial("Boston1", "Chicago1") == "connected Chicago1 7 direct\n"
+    expect_shown("total", "direct=3 detoured=4 local=0 blocked=0 refused=1 protected=1")
+    expect_shown("refusal 1", "path=Boston/Chicago/Denver free=1,24 protected=7,pending")
+
+    expect resize("Boston Chicago 0") == "resized Boston/Chicago circuits=2 target=0\n"
+    expect reroute("Boston Chicago") == "rerouted Boston/Chicago moved=0 circuits=2 target=0\n"
+    for pair in [3, 4] { hang_up("Boston{pair}", "Chicago{pair}") }
+    expect reroute("Boston Chicago") == "rerouted Boston/Chicago moved=2 circuits=0 target=0\n"
+  })
 }
 
 test "the report shows each link's load and reserve, and what became of each pair" with scenarios {
