@@ -112,6 +112,7 @@ fn take_output(name: Str) -> Text {
 fn handle_line(edit client: Client, edit connection: listener.Connection, key: Key?) -> Ending? {
   {
     line = read_line(client, edit connection)
+    if line.trim().is_empty() { return none }
     response = carry_out(edit client, edit connection, line, key) catch Rejection(rejection) {
       reject(client, rejection)
     }
@@ -147,7 +148,6 @@ fn carry_out(
   line: [u8],
   key: Key?,
 ) -> Response {
-  if line.trim().is_empty() { return :nothing }
   command = commands.parse(line) else fail Rejection.bad_command
   make_room_for_answer(client, edit connection, command)
   client.run(command, key)
